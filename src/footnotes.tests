@@ -1,0 +1,38 @@
+fn same_as(number: Int) -> Target { :at_move(number, Point { x: 0, y: 0 }) }
+
+fn found(text: Str) -> List<(Int, Target)> {
+  read(text.lines()).footnotes.map(footnote => (footnote.number, footnote.target))
+}
+
+fn mentioned(text: Str) -> List<Int> { read(text.lines()).mentions.map(mention => mention.number) }
+
+test "a footnote can be worded in several ways" {
+  text = each("7 at 1", "(7 at 1)", "Black 7 at Black 1.", "B7=1", "Ko: 7 AT 1", "Notes:\n7 at 1")
+  expect found(text) == [(7, same_as(1))]
+}
+
+test "a footnote can point to a mark, a coordinate, a neighbor or nowhere" {
+  expect found("7 at a") == [(7, :at_mark('a'))]
+  expect found("7 at B3") == [(7, :at_coordinate(Coordinate { column: 1, row: 3 }))]
+  expect found("7 left of 2") == [(7, :at_move(2, Point { x: -1, y: 0 }))]
+  expect found("7 below 2") == [(7, :at_move(2, Point { x: 0, y: 1 }))]
+  expect found(each("7 passes", "Black 7 elsewhere")) == [(7, :pass)]
+}
+
+test "several moves can share a footnote, and several footnotes a line" {
+  text = each("8, 14 at 2, 11 at 5", "8 and 14 at 2; 11 at 5", "8 at 2  14 at 2\n11 at 5")
+  expect found(text) == [(8, same_as(2)), (14, same_as(2)), (11, same_as(5))]
+}
+
+test "a footnote is found beside commentary" {
+  text = each("7 at 1. Black lives.", "Black lives.\n7 at 1", "Black lives\n\n7 at 1")
+  expect found(text) == [(7, same_as(1))]
+}
+
+test "commentary plays no moves, but its mentions are kept" {
+  text = each("8 at a is better.", "Better: 8 at a", "She should play\n8 at a.", "White 8 connects")
+  expect found(text).is_empty()
+  expect mentioned(text) == [8]
+}
+
+expect mentioned("We meet at 8 on Fridays.").is_empty()
