@@ -1,0 +1,97 @@
+// Puts a heading, a grid and its footnotes together as one sequence of moves.
+import ./board { Point }
+import ./footnotes { Footnote, Mention, Notes, Target }
+import ./grid { Grid, Unreadable }
+import ./heading { Heading, Range }
+
+pub type Place =
+  | drawn(Point)
+  | footnote(Target)
+  | conflicting         // The number is given in two places.
+  | missing(from: Int)  // No move is given from that number up to this one.
+
+pub data Move { number: Int, place: Place }
+
+pub data Diagram {
+  heading: Heading,
+  grid: Grid,
+  first_number: Int,
+  moves: List<Move>,
+
+  // Commentary that may be a footnote for one more move, whose loss would leave no gap to notice.
+  doubt: Mention?,
+}
+
+pub fn Diagram.new(heading: Heading, grid: Grid, notes: Notes) -> Diagram {
+  given = given_moves(grid, heading.footnotes + notes.footnotes, heading.range)
+  numbers = given.map(move => move.number)
+  first = heading.range?.first else numbers.min() else 1
+  last = heading.range?.last else numbers.max() else 0
+  if given.first_where(move => not (first <= move.number <= last)) is some(move) {
+    fail Unreadable { line: 0, reason: "move {move.number} is outside the heading's range" }
+  }
+
+  doubts = notes.mentions.filter(mention => heading.range is none and mention.number == last + 1)
+  Diagram {
+    heading,
+    grid,
+    first_number: first,
+    moves: in_order(given, first, last),
+    doubt: doubts.first(),
+  }
+}
+
+// The moves on the grid and in the footnotes, with the numbers that they have in their branch.
+fn given_moves(grid: Grid, footnotes: [Footnote], range: Range?) -> List<Move> {
+  shift = range.map(known => shift_into(known, grid.numbered.map(stone => stone.number))) else 0
+  var moves =
+    grid.numbered.map(stone => Move { number: stone.number + shift, place: :drawn(stone.point) })
+
+  // Footnotes may count as the grid does, or as the heading does.
+  counts_as_grid = footnotes.any(
+    footnote => footnote.number <= shift or moves.any(move => move.number == footnote.number)
+  )
+  for footnote in footnotes {
+    moves.push(footnote_move(footnote, if counts_as_grid { shift } else { 0 }))
+  }
+
+  moves
+}
+
+// A figure of moves 151 to 200 may number its stones from 151, from 51 or from 1. Returns what to
+// add to them.
+fn shift_into(range: Range, numbers: [Int]) -> Int {
+  for shift in [0, (range.first - 1) / 100 * 100, range.first - 1] {
+    if numbers.all(number => range.first <= number + shift <= range.last) { return shift }
+  }
+
+  0
+}
+
+fn footnote_move(footnote: Footnote, shift: Int) -> Move {
+  var target = footnote.target
+  if footnote.target is :at_move(number, offset) { target = :at_move(number + shift, offset) }
+  Move { number: footnote.number + shift, place: :footnote(target) }
+}
+
+// Sorts the moves, and accounts for every number from `first` to `last` exactly once.
+fn in_order(given: [Move], first: Int, last: Int) -> List<Move> {
+  var moves = List<Move>(), next = first
+  for move in given.sorted_by(each => each.number) {
+    if move.number < next {
+      edit earlier = moves[moves.size - 1]
+      if earlier.place != move.place { earlier.place = :conflicting }
+      continue
+    }
+
+    if move.number > next {
+      moves.push(Move { number: move.number - 1, place: :missing(next) })
+    }
+
+    moves.push(move)
+    next = move.number + 1
+  }
+
+  if next <= last { moves.push(Move { number: last, place: :missing(next) }) }
+  moves
+}

@@ -1,0 +1,42 @@
+import ./footnotes
+import ./grid
+import ./heading
+
+fn diagram_of(title: Str, row: Str, below: Str = "") -> Diagram {
+  Diagram(heading.parse(title) else panic("no heading"), grid.parse([row]), footnotes.read([below]))
+}
+
+fn drawn(number: Int, x: Int) -> Move { Move { number, place: :drawn(Point { x, y: 0 }) } }
+
+fn repeats(number: Int, other: Int) -> Move {
+  Move { number, place: :footnote(:at_move(other, Point { x: 0, y: 0 })) }
+}
+
+test "footnotes take their turn among the stones" {
+  expect diagram_of("Figure 1 (14 at 13)", "13 . 11", "12 at 11").moves
+    == [drawn(11, 2), repeats(12, 11), drawn(13, 0), repeats(14, 13)]
+}
+
+test "gaps and numbers that are given twice are marked" {
+  expect diagram_of("Figure 1 (1-9)", "2 2 5").moves == [
+    Move { number: 1, place: :missing(1) },
+    Move { number: 2, place: :conflicting },
+    Move { number: 4, place: :missing(3) },
+    drawn(5, 2),
+    Move { number: 9, place: :missing(6) },
+  ]
+}
+
+test "stones may count from 1 or drop their hundreds" {
+  (row, below) = each(("1 2", "3 at 1"), ("1 2", "153 at 151"), ("51 52", "53 at 51"))
+  expect diagram_of("Figure 4 (151-153)", row, below).moves
+    == [drawn(151, 0), drawn(152, 1), repeats(153, 151)]
+}
+
+expect diagram_of("Figure 2 (11-20)", "11 1") fails Unreadable { .. }
+
+test "a last footnote that can't be read is doubted, unless the heading says where the moves end" {
+  expect diagram_of("Figure 1", "1 2", "3 connects").doubt?.number == 3
+  expect diagram_of("Figure 1", "1 2", "2 connects").doubt is none
+  expect diagram_of("Figure 1 (1-2)", "1 2", "3 connects").doubt is none
+}
