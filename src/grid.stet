@@ -61,6 +61,7 @@ pub fn is_grid_line(line: Str) -> Bool {
   words = words_of(line)
   if words.is_empty() { return false }
   if is_border(line) or first_lettered_column(words) is not none { return true }
+  if is_packed_row(line) { return true }
 
   plain = words.count(word => word is "." | "X" | "O" | "|")
   strange = words.count(word => word != "|" and parse_number(word) is none and not is_symbol(word))
@@ -69,7 +70,18 @@ pub fn is_grid_line(line: Str) -> Bool {
 
 // Tells a picture from other runs of such lines, like a table of numbers.
 pub fn is_grid(lines: [Str]) -> Bool {
-  lines.size >= 2 and lines.any(line => words_of(line).any(word => word is "." | "X" | "O"))
+  lines.size >= 2
+    and lines.any(
+      line => is_packed_row(line) or words_of(line).any(word => word is "." | "X" | "O")
+    )
+}
+
+// A row with no spaces can't be read, since 12 might be one move or two.
+fn is_packed_row(line: Str) -> Bool {
+  row = line.trim()
+  row.size >= 4
+    and row.has('.')
+    and row.bytes.all(byte => byte is '.' | ',' | '|' | 'X' | 'O' | '0'..='9')
 }
 
 fn is_symbol(word: Str) -> Bool {
