@@ -12,6 +12,11 @@ pub type Place =
 
 pub data Move { number: Int, place: Place }
 
+// A run of missing moves has several numbers.
+pub fn Move.first_number(self) -> Int {
+  if @place is :missing(from) { from } else { @number }
+}
+
 pub data Diagram {
   heading: Heading,
   grid: Grid,

@@ -1,0 +1,195 @@
+// The branching game record, and how a diagram's moves are replayed into it.
+import ./board { Board, Color, Illegal, Point }
+import ./diagram { Diagram, Place }
+
+// Why a move can't be played.
+pub type Fault =
+  | illegal(Illegal, Point)
+  | unknown_move(Int)
+  | unknown_mark(u8)
+  | conflicting
+  | missing(from: Int)
+
+pub type Action = play(Point) | pass | impossible(Fault)
+pub data Turn { color: Color, action: Action }
+
+pub const root = 0
+
+// Nodes and branches are named by their indexes. The root is its own parent, and has no turn.
+pub data Node { parent: Size, turn: Turn?, board: Board, children: List<Size> = [] }
+
+// A node, as one diagram knows it: after so many of its moves. Several diagrams can share a node,
+// each with its own number for it.
+pub data Position { branch: Size, played: Size }
+
+// A position, and the point of the board at the diagram's top left.
+pub data Fit { position: Position, origin: Point }
+
+// A diagram in the record. `path` has the node that it starts from, and then one for each move.
+pub data Branch { diagram: Diagram, parent: Position?, path: List<Size> }
+
+pub type Record { pub readonly nodes: List<Node>, pub readonly branches: List<Branch> }
+
+// The first diagram's unnumbered stones are the opening position.
+pub fn Record.new(take board: Board, diagram: Diagram, origin: Point) -> Record {
+  for clue in diagram.grid.clues { board.set(clue.point.plus(origin), clue.stone) }
+  var record = Record { nodes: [Node { parent: root, turn: none, board }], branches: [] }
+  record.add_branch(diagram, none, origin)
+  record
+}
+
+pub fn Record.attach(edit self, diagram: Diagram, fit: Fit) {
+  @add_branch(diagram, fit.position, fit.origin)
+}
+
+pub fn Record.opening(self) -> read Board { @nodes[root].board }
+
+pub fn Record.node_at(self, position: Position) -> Size {
+  @branches[position.branch].path[position.played]
+}
+
+// The number of the move that led to a position.
+pub fn Record.number_at(self, position: Position) -> Int {
+  diagram = @branches[position.branch].diagram
+  if position.played == 0 {
+    diagram.first_number - 1
+  } else {
+    diagram.moves[position.played - 1].number
+  }
+}
+
+// Returns none at the root, until somebody has moved.
+pub fn Record.next_player(self, node: Size) -> Color? {
+  if @nodes[node].turn is some(turn) { return turn.color.opponent() }
+  @nodes[try @nodes[node].children.first()].turn?.color
+}
+
+fn Record.add_branch(edit self, diagram: Diagram, parent: Position?, origin: Point) {
+  start = if parent is some(position) { @node_at(position) } else { root }
+  first_player = diagram.heading.first_player else @next_player(start) else opening_player(diagram)
+  actions = @intended_actions(diagram, parent, origin)
+  turns = List.filled_by(actions.size, index => {
+    is_first_player = (diagram.moves[index].number - diagram.first_number) % 2 == 0
+    color = if is_first_player { first_player } else { first_player.opponent() }
+    Turn { color, action: actions[index] }
+  })
+
+  path = replay(edit @nodes, start, turns)
+  @branches.push(Branch { diagram, parent, path })
+}
+
+// Black has the odd numbers, unless the game opens on handicap stones.
+fn opening_player(diagram: Diagram) -> Color {
+  stones = diagram.grid.clues.filter_map(clue => clue.stone)
+  is_handicap = diagram.first_number == 1 and stones.size >= 2 and not stones.has(:white)
+  if is_handicap or diagram.first_number % 2 == 0 { :white } else { :black }
+}
+
+// Works out where on the board each move is meant to go, before the rules are applied.
+fn Record.intended_actions(
+  self,
+  diagram: Diagram,
+  parent: Position?,
+  origin: Point,
+) -> List<Action> {
+  // A footnote may name any stone on the grid, even a later one, or an earlier footnote.
+  var points = Map<Int, Point>()
+  for move in diagram.moves {
+    if move.place is :drawn(point) { points[move.number] = point.plus(origin) }
+  }
+
+  var actions = List<Action>()
+  for move in diagram.moves {
+    action = @action_at(move.place, diagram, origin, number => {
+      if number < diagram.first_number {
+        @earlier_point(parent, number)
+      } else {
+        points.get(number)
+      }
+    })
+
+    if action is :play(point) { points[move.number] = point }
+    actions.push(action)
+  }
+
+  actions
+}
+
+fn Record.action_at(
+  self,
+  place: Place,
+  diagram: Diagram,
+  origin: Point,
+  point_of: fn(Int) -> Point?,
+) -> Action {
+  match place {
+    :drawn(point) => :play(point.plus(origin))
+    :footnote(:at_move(number, offset)) => {
+      point = point_of(number) else return :impossible(:unknown_move(number))
+      :play(point.plus(offset))
+    }
+    :footnote(:at_mark(symbol)) => {
+      marks = diagram.grid.marks.filter(mark => mark.symbol == symbol)
+      [only] = marks else return :impossible(:unknown_mark(symbol))
+      :play(only.point.plus(origin))
+    }
+    :footnote(:at_coordinate(coordinate)) => :play(coordinate.point(@opening().size))
+    :footnote(:pass) => :pass
+    :conflicting => :impossible(:conflicting)
+    :missing(from) => :impossible(:missing(from))
+  }
+}
+
+// Finds the latest move with this number among those that lead to a position.
+fn Record.earlier_point(self, from: Position?, number: Int) -> Point? {
+  var next = from
+  while next is some(position) {
+    branch = @branches[position.branch]
+    played = branch.diagram.moves[..position.played]
+    if played.find_where(move => move.first_number() <= number <= move.number) is some(index) {
+      return match try @nodes[branch.path[index + 1]].turn?.action {
+        :play(point) | :impossible(:illegal(_, point)) => point
+        else => none
+      }
+    }
+
+    next = branch.parent
+  }
+
+  none
+}
+
+// Returns the path of the turns from `start`.
+fn replay(edit nodes: List<Node>, start: Size, turns: [Turn]) -> List<Size> {
+  var path: List<Size> = [start]
+  for index, turn in turns {
+    path.push(add_node(edit nodes, judged(nodes, path[index], turn)))
+  }
+
+  path
+}
+
+// Applies the rules to a turn. One that breaks them leaves the board as it was.
+fn judged(nodes: [Node], parent: Size, turn: Turn) -> Node {
+  before = nodes[parent].board
+  :play(point) = turn.action else return Node { parent, turn, board: before }
+  board = before.after_move(turn.color, point, nodes[nodes[parent].parent].board) catch reason {
+    refused = Turn { ..turn, action: :impossible(:illegal(reason, point)) }
+    return Node { parent, turn: refused, board: before }
+  }
+
+  Node { parent, turn, board }
+}
+
+// A move that an earlier diagram has already shown keeps its one node.
+fn add_node(edit nodes: List<Node>, take node: Node) -> Size {
+  parent = node.parent
+  if nodes[parent].children.first_where(child => nodes[child].turn == node.turn) is some(twin) {
+    return twin
+  }
+
+  id = nodes.size
+  nodes.push(node)
+  nodes[parent].children.push(id)
+  id
+}

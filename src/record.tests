@@ -1,0 +1,58 @@
+import ./coordinates
+import ./samples { after, record_of, sample }
+
+// The turns of the diagram that was added last.
+fn last_turns(record: Record) -> List<Text> {
+  path = record.branches[record.branches.size - 1].path
+  path[1..].filter_map(node => record.nodes[node].turn).map(turn => match turn.action {
+    :play(point) => "{turn.color.name} {coordinates.name(point, 5)}"
+    :pass => "{turn.color.name} pass"
+    :impossible(:illegal(reason, _)) => "{reason.name}"
+    :impossible(_) => "nowhere"
+  })
+}
+
+test "a footnote plays on a point again once it's been captured" {
+  expect last_turns(record_of("1 W X ./O X 2 3/4 at W, 5 passes, 6 below 3, 7 at 1"))
+    == ["black A5", "white C4", "black D4", "white B5", "black pass", "white D3", "black A5"]
+}
+
+test "an impossible move keeps its turn, and changes nothing" {
+  record = record_of("1 O X/O X ./2 at B5, 3 at 1, 4 above 1, 5 at 9, 6 at a, 7 at E1")
+  expect last_turns(record)
+    == ["black A5", "ko", "occupied", "off_board", "nowhere", "nowhere", "black E1"]
+  expect record.nodes[6].board == record.nodes[1].board
+}
+
+test "colors follow the numbers across a gap" {
+  expect last_turns(record_of("1 4/6 ."))
+    == ["black A5", "nowhere", "white B5", "nowhere", "white A4"]
+}
+
+test "White opens after a handicap, on an even number, or if the heading says so" {
+  text = each("1 . X/X . .", "8 ./. .", "Figure 1, White first/1 ./. .")
+  expect last_turns(record_of(text)) == ["white A5"]
+}
+
+test "a footnote finds an earlier move in its own branch" {
+  var record = record_of("1 2/. .")
+  record.attach(sample("X . 2/. . ."), after(0, 1))
+  record.attach(sample("X O/. ./3 below 2"), after(0, 2))
+  expect last_turns(record) == ["black B4"]
+  record.attach(sample("X . O/. . ./3 below 2, 4 below 1"), after(1, 1))
+  expect last_turns(record) == ["black C4", "white A4"]
+}
+
+test "a footnote to a missing move doesn't borrow an earlier diagram's" {
+  var record = record_of("1 2/. .")
+  record.attach(sample("X O 1 4/. . . ./5 below 2"), after(0, 2))
+  expect last_turns(record) == ["black C5", "nowhere", "white D5", "nowhere"]
+  record.attach(sample("X O X O/. . . ./6 below 2"), after(1, 4))
+  expect last_turns(record) == ["nowhere"]
+}
+
+test "diagrams that overlap share their moves" {
+  var record = record_of("1 2/. .")
+  record.attach(sample("X 2/3 ."), after(0, 1))
+  expect record.branches.map(branch => branch.path) == [[0, 1, 2], [1, 2, 3]]
+}
