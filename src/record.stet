@@ -48,6 +48,8 @@ pub fn Record.node_at(self, position: Position) -> Size {
   @branches[position.branch].path[position.played]
 }
 
+pub fn Record.board_at(self, position: Position) -> read Board { @nodes[@node_at(position)].board }
+
 // The number of the move that led to a position.
 pub fn Record.number_at(self, position: Position) -> Int {
   diagram = @branches[position.branch].diagram
