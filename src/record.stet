@@ -28,6 +28,8 @@ pub data Fit { position: Position, origin: Point }
 // A diagram in the record. `path` has the node that it starts from, and then one for each move.
 pub data Branch { diagram: Diagram, parent: Position?, path: List<Size> }
 
+pub fn Branch.end(self) -> Size { @path[@path.size - 1] }
+
 pub type Record { pub readonly nodes: List<Node>, pub readonly branches: List<Branch> }
 
 // The first diagram's unnumbered stones are the opening position.
