@@ -1,0 +1,33 @@
+import ./newsletter
+import ./samples { after }
+
+// Lines are separated by slashes.
+fn recovered(text: Str, size: BoardSize? = none) -> Recovery {
+  recover(newsletter.read(text.replace("/", "\n")), size)
+}
+
+const opening = "--/| 1 . 2/| . . .//"
+
+fn second_outcome(text: Str) -> Outcome { recovered(opening + text).entries[1].outcome }
+
+test "each diagram has an outcome" {
+  expect second_outcome("--/| X 3") == :attached(1)
+  expect second_outcome("--/| X 1") == :several_fits([after(0, 1), after(0, 2)])
+  expect second_outcome("--/| X 7 O") == :out_of_sequence([after(0, 2)])
+  expect second_outcome("--/| O 3") is :no_fit(some(_))
+  expect second_outcome("--/| O 7") is :no_fit(none)
+  expect second_outcome("--/| X ?") is :unreadable(_)
+  expect second_outcome("C D/| X 3") is :off_board
+}
+
+test "the board's size is given, shown by any diagram, or 19" {
+  expect recovered(opening, 7).record.opening().size == 7
+  expect recovered("{opening}--/| X . O 3 |").record.opening().size == 4
+  expect recovered(opening).record.opening().size == 19
+}
+
+test "there's no record unless the first diagram has one place on a board" {
+  text =
+    each("", "Prose.", "--/| X ?//{opening}", "X ./. 1", "C D/| X 3", "--/| {". ".repeat(53)}|")
+  expect recovered(text) fails NoRecord { .. }
+}
