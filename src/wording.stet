@@ -16,7 +16,7 @@ pub fn fault(turn: Turn, number: Int, size: BoardSize) -> Text? {
     :unknown_move(other) => "{move} refers to move {other}, whose point isn't known"
     :unknown_mark(symbol) => "{move} is at \"{Char(symbol)}\", which doesn't mark exactly one point"
     :conflicting => "{move} is given in more than one place"
-    :missing(from) => "{moves(from, number)} {if from == number { "is" } else { "are" }} missing"
+    :missing(from) => "Neither the grid nor a footnote gives {moves(from, number)}"
   }
 }
 
