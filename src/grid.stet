@@ -63,17 +63,24 @@ pub fn is_grid_line(line: Str) -> Bool {
   if is_border(line) or first_lettered_column(words) is not none { return true }
   if is_packed_row(line) { return true }
 
-  plain = words.count(word => word is "." | "X" | "O" | "|")
-  strange = words.count(word => word != "|" and parse_number(word) is none and not is_symbol(word))
-  strange == 0 or plain > strange
+  numbers = words.count(word => parse_number(word) is not none)
+  strange = words.size - numbers - words.count(word => word == "|" or is_symbol(word))
+  points = words.count(word => word == "|" or is_common_point(word))
+
+  // Footnotes are mostly numbers too, so those only count in a line with no prose.
+  evidence = if words.any(word => is_prose(word)) { points } else { points + numbers }
+  strange == 0 or evidence > strange
+}
+
+fn is_common_point(word: Str) -> Bool { word is "." | "+" | "X" | "O" }
+
+fn is_prose(word: Str) -> Bool {
+  word.has('=') or word.bytes.count(byte => byte.is_letter() and byte is not 'X' | 'O') >= 2
 }
 
 // Tells a picture from other runs of such lines, like a table of numbers.
-pub fn is_grid(lines: [Str]) -> Bool {
-  lines.size >= 2
-    and lines.any(
-      line => is_packed_row(line) or words_of(line).any(word => word is "." | "X" | "O")
-    )
+pub fn has_points(lines: [Str]) -> Bool {
+  lines.any(line => is_packed_row(line) or words_of(line).any(word => is_common_point(word)))
 }
 
 // A row with no spaces can't be read, since 12 might be one move or two.

@@ -65,7 +65,7 @@ fn parse_name(kind_word: Str, label: Str) -> (Kind, Text)? {
     else => return none
   }
 
-  is_label = label[0].is_digit() or (label.size == 1 and label[0].is_letter())
+  is_label = label[0].is_digit() or (label.cut('#').0.size == 1 and label[0].is_letter())
   if is_label { (kind, "{kind.title} {label.upper_ascii()}") } else { none }
 }
 

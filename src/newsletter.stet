@@ -27,18 +27,28 @@ pub fn read(text: Str) -> List<Item> {
 }
 
 fn find_blocks(lines: [Str]) -> List<Block> {
-  var blocks = List<Block>(), at = 0
+  var blocks = List<Block>(), name_counts = Map<Text, Int>(), grid_end = 0
   for run in lines.chunks_by(line => grid.is_grid_line(line)) {
-    if grid.is_grid_line(run[0]) and grid.is_grid(run) {
-      (found, start) = heading_above(lines[..at], blocks.last()?.grid_end else 0)
-        else (heading.untitled(blocks.size + 1), at)
-      blocks.push(Block { heading: found, start, grid_start: at, grid_end: at + run.size })
-    }
+    grid_start = grid_end
+    grid_end += run.size
+    if run.size < 2 or not grid.is_grid_line(run[0]) { continue }
 
-    at += run.size
+    found = heading_above(lines[..grid_start], blocks.last()?.grid_end else 0)
+    if found is none and not grid.has_points(run) { continue }
+
+    (title, start) = found else (heading.untitled(blocks.size + 1), grid_start)
+    name = unique_name(title.name, edit name_counts)
+    blocks.push(Block { heading: Heading { ..title, name }, start, grid_start, grid_end })
   }
 
   blocks
+}
+
+// A second "Diagram 1" becomes "Diagram 1#2", so that the editor can choose between them.
+fn unique_name(name: Str, edit counts: Map<Text, Int>) -> Text {
+  edit count = counts.get_or_insert(name, 0)
+  count += 1
+  if count == 1 { "{name}" } else { "{name}#{count}" }
 }
 
 // Looks in the last paragraph, no further back than `from`. A heading may wrap onto more lines.

@@ -27,3 +27,12 @@ test "a grid with no spaces is reported, and not taken for prose" {
 test "text from a word processor is read" {
   expect outline("\u{feff}Figure 1\r/.\u{a0}1\r/.\t2\r/") == ["1 Figure 1: 2 moves"]
 }
+
+test "a grid that's all numbers is a diagram if it has a heading" {
+  expect outline("Figure 1/1 2/3 4//1 2/3 4") == ["1 Figure 1: 4 moves"]
+}
+
+test "diagrams with the same name are told apart" {
+  expect outline("Dia. 1/--/1 ./Dia. 1/--/1 .")
+    == ["1 Diagram 1: 1 moves", "4 Diagram 1#2: 1 moves"]
+}
