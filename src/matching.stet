@@ -47,6 +47,19 @@ pub fn best_fits(
   positions: [Position],
   origins: [Point],
 ) -> List<Fit> {
+  claim every fit in result { record.matches(diagram.grid.clues, fit) }
+
+  // A match is left out only in favor of a plainer one, and never in favor of an equal.
+  claim every fit: Fit {
+    if positions.has(fit.position)
+        and origins.has(fit.origin)
+        and record.matches(diagram.grid.clues, fit) {
+      result.has(fit) or any other in result {
+        oddness(record, diagram, other) < oddness(record, diagram, fit)
+      }
+    }
+  }
+
   fits = stone_matches(record, diagram.grid.clues, positions, origins)
   best = fits.min_by(fit => oddness(record, diagram, fit)) else return []
   least = oddness(record, diagram, best)
@@ -59,6 +72,11 @@ fn stone_matches(
   positions: [Position],
   origins: [Point],
 ) -> List<Fit> {
+  claim every fit: Fit {
+    result.has(fit)
+      == (positions.has(fit.position) and origins.has(fit.origin) and record.matches(clues, fit))
+  }
+
   var fits = List<Fit>()
   for position in positions {
     board = record.board_at(position)

@@ -1,6 +1,7 @@
 // The branching game record, and how a diagram's moves are replayed into it.
 import ./board { Board, Color, Illegal, Point }
 import ./diagram { Diagram, Place }
+import ./grid { Clue }
 
 // Why a move can't be played.
 pub type Fault =
@@ -40,7 +41,16 @@ pub fn Record.new(take board: Board, diagram: Diagram, origin: Point) -> Record 
   record
 }
 
+// Every unnumbered stone is on the board at the fit, and every point that's drawn empty is empty.
+pub spec fn Record.matches(self, clues: [Clue], fit: Fit) -> Bool {
+  every clue in clues {
+    @board_at(fit.position).stone(clue.point.plus(fit.origin)) == clue.stone
+  }
+}
+
 pub fn Record.attach(edit self, diagram: Diagram, fit: Fit) {
+  proved require @matches(diagram.grid.clues, fit)
+
   @add_branch(diagram, fit.position, fit.origin)
 }
 

@@ -65,6 +65,13 @@ fn start_record(item: Item, size: BoardSize) -> Record {
 }
 
 fn add_diagram(edit record: Record, diagram: Diagram) -> Outcome {
+  spec before = old record
+  spec places = placement.origins(diagram.grid.frame, before.opening().size)
+  spec found = matching.best_fits(before, diagram, matching.candidates(before, diagram), places)
+  claim (result is :attached(_)) == (found.size == 1)
+  claim if found.size > 1 { result is :several_fits(listed) and listed == found }
+  claim result is :attached(_) or identical(record, old record)
+
   origins = placement.origins(diagram.grid.frame, record.opening().size)
   if origins.is_empty() { return :off_board }
 
