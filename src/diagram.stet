@@ -79,10 +79,33 @@ fn footnote_move(footnote: Footnote, shift: Int) -> Move {
   Move { number: footnote.number + shift, place: :footnote(target) }
 }
 
+spec fn accounts_for(moves: [Move], given: Move) -> Bool {
+  any move in moves {
+    move.number == given.number and (move.place == given.place or move.place is :conflicting)
+  }
+}
+
+spec fn is_rising(moves: [Move]) -> Bool {
+  every index in 1..moves.size { moves[index - 1].number < moves[index].number }
+}
+
 // Sorts the moves, and accounts for every number from `first` to `last` exactly once.
 fn in_order(given: [Move], first: Int, last: Int) -> List<Move> {
+  proved require every move in given { move.number >= first }
+  claim is_rising(result) and every move in given { accounts_for(result, move) }
+
+  sorted = given.sorted_by(move => move.number)
   var moves = List<Move>(), next = first
-  for move in given.sorted_by(each => each.number) {
+  for index, move in sorted {
+    invariant is_rising(moves) and every done in 0..index { accounts_for(moves, sorted[done]) }
+    invariant if index == 0 {
+      moves.is_empty() and next == first
+    } else {
+      next == sorted[index - 1].number + 1
+        and moves.size > 0
+        and moves[moves.size - 1].number == next - 1
+    }
+
     if move.number < next {
       edit earlier = moves[moves.size - 1]
       if earlier.place != move.place { earlier.place = :conflicting }

@@ -32,6 +32,28 @@ pub data Branch { diagram: Diagram, parent: Position?, path: List<Size> }
 pub fn Branch.end(self) -> Size { @path[@path.size - 1] }
 
 pub type Record { pub readonly nodes: List<Node>, pub readonly branches: List<Branch> }
+  claim is_tree(@nodes)
+  claim every branch in @branches {
+    branch.path.size == branch.diagram.moves.size + 1 and is_line(@nodes, branch.path)
+  }
+
+spec fn is_tree(nodes: [Node]) -> Bool {
+  nodes.size > 0 and every id, node in nodes {
+    every child in node.children { id < child < nodes.size and nodes[child].parent == id }
+  }
+}
+
+// Each node is a child of the one before. In a tree, no node can then come twice.
+spec fn is_line(nodes: [Node], path: [Size]) -> Bool {
+  (every node in path { node < nodes.size })
+    and every index in 1..path.size { nodes[path[index - 1]].children.has(path[index]) }
+}
+
+spec fn keeps_children(before: [Node], after: [Node]) -> Bool {
+  after.size >= before.size and every id, node in before {
+    every child in node.children { after[id].children.has(child) }
+  }
+}
 
 // The first diagram's unnumbered stones are the opening position.
 pub fn Record.new(take board: Board, diagram: Diagram, origin: Point) -> Record {
@@ -50,6 +72,7 @@ pub spec fn Record.matches(self, clues: [Clue], fit: Fit) -> Bool {
 
 pub fn Record.attach(edit self, diagram: Diagram, fit: Fit) {
   proved require @matches(diagram.grid.clues, fit)
+  claim @branches.last() is some(branch) and branch.path[0] == (old self).node_at(fit.position)
 
   @add_branch(diagram, fit.position, fit.origin)
 }
@@ -175,8 +198,15 @@ fn Record.earlier_point(self, from: Position?, number: Int) -> Point? {
 
 // Returns the path of the turns from `start`.
 fn replay(edit nodes: List<Node>, start: Size, turns: [Turn]) -> List<Size> {
+  proved require is_tree(nodes) and start < nodes.size
+  claim is_tree(nodes) and keeps_children(old nodes, nodes)
+  claim result.size == turns.size + 1 and result[0] == start and is_line(nodes, result)
+
   var path: List<Size> = [start]
   for index, turn in turns {
+    invariant is_tree(nodes) and keeps_children(old nodes, nodes)
+    invariant path.size == index + 1 and path[0] == start and is_line(nodes, path)
+
     path.push(add_node(edit nodes, judged(nodes, path[index], turn)))
   }
 
@@ -185,6 +215,9 @@ fn replay(edit nodes: List<Node>, start: Size, turns: [Turn]) -> List<Size> {
 
 // Applies the rules to a turn. One that breaks them leaves the board as it was.
 fn judged(nodes: [Node], parent: Size, turn: Turn) -> Node {
+  claim result.parent == parent
+  claim result.turn?.action is some(:play(_)) or result.board == nodes[parent].board
+
   before = nodes[parent].board
   :play(point) = turn.action else return Node { parent, turn, board: before }
   board = before.after_move(turn.color, point, nodes[nodes[parent].parent].board) catch reason {
@@ -197,6 +230,10 @@ fn judged(nodes: [Node], parent: Size, turn: Turn) -> Node {
 
 // A move that an earlier diagram has already shown keeps its one node.
 fn add_node(edit nodes: List<Node>, take node: Node) -> Size {
+  proved require is_tree(nodes) and node.parent < nodes.size and node.children.is_empty()
+  claim is_tree(nodes) and keeps_children(old nodes, nodes)
+  claim nodes[(old node).parent].children.has(result) and nodes[result].turn == (old node).turn
+
   parent = node.parent
   if nodes[parent].children.first_where(child => nodes[child].turn == node.turn) is some(twin) {
     return twin
