@@ -1,0 +1,24 @@
+#!/bin/sh
+# A game of 300 moves in 30 figures, with 1,000 variations: far more than a newsletter would print.
+set -eu
+
+# Black fills the board from the top and White from the bottom. Variations use the middle row.
+awk '
+function draw(heading, played, last, column,    point, move, cell) {
+  print heading
+  for (point = 0; point < 361; point++) {
+    move = point < 180 ? 2 * point + 1 : 2 * (361 - point)
+    cell = move <= played ? (move % 2 ? "X" : "O") : move <= last ? move : "."
+    if (column && point >= 170 + column && point < 180 + column) cell = point - 169 - column
+    printf "%4s%s", cell, point % 19 == 18 ? "\n" : ""
+  }
+}
+BEGIN {
+  for (n = 0; n < 30; n++) draw("Figure " (n + 1), 10 * n, 10 * n + 10, 0)
+  for (n = 0; n < 1000; n++) draw("Diagram " (n + 1), n % 300, 0, 1 + int(n / 300))
+}' > in
+
+"$PROGRAM" in > out 2> report
+test "$(grep -c ': main line' report)" = 30
+test "$(grep -c ': variation' report)" = 1000
+test "$(grep -c ';[BW]\[' out)" = 10300
