@@ -34,9 +34,10 @@ fn may_follow(record: Record, diagram: Diagram, position: Position) -> Bool {
     some(:after_diagram(name)) =>
       name == earlier.heading.name and position.played == earlier.moves.size
 
-    // Any diagram may count afresh from 1, and until there's a move, no number is known.
-    none =>
-      diagram.first_number == number + 1 or diagram.first_number == 1 or record.nodes.size == 1
+    // Any diagram may count afresh from 1, and an opening position with no moves has no number.
+    none => diagram.first_number == number + 1
+      or diagram.first_number == 1
+      or (position.branch == 0 and earlier.moves.is_empty())
   }
 }
 

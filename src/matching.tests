@@ -42,7 +42,10 @@ test "a position that two diagrams share is one fit" {
 }
 
 test "a position with no moves can be continued from any number" {
-  expect fits_after(record_of("X ./O ."), "X 51/O .") == [0]
+  var record = record_of("X ./O .")
+  expect fits_after(record, "X 51/O .") == [0]
+  record.attach(sample("X ./O 1"), after(0, 0))
+  expect fits_after(record, "X 51/O .") == [0]
 }
 
 test "a diagram with no edges is placed by its stones" {

@@ -95,15 +95,17 @@ pub fn Record.number_at(self, position: Position) -> Int {
   }
 }
 
-// Returns none at the root, until somebody has moved.
+// Returns none at the root, if the first diagram has no moves.
 pub fn Record.next_player(self, node: Size) -> Color? {
   if @nodes[node].turn is some(turn) { return turn.color.opponent() }
-  @nodes[try @nodes[node].children.first()].turn?.color
+  @nodes[try (try @branches.first()).path.get(1)].turn?.color
 }
 
 fn Record.add_branch(edit self, diagram: Diagram, parent: Position?, origin: Point) {
   start = if parent is some(position) { @node_at(position) } else { root }
-  first_player = diagram.heading.first_player else @next_player(start) else opening_player(diagram)
+  first_player = diagram.heading.first_player
+    else @next_player(start)
+    else opening_player(@opening(), diagram.first_number)
   actions = @intended_actions(diagram, parent, origin)
   turns = List.filled_by(actions.size, index => {
     is_first_player = (diagram.moves[index].number - diagram.first_number) % 2 == 0
@@ -116,10 +118,10 @@ fn Record.add_branch(edit self, diagram: Diagram, parent: Position?, origin: Poi
 }
 
 // Black has the odd numbers, unless the game opens on handicap stones.
-fn opening_player(diagram: Diagram) -> Color {
-  stones = diagram.grid.clues.filter_map(clue => clue.stone)
-  is_handicap = diagram.first_number == 1 and stones.size >= 2 and not stones.has(:white)
-  if is_handicap or diagram.first_number % 2 == 0 { :white } else { :black }
+fn opening_player(board: Board, first_number: Int) -> Color {
+  stones = board.points().filter_map(point => board.stone(point))
+  is_handicap = first_number == 1 and stones.size >= 2 and not stones.has(:white)
+  if is_handicap or first_number % 2 == 0 { :white } else { :black }
 }
 
 // Works out where on the board each move is meant to go, before the rules are applied.

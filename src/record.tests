@@ -56,3 +56,9 @@ test "diagrams that overlap share their moves" {
   record.attach(sample("X 2/3 ."), after(0, 1))
   expect record.branches.map(branch => branch.path) == [[0, 1, 2], [1, 2, 3]]
 }
+
+test "a handicap counts even if the next diagram crops it out" {
+  var record = record_of("X . X/. . .")
+  record.attach(sample("X ./. 1"), after(0, 0))
+  expect last_turns(record) == ["white B4"]
+}
