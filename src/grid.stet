@@ -125,7 +125,9 @@ pub fn parse(lines: [Str]) -> Grid {
     end -= 1
   }
 
-  if start == end { fail Unreadable { line: 0, reason: "the grid has no rows" } }
+  if start == end {
+    fail Unreadable { line: 0, reason: "no rows of points follow the heading" }
+  }
 
   var rows = List<Row>()
   for line in start..end { rows.push(Row { line, words: words_of(lines[line]) }) }

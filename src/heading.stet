@@ -42,6 +42,11 @@ pub fn parse(text: Str) -> Heading? {
   heading
 }
 
+// Tells a heading from prose that opens with a name, as in "Figure 2 shows the ko".
+pub fn is_plainly_heading(line: Str) -> Bool {
+  parse(line) is not none and clauses_of(line)[0] is [_, _] | [_, _, "-", ..]
+}
+
 const clause_ends = ascii_set(":;,.()")
 
 // Splits text into clauses, each a list of lower-case words.

@@ -16,18 +16,19 @@ data Block { heading: Heading, start: Size, grid_start: Size, grid_end: Size }
 pub fn read(text: Str) -> List<Item> {
   plain = text.trim_prefix("\u{feff}").replace("\u{a0}", " ")
   lines = plain.lines()
-  blocks = find_blocks(lines)
-  var items = List<Item>()
+  blocks = with_stray_headings(find_blocks(lines), lines)
+  var items = List<Item>(), name_counts = Map<Text, Int>()
   for index, block in blocks {
+    title = Heading { ..block.heading, name: unique_name(block.heading.name, edit name_counts) }
     end = blocks.get(index + 1)?.start else lines.size
-    items.push(read_block(block, lines[..end]))
+    items.push(read_block(Block { ..block, heading: title }, lines[..end]))
   }
 
   items
 }
 
 fn find_blocks(lines: [Str]) -> List<Block> {
-  var blocks = List<Block>(), name_counts = Map<Text, Int>(), grid_end = 0
+  var blocks = List<Block>(), grid_end = 0
   for run in lines.chunks_by(line => grid.is_grid_line(line)) {
     grid_start = grid_end
     grid_end += run.size
@@ -37,11 +38,27 @@ fn find_blocks(lines: [Str]) -> List<Block> {
     if found is none and not grid.has_points(run) { continue }
 
     (title, start) = found else (heading.untitled(blocks.size + 1), grid_start)
-    name = unique_name(title.name, edit name_counts)
-    blocks.push(Block { heading: Heading { ..title, name }, start, grid_start, grid_end })
+    blocks.push(Block { heading: title, start, grid_start, grid_end })
   }
 
   blocks
+}
+
+// A heading with no grid gets an empty block, so that a picture that wasn't recognized is reported.
+fn with_stray_headings(blocks: [Block], lines: [Str]) -> List<Block> {
+  claimed = Set.of(blocks.map(block => block.start))
+  var all = copy blocks
+  for start, line in lines {
+    opens_paragraph = start == 0 or lines[start - 1].is_blank()
+    if claimed.has(start) or not opens_paragraph or not heading.is_plainly_heading(line) {
+      continue
+    }
+
+    title = heading.parse(line) else panic("it's plainly a heading")
+    all.push(Block { heading: title, start, grid_start: start, grid_end: start })
+  }
+
+  all.sorted_by(block => block.start)
 }
 
 // A second "Diagram 1" becomes "Diagram 1#2", so that the editor can choose between them.

@@ -36,3 +36,8 @@ test "diagrams with the same name are told apart" {
   expect outline("Dia. 1/--/1 ./Dia. 1/--/1 .")
     == ["1 Diagram 1: 1 moves", "4 Diagram 1#2: 1 moves"]
 }
+
+test "a heading with no grid is reported, but prose that names a diagram isn't" {
+  expect outline("Fig. 1/--/1 .//Figure 1 shows it.//Fig. 2: Ko/● ○ 3/· · ·/4 at 1")
+    == ["1 Figure 1: 1 moves", "7 Figure 2: no rows of points follow the heading"]
+}
