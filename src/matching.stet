@@ -114,27 +114,34 @@ pub fn nearest(
   positions: [Position],
   origins: [Point],
 ) -> NearMiss? {
-  var best: NearMiss? = none
+  var best: Fit? = none, fewest = clues.size + 1
   for _, position in reverse positions {
     board = record.board_at(position)
     for origin in origins {
-      wrong = wrong_clues(clues, board, origin, best?.wrong.size) else continue
-      best = NearMiss { fit: Fit { position, origin }, wrong }
+      count = count_wrong(clues, board, origin, fewest)
+      if count < fewest {
+        best = Fit { position, origin }
+        fewest = count
+      }
     }
   }
 
-  best
+  fit = try best
+  NearMiss {
+    fit,
+    wrong: clues.filter(clue => not holds(clue, record.board_at(fit.position), fit.origin)),
+  }
 }
 
-// Gives up once it has found `too_many`.
-fn wrong_clues(clues: [Clue], board: Board, origin: Point, too_many: Int?) -> List<Clue>? {
-  var wrong = List<Clue>()
+// Stops counting at `limit`.
+fn count_wrong(clues: [Clue], board: Board, origin: Point, limit: Int) -> Int {
+  var count = 0
   for clue in clues {
-    if not holds(clue, board, origin) { wrong.push(clue) }
-    if too_many is some(limit) and wrong.size >= limit { return none }
+    if count == limit { break }
+    if not holds(clue, board, origin) { count += 1 }
   }
 
-  wrong
+  count
 }
 
 // Returns the fits that there would be if the diagram's numbers and the editor's choice were
