@@ -13,3 +13,19 @@
 4. A move removes the opposing groups that it leaves with no empty point, and no other stones.
 5. An impossible move is listed, and never played.
 6. A side variation is never passed off as the game.
+
+## Other rules
+- A diagram continues only a position from a diagram above it, and is never rotated or mirrored.
+- A diagram that starts at 1 may follow any position. One that starts at N has to follow a move numbered N - 1, unless its heading chooses a position, or it follows an opening diagram with no moves.
+- A fit that puts a number over a stone counts only if no other fit avoids that. After that, the same goes for one where a player moves twice running.
+- An edge that isn't drawn may still be there. What the first diagram crops out is taken to be empty.
+- In the first diagram Black has the odd numbers, unless move 1 follows two or more black stones and no white ones, which is a handicap. A color in a footnote is ignored, and "elsewhere" is recorded as a pass.
+- Only the immediate recapture of a ko is forbidden, and not longer cycles.
+- Diagrams that overlap share their moves in the record.
+- The main line is a chain of diagrams, each going on from the last move of the one before. A Variation is never part of it, nor is a Diagram after a Figure, nor anything but a Figure that counts afresh from 1.
+- Where the chain forks, a Figure wins, then the diagram with the longest chain after it, and then the one printed first. A diagram that lost only by that last test is reported, and so is a Figure off the main line.
+- If a variation starts from the game's last move, the main line ends with a comment, so that a viewer doesn't run on into it.
+- A grid with no heading is named by its place among the diagrams, as "Grid 3", and a second "Diagram 1" is "Diagram 1#2". A heading can choose by those names.
+- A diagram that can't be read, or a heading with no grid, is reported and left out. If it's the first, there's no record.
+- Commentary that looks like a footnote for the move after a diagram's last is reported, unless the heading has a range.
+- A board is square, with at most 52 lines, which is SGF's limit.
