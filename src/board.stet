@@ -143,15 +143,7 @@ fn Board.remove(edit self, stones: Set<Point>) {
     @stone(point) == if stones.has(point) { none } else { (old self).stone(point) }
   }
 
-  for stone in stones {
-    invariant @size == old @size
-    invariant every point: Point {
-      @stone(point)
-        == if stones.has(point) and not _rest.has(point) { none } else { (old self).stone(point) }
-    }
-
-    @set(stone, none)
-  }
+  for stone in stones { @set(stone, none) }
 }
 
 // Returns the board after a move and its captures. `previous` is the board as it was one move ago,

@@ -206,7 +206,6 @@ fn replay(edit nodes: List<Node>, start: Size, turns: [Turn]) -> List<Size> {
 
   var path: List<Size> = [start]
   for index, turn in turns {
-    invariant is_tree(nodes) and keeps_children(old nodes, nodes)
     invariant path.size == index + 1 and path[0] == start and is_line(nodes, path)
 
     path.push(add_node(edit nodes, judged(nodes, path[index], turn)))
