@@ -66,4 +66,4 @@ Proved, of diagrams once they've been read:
 - Putting a diagram's moves in order loses no number and repeats none, and its branch is an unbroken line with one node for each entry in that order.
 - A move removes only opposing stones, in whole groups that have no liberty. A move that's refused changes nothing.
 
-Only tested: reading the text, which positions and places are tried and which reading is plainer, each move's color and point, that every surrounded group is captured, suicide and ko, the choice of main line, and the text of the SGF and the report. The tests include a slow model of capture, and random games that are printed as cropped diagrams and recovered.
+Only tested: reading the text, which positions and places are tried, how a grid's points map to the board's, which reading is plainer, each move's color and point, that every surrounded group is captured, suicide and ko, the choice of main line, and the text of the SGF and the report. The tests include a slow model of capture, and random games that are printed as cropped diagrams and recovered.
