@@ -11,7 +11,7 @@ Standard output gets one branching record in SGF, the usual format for Go progra
     Diagram 1 (line 20): variation, moves 1-3, after move 10 of Figure 1
     Figure 2 (line 29): main line, moves 13-18, after move 12 of Figure 1
 
-With no file, it reads standard input. If no diagram shows the board's size, it's 19, or what `--size N` says. The exit code is 0 if all is well, 1 if the report lists problems (marked `!`), 2 if there's no record, and 3 if it couldn't be written.
+The text has to be UTF-8. With no file, it reads standard input. If no diagram shows the board's size, it's 19, or what `--size N` says. The exit code is 0 if all is well, 1 if the report lists problems (marked `!`), 2 if there's no record, and 3 if it couldn't be written.
 
 ## Diagrams
 

@@ -1,5 +1,4 @@
 // The command. It writes the record to standard output, and the editor's report to standard error.
-import charset
 import cli
 import io
 import system
@@ -35,7 +34,7 @@ fn main() -> u8 {
     return stop(:no_record, "{e}")
   }
 
-  (text, _) = charset.decode_text_file(input) else return stop(:no_record, "the input isn't text")
+  text = input.utf8() else return stop(:no_record, "the input isn't UTF-8 text")
   items = newsletter.read(text)
   recovered = recovery.recover(items, options.size) catch e { return stop(:no_record, e.reason) }
 

@@ -34,6 +34,10 @@ echo '6 at 1' >> in
 expect_exit 1 "$PROGRAM" < in
 expect_text err 'White 6 at B19 is on an occupied point'
 
+printf 'caf\351\n' >> in
+expect_exit 2 "$PROGRAM" in
+expect_text err "isn't UTF-8"
+
 expect_exit 2 "$PROGRAM" missing
 expect_text err 'no such file or folder'
 
