@@ -65,6 +65,51 @@ test "a reader that goes away ends the tool with 141" with scenarios {
   })
 }
 
+// Runs the command on lines that are separated by slashes.
+fn run_on(text: Str) -> CommandResult { run_command("", input: text.replace("/", "\n")) }
+
+// The whole output for a game on the usual board, with nodes that are separated by slashes.
+fn game(nodes: Str) -> Text {
+  "(;FF[4]GM[1]CA[UTF-8]SZ[19]\n;{nodes.replace("/", "\n;")})\n"
+}
+
+const four_moves = "+----------/| . . . . ./| . . 1 4 ./| . 3 2 a ./| . . b . ."
+
+test "a move that's suggested under a figure isn't played" with scenarios {
+  with_tool(() => {
+    run = run_on("Figure 1 (1-4)/{four_moves}//White should have played 4 at a; Black 5 at b./")
+    expect run.stdout == game("B[cb]C[Figure 1 (1-4)]/W[cc]/B[bc]/W[db]")
+    expect run.exit_code == 0
+  })
+}
+
+test "a move that's suggested in a heading is reported, and isn't played" with scenarios {
+  with_tool(() => {
+    run = run_on("Figure 1/If White 4 at a, Black 5 at b./{four_moves}/")
+    expect run.stdout == game("B[cb]C[Figure 1 If White 4 at a, Black 5 at b.]/W[cc]/B[bc]/W[db]")
+    expect run.exit_code == 1
+    expect run.stderr.contains(`! "If White 4 at a, Black 5 at b" wasn't read as a footnote.`)
+  })
+}
+
+test "a remark about a figure's own move loses neither it nor the next figure" with scenarios {
+  with_tool(() => {
+    sequel = "Figure 2 (5-6)/+----------/| . . . . ./| . . X O ./| . X O 6 ./| . . 5 . ./"
+    run = run_on("Figure 1 (1-4)/If White 2 at a, Black 3 at b./{four_moves}//{sequel}")
+    first = "B[cb]C[Figure 1 (1-4) If White 2 at a, Black 3 at b.]/W[cc]/B[bc]/W[db]"
+    expect run.stdout == game("{first}/B[cd]C[Figure 2 (5-6)]/W[dc]")
+    expect run.exit_code == 0
+  })
+}
+
+test "a footnote on the line under a heading is played" with scenarios {
+  with_tool(() => {
+    run = run_on("Figure 1/5 at 2/+--------/| 2 1 . ./| 3 4 . ./6 at C19; 7 at C18/")
+    expect run.stdout == game("B[ba]C[Figure 1 5 at 2]/W[aa]/B[ab]/W[bb]/B[aa]/W[ca]/B[cb]")
+    expect run.exit_code == 0
+  })
+}
+
 const misprints: List<Text> = [
   "",
   "\n",
