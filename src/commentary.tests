@@ -1,0 +1,55 @@
+// Surrounds a figure with random commentary, and checks that its moves stay as they were.
+import random { Rng }
+import ./samples { sample }
+
+const grid = "1 2 a/3 4 b"
+
+fn pick(edit rng: Rng, choices: [Str]) -> Text { "{choices[rng.below(choices.size)]}" }
+
+// Words that would be a footnote by themselves.
+fn suggestion(edit rng: Rng) -> Text {
+  player = pick(edit rng, ["Black ", "White ", "B", "Move "])
+  "{player}{1 + rng.below(8)} {pick(edit rng, ["at a", "at 2", "at C3", "left of 4", "passes"])}"
+}
+
+// One sentence, with prose somewhere among its suggestions. It may wrap at any space but a "~".
+fn remark(edit rng: Rng) -> Text {
+  var clauses = List.filled_by(1 + rng.below(3), _ => suggestion(edit rng))
+  at = rng.below(clauses.size)
+  clauses[at] = if rng.chance(0.5) {
+    opening = pick(edit rng, ["If", "Better:", "After White~4,", "As in~Dia.~2,", "Play, e.g."])
+    "{opening} {clauses[at]}"
+  } else {
+    "{clauses[at]} would be better"
+  }
+
+  var sentence = copy clauses[0]
+  for clause in clauses[1..] { sentence.add(pick(edit rng, [", ", "; ", " and "]) + clause) }
+
+  var wrapped = ""
+  for word in sentence.words() { wrapped.add(word + pick(edit rng, [" ", " ", "/"])) }
+  wrapped[..wrapped.size - 1].replace("~", " ") + pick(edit rng, [".", "!", "?"])
+}
+
+test "commentary never adds a move to a figure, or takes one away" (seed: u64) {
+  var rng = random.new(seed)
+  plain = sample("Figure 1/{grid}/5, 7 at 2/6 at a").moves
+  expect plain.size == 7
+
+  for _ in 0..20 {
+    name = pick(edit rng, ["Figure 1", "Fig. 1 (1-7)", "Figure 1 - Black first"])
+    notes = pick(edit rng, ["5, 7 at 2; 6 at a", "5 and 7 at 2,/6 at a", "6 at a/7, 5 at 2"])
+    prose = remark(edit rng)
+    for text in [
+      "{name}/{grid}/{notes}//{prose}",
+      "{name}/{grid}/{notes}/{prose}",
+      "{name}/{grid}//{prose} {notes}",
+      "{name}/{prose}/{grid}/{notes}",
+      "{name} ({notes}): {prose}/{grid}",
+      "{name}/{notes}. {prose}/{grid}",
+      "{name}: {prose}/{notes}/{grid}",
+    ] {
+      expect (text, sample(text).moves) == (text, plain)
+    }
+  }
+}
