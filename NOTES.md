@@ -5,6 +5,8 @@
 - **Must empty points match too?** SPEC.md speaks only of unnumbered stones. Here a point that's drawn empty has to be empty, or else nearly every later position would fit as well.
 - **Is a diagram that fits several positions recorded?** Here it's left out until the editor chooses, so the record holds no guesses.
 - **Is an impossible move played?** Here it keeps its place in its branch as a comment, and the board stays as it was.
+- **Is a footnote in brackets played when commentary surrounds it?** In a heading it is, so "If White 4 at a (5 at b), she lives" plays a move 5. Under a grid it isn't.
+- **Is "After White 4, Black 5 at b" in a heading a footnote?** Here it's commentary, though "after White 4" does choose a position. After "after move 4", a footnote counts.
 
 ## Rules that must always hold
 1. A diagram is never attached to a position that differs from its unnumbered stones.
@@ -13,6 +15,7 @@
 4. A move removes the opposing groups that it leaves with no empty point, and no other stones.
 5. An impossible move is listed, and never played.
 6. A side variation is never passed off as the game.
+7. A sentence of commentary never adds a move to the record, or takes one away.
 
 ## Other rules
 - A diagram continues only a position from a diagram above it, and is never rotated or mirrored.
@@ -27,5 +30,8 @@
 - If a variation starts from the game's last move, the main line ends with a comment, so that a viewer doesn't run on into it.
 - A grid with no heading is named by its place among the diagrams, as "Grid 3", and a second "Diagram 1" is "Diagram 1#2". A heading can choose by those names.
 - A diagram that can't be read, or a heading with no grid, is reported and left out. If it's the first, there's no record.
-- Commentary that looks like a footnote for the move after a diagram's last is reported, unless the heading has a range.
+- Commentary that looks like a footnote for the move after a diagram's last is reported, in the heading or under the grid, unless the heading has a range.
+- A sentence ends at ".", "!", "?" or a blank line, but not at a stop that a comma or a semicolon follows, or at Fig., Dia., Diag., Var., e.g., i.e. or cf.
+- Under a grid, a line of footnotes ends its sentence too, unless it breaks off (as at a comma, a semicolon, "and" or "Black") or the next line begins with a small letter. In a heading, no line break ends a sentence.
+- In a heading's sentence of footnotes, a line break sets a clause apart as punctuation does. Brackets that footnotes fill may be round or square.
 - A board is square, with at most 52 lines, which is SGF's limit.

@@ -36,7 +36,7 @@ A diagram is a grid, with an optional heading above it and footnotes below. Diag
 
 A cropped grid is placed by its edges, by column letters (with no I) and row numbers, or else by its stones. The first diagram's unnumbered stones are the opening position, so it needs edges or coordinates unless it's the whole board.
 
-**A footnote** is a sentence or a line of its own, such as `7 at 1`, `8, 14 at 2`, `9 at a`, `9 at C3`, `9 left of 4` (or right of, above, below) or `9 passes`. It may name a move from an earlier diagram of its branch.
+**A footnote** is a sentence or a line of its own, such as `7 at 1`, `8, 14 at 2`, `9 at a`, `9 at C3`, `9 left of 4` (or right of, above, below) or `9 passes`. It may name a move from an earlier diagram of its branch. A sentence that has any commentary gives no footnote, and neither a comma nor a semicolon ends a sentence.
 
 **A heading** begins with Figure, Diagram or Variation (or Fig., Dia., Var.) and a number or a letter. Each of these clauses counts if punctuation sets it apart:
 
@@ -45,7 +45,9 @@ A cropped grid is placed by its edges, by column letters (with no I) and row num
 | `(101-150)` | The moves that it has. Its stones may count from 1, or drop their hundreds |
 | `White first`, `Black to play` | Who starts, if it's not the player whose turn it is |
 | `variation` | It isn't the game |
-| `after move 12 of Figure 1`, `after Figure 1`, `from the start` | The position that it continues. Its stones still have to match |
+| `after move 12 of Figure 1`, `after move 12`, `after Figure 1`, `from the start` | The position that it continues. Its stones still have to match |
+
+A heading may wrap onto more lines. Footnotes in it count if they fill a pair of brackets, as in `Figure 1: The ko (5 at 2)`, or if their sentence has nothing else but the name and those clauses, as with `5 at 2` on the line under `Figure 1`.
 
 ## What the editor is told
 
@@ -66,4 +68,4 @@ Proved, of diagrams once they've been read:
 - Putting a diagram's moves in order loses no number and repeats none, and its branch is an unbroken line with one node for each entry in that order.
 - A move removes only opposing stones, in whole groups that have no liberty. A move that's refused changes nothing.
 
-Only tested: reading the text, which positions and places are tried, how a grid's points map to the board's, which reading is plainer, each move's color and point, that every surrounded group is captured, suicide and ko, the choice of main line, and the text of the SGF and the report. The tests include a slow model of capture, and random games that are printed as cropped diagrams and recovered.
+Only tested: reading the text, which positions and places are tried, how a grid's points map to the board's, which reading is plainer, each move's color and point, that every surrounded group is captured, suicide and ko, the choice of main line, and the text of the SGF and the report. The tests include a slow model of capture, random games that are printed as cropped diagrams and recovered, and random commentary around a figure.

@@ -28,7 +28,7 @@ pub data Diagram {
 }
 
 pub fn Diagram.new(heading: Heading, grid: Grid, notes: Notes) -> Diagram {
-  given = given_moves(grid, heading.footnotes + notes.footnotes, heading.range)
+  given = given_moves(grid, heading.notes.footnotes + notes.footnotes, heading.range)
   numbers = given.map(move => move.number)
   first = heading.range?.first else numbers.min() else 1
   last = heading.range?.last else numbers.max() else 0
@@ -36,7 +36,8 @@ pub fn Diagram.new(heading: Heading, grid: Grid, notes: Notes) -> Diagram {
     fail Unreadable { line: 0, reason: "move {move.number} is outside the heading's range" }
   }
 
-  doubts = notes.mentions.filter(mention => heading.range is none and mention.number == last + 1)
+  mentions = heading.notes.mentions + notes.mentions
+  doubts = mentions.filter(mention => heading.range is none and mention.number == last + 1)
   Diagram {
     heading,
     grid,

@@ -1,4 +1,4 @@
-// Finds footnotes such as "7 at 1" among the commentary under a diagram.
+// Finds footnotes such as "7 at 1" among a diagram's commentary.
 import ./board { Point }
 import ./coordinates { Coordinate }
 import ./grid { mark_symbols, parse_number }
@@ -23,7 +23,7 @@ table Direction | x: Int | y: Int {
   right         | 1      | 0
 }
 
-const separators = ascii_set(" \t,()")
+const separators = ascii_set(" \t\n,;()")
 
 // Leaves out punctuation and words that add nothing. In "Black 7", the number gives the color.
 fn words_of(sentence: Str) -> List<Text> {
@@ -83,39 +83,95 @@ pub fn parse_sentence(sentence: Str) -> List<Footnote>? {
   if numbers.is_empty() { footnotes } else { none }
 }
 
-const sentence_ends = ascii_set(".;!?")
+// Returns none if any of the parts has commentary.
+pub fn parse_all(parts: [Str]) -> List<Footnote>? {
+  var footnotes = List<Footnote>()
+  for part in parts { footnotes.append(try parse_sentence(part)) }
+  footnotes
+}
 
+const abbreviations: List<Text> = ["fig.", "dia.", "diag.", "var.", "e.g.", "i.e.", "cf."]
+
+// The last one is what follows the last stop, and may be blank.
+pub fn sentences_of(text: Str) -> List<Str> {
+  lower = text.lower_ascii()
+  var sentences = List<Str>(), start = 0, at = 0
+  while at < text.size {
+    opens_word = at == 0 or not text[at - 1].is_letter()
+    if opens_word
+        and abbreviations.first_where(short => lower.bytes[at..].starts_with(short))
+          is some(abbreviation) {
+      at += abbreviation.size
+      continue
+    }
+
+    if text[at] is '.' | '!' | '?' and not is_comma_next(text.bytes[at + 1..]) {
+      sentences.push(text[start..at])
+      start = at + 1
+    }
+
+    at += 1
+  }
+
+  sentences.push(text[start..])
+  sentences
+}
+
+// A sentence goes on after "etc.," or "(why not?);".
+fn is_comma_next(rest: [u8]) -> Bool { rest.get(rest.skip(0, ")")) is some(',' | ';') }
+
+// Reads the text under a grid.
 pub fn read(lines: [Str]) -> Notes {
   var notes = Notes {}
-
-  // Commentary that wraps just before "8 at a." doesn't make that a footnote.
-  var is_mid_sentence = false
-  for line in lines {
-    for index, sentence in line.split_in(sentence_ends).list() {
-      is_continuation = index == 0 and is_mid_sentence and not sentence.is_blank()
-      if not is_continuation and parse_sentence(sentence) is some(footnotes) {
-        notes.footnotes.extend(footnotes)
-        is_mid_sentence = false
-      } else {
-        notes.mentions.append(mentions_in(sentence))
-        is_mid_sentence = true
-      }
+  for sentence in wrapped_sentences(lines) {
+    if parse_all(sentence) is some(footnotes) {
+      notes.footnotes.extend(footnotes)
+    } else {
+      for line in sentence { notes.mentions.append(mentions_in(line)) }
     }
   }
 
   notes
 }
 
-// Finds the numbers that open the sentence, or that have a target after them.
-fn mentions_in(sentence: Str) -> List<Mention> {
-  words = words_of(sentence)
-  var mentions = List<Mention>()
-  for index, word in words {
-    number = parse_move(word) else continue
-    if index == 0 or parse_target(words[index + 1..]) is not none {
-      mentions.push(Mention { number, sentence: sentence.trim() })
+// Returns each sentence as its lines. Commentary runs on to a stop or a blank line, but footnotes
+// need no stop at the end of theirs.
+fn wrapped_sentences(lines: [Str]) -> List<List<Str>> {
+  var sentences = List<List<Str>>(), is_open = false, has_commentary = false
+  for index, line in lines {
+    for position, part in sentences_of(line) {
+      if position > 0 or not is_open {
+        sentences.push([])
+        has_commentary = false
+      }
+
+      sentences[sentences.size - 1].push(part)
+      has_commentary = has_commentary or parse_sentence(part) is none
+      is_open = not part.is_blank()
+        and (has_commentary or (lines.get(index + 1) is some(next) and runs_on(part, next)))
     }
   }
 
-  mentions
+  sentences
+}
+
+// Whether the sentence goes on after a line of footnotes, as in "5 at b / would be better".
+fn runs_on(line: Str, next: Str) -> Bool {
+  ending = line.trim().lower_ascii()
+  [",", ";", ":", "(", "and", "black", "white", "move", "moves"].any(end => ending.ends_with(end))
+    or next.trim().get(0) is some('a'..='z')
+}
+
+const breaks = ascii_set(";\n")
+
+// Finds the numbers that have a target after them, or that come where a footnote might begin.
+pub fn mentions_in(sentence: Str) -> List<Mention> {
+  var numbers = sentence.split_in(breaks).filter_map(part => parse_move(try words_of(part).first()))
+  words = words_of(sentence)
+  for index, word in words {
+    number = parse_move(word) else continue
+    if parse_target(words[index + 1..]) is not none { numbers.push_unique(number) }
+  }
+
+  numbers.map(number => Mention { number, sentence: sentence.trim().replace("\n", " ") })
 }

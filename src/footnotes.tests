@@ -36,3 +36,24 @@ test "commentary plays no moves, but its mentions are kept" {
 }
 
 expect mentioned("We meet at 8 on Fridays.").is_empty()
+
+test "a sentence with any commentary gives no footnote, however it's divided" {
+  text = each(
+    "That's slow; 8 at a.",
+    "8 at a; Black lives.",
+    "8 at a;\nBlack lives.",
+    "Black 8 at a\nwould be better.",
+    "8 at a, Black\n9 at b is better.",
+    "As in Dia. 2, 8 at a.",
+    "Answer it, e.g. 8 at a.",
+    "If she answers (why not?), 8 at a.",
+    "That's slow; 8 connects.",
+  )
+  expect found(text).is_empty()
+  expect mentioned(text).has(8)
+}
+
+test "a line of footnotes needs no stop" {
+  text = each("7 at 1\nBlack lives.", "7 at 1\n8 at a is better.", "7 at 1;\n\nblack lives")
+  expect found(text) == [(7, same_as(1))]
+}

@@ -1,6 +1,6 @@
 // Reads a diagram's heading, such as "Diagram 3 (21-25): White first, after move 20 of Figure 2".
 import ./board { Color }
-import ./footnotes { Footnote }
+import ./footnotes { Footnote, Notes }
 import ./grid { parse_number }
 
 pub table Kind | title: Str {
@@ -15,6 +15,8 @@ pub data Range { first: Int, last: Int }
 // The editor's choice of the position that a diagram continues.
 pub type Choice = start | after_move(number: Int, diagram: Text?) | after_diagram(Text)
 
+type Clause = variation | first_player(Color) | range(Range) | choice(Choice)
+
 pub data Heading {
   name: Text,
   caption: Text,
@@ -22,7 +24,7 @@ pub data Heading {
   range: Range? = none,
   first_player: Color? = none,
   choice: Choice? = none,
-  footnotes: List<Footnote> = [],
+  notes: Notes = Notes {},
 }
 
 // A grid with no heading is named by its place in the text.
@@ -31,12 +33,13 @@ pub fn untitled(ordinal: Int) -> Heading {
   Heading { name, caption: name, kind: :grid }
 }
 
-// Returns none unless the text begins with a name such as "Figure 2".
+// Returns none unless the text begins with a name such as "Figure 2". It may have several lines.
 pub fn parse(text: Str) -> Heading? {
   clauses = clauses_of(text)
   [kind_word, label, ..] = try clauses.first() else return none
   (kind, name) = try parse_name(kind_word, label)
-  var heading = Heading { name, caption: text.trim(), kind, footnotes: footnotes_in(text) }
+  var heading = Heading { name, caption: text.trim().replace("\n", " "), kind }
+  heading.add_notes(after_name(text))
   heading.add_clause(clauses[0][2..])
   for clause in clauses[1..] { heading.add_clause(clause) }
   heading
@@ -49,16 +52,13 @@ pub fn is_plainly_heading(line: Str) -> Bool {
 
 const clause_ends = ascii_set(":;,.()")
 
+fn plain_dashes(text: Str) -> Text { text.replace("–", "-").replace("—", ",") }
+
 // Splits text into clauses, each a list of lower-case words.
 fn clauses_of(text: Str) -> List<List<Text>> {
-  var plain = text.lower_ascii().replace("–", "-").replace("—", ",").replace("-", " - ")
+  var plain = plain_dashes(text).lower_ascii().replace("-", " - ")
   for short in ["fig", "dia", "diag", "var"] { plain = plain.replace("{short}.", "{short} ") }
   plain.split_in(clause_ends).map(clause => clause.words().map(word => "{word}"))
-}
-
-fn footnotes_in(text: Str) -> List<Footnote> {
-  clauses = text.split_in(clause_ends).list()
-  clauses.flat_map(clause => footnotes.parse_sentence(clause) else [])
 }
 
 fn parse_name(kind_word: Str, label: Str) -> (Kind, Text)? {
@@ -74,17 +74,26 @@ fn parse_name(kind_word: Str, label: Str) -> (Kind, Text)? {
   if is_label { (kind, "{kind.title} {label.upper_ascii()}") } else { none }
 }
 
+fn Heading.add_clause(edit self, words: [Text]) {
+  match parse_clause(words) else return {
+    :variation => @kind = :variation
+    :first_player(color) => @first_player = color
+    :range(range) => @range = range
+    :choice(choice) => @choice = choice
+  }
+}
+
 // Only a whole clause counts, so "the 3-4 point" isn't a range, and a figure of "the avalanche
 // variation" is still the game.
-fn Heading.add_clause(edit self, clause: [Text]) {
+fn parse_clause(clause: [Text]) -> Clause? {
   words = if clause is ["-", ..] { clause[1..] } else { clause }
-  if words is ["variation"] | ["a", "variation"] { @kind = :variation }
+  if words is ["variation"] | ["a", "variation"] { return :variation }
   if words is [color, "first"] | [color, "to", "play" | "move"] {
-    @first_player = Color.from_name(color) else @first_player
+    return :first_player(try Color.from_name(color))
   }
 
-  @range = parse_range(words) else @range
-  @choice = parse_choice(words) else @choice
+  if parse_range(words) is some(range) { return :range(range) }
+  :choice(try parse_choice(words))
 }
 
 fn parse_range(words: [Text]) -> Range? {
@@ -103,4 +112,86 @@ fn parse_choice(words: [Text]) -> Choice? {
       :after_move(try parse_number(number), (try parse_name(kind, label)).1)
     else => none
   }
+}
+
+const letters = ascii_set_where(byte => byte.is_letter())
+const label_bytes = ascii_set_where(byte => byte.is_letter() or byte.is_digit() or byte == '#')
+const sublabel_bytes = ascii_set("0123456789.-")  // As in "Diagram 2.1".
+const gap_bytes = ascii_set(" \t\n.:;,-")
+
+// What follows the name that the text begins with, and the punctuation after it.
+fn after_name(text: Str) -> Text {
+  plain = plain_dashes(text.trim())
+  var at = 0
+  for set in [letters, gap_bytes, label_bytes, sublabel_bytes, gap_bytes] {
+    at = plain.bytes.skip(at, set)
+  }
+
+  plain[at..]
+}
+
+// Footnotes count if they fill a pair of brackets, or if their sentence has no commentary.
+fn Heading.add_notes(edit self, text: Str) {
+  var found = Set.of(bracketed_footnotes(text))
+  for sentence in footnotes.sentences_of(text) {
+    (clauses, rest) = take_out_clauses(sentence)
+    if footnotes.parse_all(rest.split_in(list_ends)) is not some(in_sentence) {
+      @notes.mentions.append(footnotes.mentions_in(sentence))
+      continue
+    }
+
+    found.extend(in_sentence)
+
+    // A line of footnotes sets a clause apart as punctuation does.
+    if not in_sentence.is_empty() {
+      for clause in clauses { @add_clause(clause) }
+    }
+  }
+
+  @notes.footnotes = found.keys()
+}
+
+fn bracketed_footnotes(text: Str) -> List<Footnote> {
+  var found = List<Footnote>(), starts = List<Int>()
+  for at, byte in text.bytes {
+    if byte is '(' | '[' { starts.push(at + 1) }
+    if byte is ')' | ']' and starts.pop() is some(start) {
+      found.append(footnotes.parse_all(footnotes.sentences_of(text[start..at])) else [])
+    }
+  }
+
+  found
+}
+
+// A list of moves doesn't run past these, so "(1996) 5 at 2" has no move 1996.
+const list_ends = ascii_set(":()")
+const commas = ascii_set(",;")
+const padding = ascii_set(" \t\n-")
+
+// Returns a sentence's heading clauses, and the text that's left.
+fn take_out_clauses(sentence: Str) -> (List<List<Text>>, Text) {
+  var clauses = List<List<Text>>(), rest = ""
+  for list in sentence.split_in(list_ends) {
+    for part in list.split_in(commas) {
+      pieces: List<Str> = if listed_clause(part) is none { part.lines() } else { [part] }
+      for piece in pieces {
+        match listed_clause(piece) {
+          some(clause) => clauses.push(clause)
+          none => rest.add("{piece.trim_chars(padding)},")
+        }
+      }
+    }
+
+    rest.add(":")
+  }
+
+  (clauses, rest)
+}
+
+// Returns the words of a clause that README.md lists. "After White 4" chooses a position too, but
+// it's how commentary begins, as in "After White 4, Black 5 at b".
+fn listed_clause(text: Str) -> List<Text>? {
+  [words] = clauses_of(text.trim_chars(padding)) else return none
+  is_remark = (try parse_clause(words)) is :choice(:after_move(_, none)) and not words.has("move")
+  if is_remark { none } else { words }
 }

@@ -30,6 +30,53 @@ test "the editor can choose a position" {
 }
 
 test "a heading can hold footnotes, whose marks keep their case" {
-  expect heading_of("Figure 1 (7 at B, 8 at b)").footnotes.map(footnote => footnote.target)
+  expect heading_of("Figure 1 (7 at B, 8 at b)").notes.footnotes.map(footnote => footnote.target)
     == [:at_mark('B'), :at_mark('b')]
+}
+
+fn footnoted(text: Str) -> List<Int> {
+  heading_of(text).notes.footnotes.map(footnote => footnote.number).sorted()
+}
+
+test "footnotes count if they fill a pair of brackets" {
+  text = each(
+    "Figure 1: Black wins the ko (5, 8 at 2)",
+    "Figure 1: Black wins [5 at 2; 8 at\n2]",
+    "Figure 1: Black wins (5 at 2. 8 at 2.)",
+    "Figure 1 (1996) (5 and 8 at 2 (ko))",
+  )
+  expect footnoted(text) == [5, 8]
+}
+
+test "footnotes count in a sentence with only the name and clauses" {
+  text = each(
+    "Figure 1 5, 8 at 2",
+    "Fig.1 – 5 at 2; 8 at 2",
+    "Diagram 2.1: 5, 8 at 2",
+    "Var. A#2 (1–8, 5 at 2)\n8 at 2",
+    "Dia. 3, a variation, after move 4 of\nFig. 1, White first: 5, 8 at 2. Black lives.",
+    "Dia. 3 (after move 4) 5, 8 at 2",
+    "Figure 1: Played in India. 5 at 2. 8 at 2",
+  )
+  expect footnoted(text) == [5, 8]
+}
+
+test "no other footnote counts" {
+  text = each(
+    "Figure 1: Black wins the ko, 5 at 2",
+    "Figure 1: Black wins (1-5, 5 at 2)",
+    "Figure 1 (or else, 5 at 2)",
+    "Figure 1\n5 at 2\nwould be better",
+    "Figure 1. After White 4, Black 5 at b.",
+    "Figure 1 (1996) 5 at 2",
+    "Figure 5 at 2",
+  )
+  expect footnoted(text).is_empty()
+}
+
+test "a line of footnotes doesn't hide the clause above it" {
+  heading = heading_of("Figure 2, variation\n5 at 2\nWhite first")
+  expect heading.kind == :variation and heading.first_player == :white
+  expect heading.notes.footnotes.size == 1
+  expect heading_of("Figure 2: the avalanche\nvariation").kind == :figure
 }

@@ -74,7 +74,7 @@ fn heading_above(lines: [Str], from: Size) -> (Heading, Int)? {
   for start in reverse from..last + 1 {
     if lines[start].is_blank() { break }
     if heading.parse(lines[start]) is none { continue }
-    return (try heading.parse(lines[start..].map(line => line.trim()).join(" ")), start)
+    return (try heading.parse(lines[start..].map(line => line.trim()).join("\n")), start)
   }
 
   none
