@@ -110,6 +110,33 @@ test "a footnote on the line under a heading is played" with scenarios {
   })
 }
 
+const three_moves = "+----------/| . . . . ./| . . 1 . ./| . 3 2 . ./| . . . . ."
+
+test "a figure whose commentary wraps onto a diagram's name is still the game" with scenarios {
+  with_tool(() => {
+    title = "Figure 2 (4-5)/White should have played as in/Diagram 1 instead."
+    grid = "+----------/| . . . . ./| . . X . ./| . X O 5 ./| . . 4 . ."
+    run = run_on("Figure 1/{three_moves}//{title}/{grid}/")
+    expect run.stdout
+      == game("B[cb]C[Figure 1]/W[cc]/B[bc]/W[cd]C[{title.replace("/", " ")}]/B[dc]")
+    expect run.exit_code == 0
+  })
+}
+
+test "a variation whose heading wraps onto a figure's name is left out" with scenarios {
+  with_tool(() => {
+    title = "Variation 1: what White could have done at the end of/Figure 1, had she seen it."
+    grid = "+----------/| . . . . ./| . . X . ./| . X O 4 ./| . . 5 . ."
+    run = run_on("Figure 1/{three_moves}/{title}/{grid}/")
+    expect run.stdout == game("B[cb]C[Figure 1]/W[cc]/B[bc]")
+    expect run.exit_code == 1
+    expect run.stderr.lines()[1..] == [
+      "Variation 1 (line 7): left out",
+      "  ! It can't be read: its heading could begin at line 7 or line 8.",
+    ]
+  })
+}
+
 const misprints: List<Text> = [
   "",
   "\n",
