@@ -41,3 +41,48 @@ test "a heading with no grid is reported, but prose that names a diagram isn't" 
   expect outline("Fig. 1/--/1 .//Figure 1 shows it.//Fig. 2: Ko/● ○ 3/· · ·/4 at 1")
     == ["1 Figure 1: 1 moves", "7 Figure 2: no rows of points follow the heading"]
 }
+
+// What a line above a grid may be. Its "N" is replaced by the line's number.
+table Line   | text: Str                  | has_name: Bool | is_set_apart: Bool {
+  alone      | "Figure N"                 | true           | true
+  colon      | "Variation N: as in"       | true           | true
+  comma      | "Fig. N, had she seen it." | true           | true
+  bracket    | "Dia. N (White first)"     | true           | true
+  dash       | "Diagram N – the ko"       | true           | true
+  question   | "Figure N? Hardly."        | true           | true
+  quote      | "Var. N “The ko”"          | true           | true
+  subject    | "Diagram N shows it."      | true           | false
+  possessive | "Figure N's ko, unlike"    | true           | false
+  prose      | "Compare Figure N, and"    | false          | false
+}
+
+type Paragraph = List<Line> where it.size <= 4
+
+test "a grid has one heading, which is never a guess between two names" (paragraph: Paragraph) {
+  var lines = List<Text>(), named = List<Int>(), set_apart = List<Int>()
+  for index, line in paragraph {
+    lines.push(line.text.replace("N", "{index + 1}"))
+    if line.has_name { named.push(index + 1) }
+    if line.is_set_apart { set_apart.push(index + 1) }
+  }
+
+  items = read("{lines.join("\n")}\n{each("", "\n")}1 .\n. .")
+  expect items.size == 1
+
+  start = set_apart.first() else named.last() else {
+    expect items[0].name == "Grid 1"
+    return
+  }
+
+  expect items[0].line == start and items[0].name.contains("{start}")
+  match items[0].content {
+    :diagram(diagram) => {
+      expect set_apart.size <= 1
+      expect diagram.heading.caption == lines[start - 1..].join(" ")
+    }
+    :unreadable(reason) => {
+      expect set_apart.size >= 2
+      expect reason.words().filter_map(word => word.trim_suffix(",").to_int()) == set_apart
+    }
+  }
+}
