@@ -7,6 +7,7 @@
 - **Is an impossible move played?** Here it keeps its place in its branch as a comment, and the board stays as it was.
 - **Is a footnote in brackets played when commentary surrounds it?** In a heading it is, so "If White 4 at a (5 at b), she lives" plays a move 5. Under a grid it isn't.
 - **Is "After White 4, Black 5 at b" in a heading a footnote?** Here it's commentary, though "after White 4" does choose a position. After "after move 4", a footnote counts.
+- **Should a lone name that's set apart win, even in mid-sentence?** Here it does, as README.md says. So a variation whose own name isn't set apart can still pass for a figure, in spite of rule 6.
 
 ## Rules that must always hold
 1. A diagram is never attached to a position that differs from its unnumbered stones.
@@ -29,6 +30,7 @@
 - Where the chain forks, a Figure wins, then the diagram with the longest chain after it, and then the one printed first. A diagram that lost only by that last test is reported, and so is a Figure off the main line.
 - If a variation starts from the game's last move, the main line ends with a comment, so that a viewer doesn't run on into it.
 - A grid with no heading is named by its place among the diagrams, as "Grid 3", and a second "Diagram 1" is "Diagram 1#2". A heading can choose by those names.
+- Any punctuation mark or symbol sets a name apart, but the apostrophe in "Figure 1's" doesn't.
 - A diagram that can't be read, or a heading with no grid, is reported and left out. If it's the first, there's no record.
 - Commentary that looks like a footnote for the move after a diagram's last is reported, in the heading or under the grid, unless the heading has a range.
 - A sentence ends at ".", "!", "?" or a blank line, but not at a stop that a comma or a semicolon follows, or at Fig., Dia., Diag., Var., e.g., i.e. or cf.

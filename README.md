@@ -49,6 +49,13 @@ A cropped grid is placed by its edges, by column letters (with no I) and row num
 
 A heading may wrap onto more lines. Footnotes in it count if they fill a pair of brackets, as in `Figure 1: The ko (5 at 2)`, or if their sentence has nothing else but the name and those clauses, as with `5 at 2` on the line under `Figure 1`.
 
+Several lines in the paragraph above a grid may begin with a diagram's name. A name is *set apart* if it's alone on its line, or followed by punctuation.
+- If just one is set apart, the heading begins there and runs on to the grid.
+- If two or more are, the text can't settle it. The grid is left out under the first of those names, and the report gives their lines. Rewrap the text, or put a blank line above the real heading.
+- If none is, the heading begins at the last of them.
+
+So set a heading's own name apart. If `Variation 1 shows the end of` wraps onto `Figure 1, as it might have gone`, the grid is taken for a figure.
+
 ## What the editor is told
 
 A diagram that fits several positions is left out until you copy one into its heading:

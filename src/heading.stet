@@ -1,4 +1,5 @@
 // Reads a diagram's heading, such as "Diagram 3 (21-25): White first, after move 20 of Figure 2".
+import unicode
 import ./board { Color }
 import ./footnotes { Footnote, Notes }
 import ./grid { parse_number }
@@ -48,6 +49,15 @@ pub fn parse(text: Str) -> Heading? {
 // Tells a heading from prose that opens with a name, as in "Figure 2 shows the ko".
 pub fn is_plainly_heading(line: Str) -> Bool {
   parse(line) is not none and clauses_of(line)[0] is [_, _] | [_, _, "-", ..]
+}
+
+// Whether the line begins with a name that's alone on it, or is followed by any punctuation.
+pub fn is_set_apart(line: Str) -> Bool {
+  if parse(line) is none { return false }
+  [_, label, next, ..] = clauses_of(line)[0] else return true
+  [label.chars.last(), next.chars.first()].any(
+    neighbor => neighbor is some(char) and unicode.is_punctuation_or_symbol(char)
+  )
 }
 
 const clause_ends = ascii_set(":;,.()")

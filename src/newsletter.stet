@@ -11,7 +11,15 @@ pub type Content = diagram(Diagram) | unreadable(Text)
 pub data Item { name: Text, line: Int, content: Content }
 
 // The heading is on the lines from `start` to `grid_start`, and the grid from there to `grid_end`.
-data Block { heading: Heading, start: Size, grid_start: Size, grid_end: Size }
+data Block {
+  heading: Heading,
+  start: Size,
+  grid_start: Size,
+  grid_end: Size,
+
+  // Later lines where the heading could just as well begin.
+  rival_starts: List<Size> = [],
+}
 
 pub fn read(text: Str) -> List<Item> {
   plain = text.trim_prefix("\u{feff}").replace("\u{a0}", " ")
@@ -19,9 +27,9 @@ pub fn read(text: Str) -> List<Item> {
   blocks = with_stray_headings(find_blocks(lines), lines)
   var items = List<Item>(), name_counts = Map<Text, Int>()
   for index, block in blocks {
-    title = Heading { ..block.heading, name: unique_name(block.heading.name, edit name_counts) }
+    name = unique_name(block.heading.name, edit name_counts)
     end = blocks.get(index + 1)?.start else lines.size
-    items.push(read_block(Block { ..block, heading: title }, lines[..end]))
+    items.push(read_block(block, name, lines[..end]))
   }
 
   items
@@ -34,11 +42,15 @@ fn find_blocks(lines: [Str]) -> List<Block> {
     grid_end += run.size
     if run.size < 2 or not grid.is_grid_line(run[0]) { continue }
 
-    found = heading_above(lines[..grid_start], blocks.last()?.grid_end else 0)
-    if found is none and not grid.has_points(run) { continue }
-
-    (title, start) = found else (heading.untitled(blocks.size + 1), grid_start)
-    blocks.push(Block { heading: title, start, grid_start, grid_end })
+    starts = heading_starts(lines[..grid_start], blocks.last()?.grid_end else 0)
+    if starts.first() is some(start) {
+      text = lines[start..grid_start].map(line => line.trim()).join("\n")
+      title = heading.parse(text) else panic("its first line begins with a name")
+      blocks.push(Block { heading: title, start, grid_start, grid_end, rival_starts: starts[1..] })
+    } else if grid.has_points(run) {
+      title = heading.untitled(blocks.size + 1)
+      blocks.push(Block { heading: title, start: grid_start, grid_start, grid_end })
+    }
   }
 
   blocks
@@ -68,23 +80,31 @@ fn unique_name(name: Str, edit counts: Map<Text, Int>) -> Text {
   if count == 1 { "{name}" } else { "{name}#{count}" }
 }
 
-// Looks in the last paragraph, no further back than `from`. A heading may wrap onto more lines.
-fn heading_above(lines: [Str], from: Size) -> (Heading, Int)? {
-  last = try lines.find_last_where(line => not line.is_blank())
+// Returns the lines of the last paragraph where a heading could begin, no further back than `from`.
+// A name that isn't set apart may just be where a sentence wrapped, so it's the last resort.
+fn heading_starts(lines: [Str], from: Size) -> List<Size> {
+  last = lines.find_last_where(line => not line.is_blank()) else return []
+  var named = List<Size>()
   for start in reverse from..last + 1 {
     if lines[start].is_blank() { break }
-    if heading.parse(lines[start]) is none { continue }
-    return (try heading.parse(lines[start..].map(line => line.trim()).join("\n")), start)
+    if heading.parse(lines[start]) is not none { named.push(start) }
   }
 
-  none
+  named.reverse()
+  set_apart = named.filter(start => heading.is_set_apart(lines[start]))
+  if set_apart.is_empty() { named.last_items(1) } else { set_apart }
 }
 
-fn read_block(block: Block, lines: [Str]) -> Item {
-  name = block.heading.name
+fn read_block(block: Block, name: Text, lines: [Str]) -> Item {
+  if not block.rival_starts.is_empty() {
+    rivals = block.rival_starts.map(start => " or line {start + 1}").join("")
+    reason = "its heading could begin at line {block.start + 1}{rivals}"
+    return Item { name, line: block.start + 1, content: :unreadable(reason) }
+  }
+
   notes = footnotes.read(lines[block.grid_end..])
   diagram = Diagram(
-    block.heading,
+    Heading { ..block.heading, name },
     grid.parse(lines[block.grid_start..block.grid_end]),
     notes,
   ) catch e {
