@@ -137,6 +137,26 @@ test "a variation whose heading wraps onto a figure's name is left out" with sce
   })
 }
 
+test "a figure that passes move 100 may drop its hundreds" with scenarios {
+  with_tool(() => {
+    grid = "+---------------/|  99  98   1   ./| 100   3   .   ./|   .   .   .   ."
+    run = run_on("Figure 1 (98-103)/{grid}/2 at 99/")
+    expect run.stdout == game("W[ba]MN[98]C[Figure 1 (98-103)]/B[aa]/W[ab]/B[ca]/W[aa]/B[bb]")
+    expect run.exit_code == 0
+  })
+}
+
+test "a footnote in such a figure may name a move of the one before" with scenarios {
+  with_tool(() => {
+    first = "+---------------/|  96  95   .   ./|  97   .   .   ./|   .   .   .   ."
+    second = "+---------------/|   .   X  98   ./|   X  99 100   ./|   .   .   2   ."
+    run = run_on("Figure 1 (195-197)/{first}//Figure 2 (198-202)/{second}/1 at 196/")
+    opening = "B[ba]MN[195]C[Figure 1 (195-197)]/W[aa]/B[ab]"
+    expect run.stdout == game("{opening}/W[ca]C[Figure 2 (198-202)]/B[bb]/W[cb]/B[aa]/W[cc]")
+    expect run.exit_code == 0
+  })
+}
+
 const misprints: List<Text> = [
   "",
   "\n",
