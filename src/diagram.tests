@@ -1,3 +1,4 @@
+import random { Rng }
 import ./footnotes
 import ./grid
 import ./heading
@@ -46,4 +47,34 @@ test "so is commentary in a heading, but not its name or clauses" {
   expect diagram_of(title, "1 2").doubt?.number == 3
   expect diagram_of("Figure 1 (1-2): 3 connects", "1 2").doubt is none
   expect diagram_of(each("Figure 3 at a club", "Dia. 1: Ko, after Fig. 3"), "1 2").doubt is none
+}
+
+// Drops any of a number's hundreds, or none.
+fn shortened(edit rng: Rng, number: Int) -> Int {
+  number - 100 * rng.between(0, (number - 1) / 100)
+}
+
+test "each move appears once, however a figure that passes a hundred prints it" (seed: u64) {
+  var rng = random.new(seed)
+  hundred = 100 * rng.between(1, 4)
+  first = hundred - rng.below(98)
+  last = rng.between(hundred + 1, first + 98)
+
+  // The stones on both sides of the hundred are drawn, so the grid can't be counting from 1.
+  var stones = ["100", "1"].map(stone => "{stone}"), notes = List<Text>(), expected = List<Move>()
+  for number in first..=last {
+    if number == hundred or number == hundred + 1 {
+      expected.push(drawn(number, number - hundred))
+    } else if rng.chance(0.5) {
+      expected.push(drawn(number, stones.size))
+      stones.push("{shortened(edit rng, number)}")
+    } else {
+      other = rng.between(first, last)
+      expected.push(repeats(number, other))
+      notes.push("{shortened(edit rng, number)} at {shortened(edit rng, other)}")
+    }
+  }
+
+  expect diagram_of("Figure 1 ({first}-{last})", stones.join(" "), notes.join(", ")).moves
+    == expected
 }
