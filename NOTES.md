@@ -8,11 +8,12 @@
 - **Is a footnote in brackets played when commentary surrounds it?** In a heading it is, so "If White 4 at a (5 at b), she lives" plays a move 5. Under a grid it isn't.
 - **Is "After White 4, Black 5 at b" in a heading a footnote?** Here it's commentary, though "after White 4" does choose a position. After "after move 4", a footnote counts.
 - **Should a lone name that's set apart win, even in mid-sentence?** Here it does, as README.md says. So a variation whose own name isn't set apart can still pass for a figure, in spite of rule 6.
+- **Under "(198-202)", is "1 at 96" at move 96 or 196?** Here it's move 96, the one that it names.
 
 ## Rules that must always hold
 1. A diagram is never attached to a position that differs from its unnumbered stones.
 2. If several positions fit a diagram, I'm shown all of them, and none is chosen for me.
-3. Every numbered move appears once in its branch, in order, even if it's only in a footnote.
+3. Every numbered move appears once in its branch, in order, even if it's only in a footnote, and however its hundreds are printed.
 4. A move removes the opposing groups that it leaves with no empty point, and no other stones.
 5. An impossible move is listed, and never played.
 6. A side variation is never passed off as the game.

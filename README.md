@@ -42,7 +42,7 @@ A cropped grid is placed by its edges, by column letters (with no I) and row num
 
 | Clause | Meaning |
 |-|-|
-| `(101-150)` | The moves that it has. Its stones may count from 1, or drop their hundreds |
+| `(101-150)` | The moves that it has. Its stones may count from 1, or drop their hundreds (see below) |
 | `White first`, `Black to play` | Who starts, if it's not the player whose turn it is |
 | `variation` | It isn't the game |
 | `after move 12 of Figure 1`, `after move 12`, `after Figure 1`, `from the start` | The position that it continues. Its stones still have to match |
@@ -55,6 +55,12 @@ Several lines in the paragraph above a grid may begin with a diagram's name. A n
 - If none is, the heading begins at the last of them.
 
 So set a heading's own name apart. If `Variation 1 shows the end of` wraps onto `Figure 1, as it might have gone`, the grid is taken for a figure.
+
+**Dropped hundreds** need a range. The stones are first tried all as printed, then all with the first move's hundreds added, and then all counted from the first move, so 1 to 100 under `(51-150)` are moves 51 to 150. If that leaves a move outside the range, each number on the grid and on both sides of a footnote is read by itself:
+- A number in the range stands for itself. Any other stands for the move in the range that's a whole number of hundreds greater, so `98 99 100 1 2` under `(98-102)` are moves 98 to 102.
+- A footnote's target with no such move is an earlier move, and needs its full number: under `(198-202)`, write `1 at 196` and not `1 at 96`.
+- The diagram can't be read if a move's own number has no such move, or if any number has several, as 1 does under `(99-201)`.
+- Move 200 may be printed as `100`, but not as `0` or `00`, which mean 10.
 
 ## What the editor is told
 
@@ -72,7 +78,8 @@ One that fits none is compared with the nearest. Moves are listed if they're on 
 Proved, of diagrams once they've been read:
 - A diagram is attached only to a position that has all of its unnumbered stones and empty points.
 - Among the positions and places that are tried, a match is passed over only for a plainer reading. If one fit remains the diagram is attached, and if several do, they're all handed to the report and the record doesn't change.
+- Where numbers are read one by one, the move that's found for a number is the only one in the range that it could stand for. A number is refused as ambiguous only if it has two.
 - Putting a diagram's moves in order loses no number and repeats none, and its branch is an unbroken line with one node for each entry in that order.
 - A move removes only opposing stones, in whole groups that have no liberty. A move that's refused changes nothing.
 
-Only tested: reading the text, which positions and places are tried, how a grid's points map to the board's, which reading is plainer, each move's color and point, that every surrounded group is captured, suicide and ko, the choice of main line, and the text of the SGF and the report. The tests include a slow model of capture, random games that are printed as cropped diagrams and recovered, and random commentary around a figure.
+Only tested: reading the text, choosing how a diagram's numbers are read and applying that to its footnotes, which positions and places are tried, how a grid's points map to the board's, which reading is plainer, each move's color and point, that every surrounded group is captured, suicide and ko, the choice of main line, and the text of the SGF and the report. The tests include a slow model of capture, random games that are printed as cropped diagrams and recovered, and random commentary around a figure.

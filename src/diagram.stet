@@ -28,14 +28,15 @@ pub data Diagram {
 }
 
 pub fn Diagram.new(heading: Heading, grid: Grid, notes: Notes) -> Diagram {
-  given = given_moves(grid, heading.notes.footnotes + notes.footnotes, heading.range)
+  footnotes = heading.notes.footnotes + notes.footnotes
+  given = match heading.range {
+    some(range) => moves_within(range, grid, footnotes)
+    none => given_moves(grid, footnotes, 0)
+  }
+
   numbers = given.map(move => move.number)
   first = heading.range?.first else numbers.min() else 1
   last = heading.range?.last else numbers.max() else 0
-  if given.first_where(move => not (first <= move.number <= last)) is some(move) {
-    fail Unreadable { line: 0, reason: "move {move.number} is outside the heading's range" }
-  }
-
   mentions = heading.notes.mentions + notes.mentions
   doubts = mentions.filter(mention => heading.range is none and mention.number == last + 1)
   Diagram {
@@ -47,9 +48,81 @@ pub fn Diagram.new(heading: Heading, grid: Grid, notes: Notes) -> Diagram {
   }
 }
 
-// The moves on the grid and in the footnotes, with the numbers that they have in their branch.
-fn given_moves(grid: Grid, footnotes: [Footnote], range: Range?) -> List<Move> {
-  shift = range.map(known => shift_into(known, grid.numbered.map(stone => stone.number))) else 0
+// Gives the moves the numbers that they have in their branch. If no one shift brings them all into
+// the range, each number gets its own hundreds back.
+fn moves_within(range: Range, grid: Grid, footnotes: [Footnote]) -> List<Move> {
+  claim if succeeds {
+    every move in result { range.has(move.number) }
+  }
+
+  shift = shift_into(range, grid.numbered.map(stone => stone.number))
+  shifted = given_moves(grid, footnotes, shift)
+  if shifted.all(move => range.has(move.number)) { return shifted }
+
+  // Stones that count from 1 aren't to blame for a stray footnote, so its move is tried first.
+  printed = given_moves(grid, footnotes, 0)
+  for index, move in shifted {
+    if not range.has(move.number) { _ = with_hundreds(printed[index], range) }
+  }
+
+  var moves = List<Move>()
+  for move in printed {
+    invariant every done in moves { range.has(done.number) }
+
+    moves.push(with_hundreds(move, range))
+  }
+
+  moves
+}
+
+fn with_hundreds(move: Move, range: Range) -> Move {
+  claim if succeeds { range.has(result.number) }
+
+  number = move_meant(move.number, range)
+    else fail Unreadable { line: 0, reason: "move {move.number} is outside the heading's range" }
+  :footnote(:at_move(target, offset)) = move.place else return Move { number, place: move.place }
+
+  // A target that stands for no move in the range names an earlier one.
+  Move { number, place: :footnote(:at_move(move_meant(target, range) else target, offset)) }
+}
+
+spec fn stands_for(printed: Int, number: Int, range: Range) -> Bool {
+  range.has(number)
+    and if range.has(printed) {
+      number == printed
+    } else {
+      number > printed and (number - printed) % 100 == 0
+    }
+}
+
+// Returns the move in the range that a printed number stands for, and fails if there are several.
+fn move_meant(printed: Int, range: Range) -> Int? {
+  claim if succeeds {
+    every number: Int { stands_for(printed, number, range) == (result == number) }
+  }
+
+  claim if fails {
+    any number in range.first..range.last {
+      stands_for(printed, number, range) and stands_for(printed, number + 100, range)
+    }
+  }
+
+  if range.has(printed) { return printed }
+  lowest = range.first + (printed - range.first).floor_mod(100)
+  if printed > range.last or lowest > range.last { return none }
+  if lowest + 100 <= range.last {
+    prove stands_for(printed, lowest, range) and stands_for(printed, lowest + 100, range)
+    fail Unreadable {
+      line: 0,
+      reason: "{printed} could be move {lowest} or {lowest + 100} of the heading's range",
+    }
+  }
+
+  lowest
+}
+
+// The moves on the grid and in the footnotes, with `shift` added to the grid's numbers.
+fn given_moves(grid: Grid, footnotes: [Footnote], shift: Int) -> List<Move> {
   var moves =
     grid.numbered.map(stone => Move { number: stone.number + shift, place: :drawn(stone.point) })
 
@@ -68,7 +141,7 @@ fn given_moves(grid: Grid, footnotes: [Footnote], range: Range?) -> List<Move> {
 // add to them.
 fn shift_into(range: Range, numbers: [Int]) -> Int {
   for shift in [0, (range.first - 1) / 100 * 100, range.first - 1] {
-    if numbers.all(number => range.first <= number + shift <= range.last) { return shift }
+    if numbers.all(number => range.has(number + shift)) { return shift }
   }
 
   0

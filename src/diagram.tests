@@ -78,3 +78,29 @@ test "each move appears once, however a figure that passes a hundred prints it" 
   expect diagram_of("Figure 1 ({first}-{last})", stones.join(" "), notes.join(", ")).moves
     == expected
 }
+
+fn refusal(title: Str, row: Str, below: Str = "") -> Text? {
+  _ = diagram_of(title, row, below) catch e { return e.reason }
+  none
+}
+
+test "a number that stands for no move, or for several, is refused" {
+  expect refusal("Figure 1 (98-102)", "98 1 7") == "move 7 is outside the heading's range"
+  expect refusal("Figure 1 (98-102)", "98 1 201") == "move 201 is outside the heading's range"
+  expect refusal("Figure 1 (11-20)", "1 2", "25 at 1") == "move 25 is outside the heading's range"
+
+  (row, below) = each(("199 1", ""), ("199", "1 at 199"), ("199 50", "200 at 1"))
+  expect refusal("Figure 1 (99-201)", row, below)
+    == "1 could be move 101 or 201 of the heading's range"
+}
+
+test "a number in the range stands for itself, and an earlier target for its own move" {
+  moves = diagram_of("Figure 1 (99-201)", "99 2 199").moves
+  expect moves.has(drawn(99, 0)) and moves.has(drawn(102, 1)) and moves.has(drawn(199, 2))
+  expect diagram_of("Figure 1 (199-201)", "99 100", "1 at 96").moves.has(repeats(201, 96))
+}
+
+test "stones that can all count from the figure's first move do" {
+  moves = diagram_of("Figure 2 (51-150)", "1 100").moves
+  expect moves.has(drawn(51, 0)) and moves.has(drawn(150, 1))
+}

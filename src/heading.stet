@@ -11,7 +11,9 @@ pub table Kind | title: Str {
   grid         | "Grid"
 }
 
-pub data Range { first: Int, last: Int }
+pub data Range { first: Size, last: Size }
+
+pub fn Range.has(self, number: Int) -> Bool { @first <= number <= @last }
 
 // The editor's choice of the position that a diagram continues.
 pub type Choice = start | after_move(number: Int, diagram: Text?) | after_diagram(Text)
