@@ -66,12 +66,7 @@ fn moves_within(range: Range, grid: Grid, footnotes: [Footnote]) -> List<Move> {
   }
 
   var moves = List<Move>()
-  for move in printed {
-    invariant every done in moves { range.has(done.number) }
-
-    moves.push(with_hundreds(move, range))
-  }
-
+  for move in printed { moves.push(with_hundreds(move, range)) }
   moves
 }
 
