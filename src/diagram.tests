@@ -46,6 +46,7 @@ test "so is commentary in a heading, but not its name or clauses" {
   title = each("Figure 1: 3 connects", "Figure 1: Ko\n3 connects", "Figure 1. Or else 3\nat a")
   expect diagram_of(title, "1 2").doubt?.number == 3
   expect diagram_of("Figure 1 (1-2): 3 connects", "1 2").doubt is none
+  expect diagram_of("Figure 1: Komi 6.5", "1 2 3 4").doubt is none
   expect diagram_of(each("Figure 3 at a club", "Dia. 1: Ko, after Fig. 3"), "1 2").doubt is none
 }
 

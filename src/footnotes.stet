@@ -105,7 +105,7 @@ pub fn sentences_of(text: Str) -> List<Str> {
       continue
     }
 
-    if text[at] is '.' | '!' | '?' and not is_comma_next(text.bytes[at + 1..]) {
+    if is_stop(text, at) {
       sentences.push(text[start..at])
       start = at + 1
     }
@@ -117,8 +117,12 @@ pub fn sentences_of(text: Str) -> List<Str> {
   sentences
 }
 
-// A sentence goes on after "etc.," or "(why not?);".
-fn is_comma_next(rest: [u8]) -> Bool { rest.get(rest.skip(0, ")")) is some(',' | ';') }
+// A sentence goes on through "6.5", "etc.," and "(why not?);".
+fn is_stop(text: [u8], at: Size) -> Bool {
+  if text[at] is not '.' | '!' | '?' { return false }
+  is_decimal = at > 0 and text[at - 1..] is ['0'..='9', '.', '0'..='9', ..]
+  not is_decimal and text.get(text.skip(at + 1, ")")) is not some(',' | ';')
+}
 
 // Reads the text under a grid.
 pub fn read(lines: [Str]) -> Notes {

@@ -46,6 +46,7 @@ test "a sentence with any commentary gives no footnote, however it's divided" {
     "8 at a, Black\n9 at b is better.",
     "As in Dia. 2, 8 at a.",
     "Answer it, e.g. 8 at a.",
+    "To win by 1.5, 8 at a.",
     "If she answers (why not?), 8 at a.",
     "That's slow; 8 connects.",
   )
