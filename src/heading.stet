@@ -185,7 +185,9 @@ fn take_out_clauses(sentence: Str) -> (List<List<Text>>, Text) {
   var clauses = List<List<Text>>(), rest = ""
   for list in sentence.split_in(list_ends) {
     for part in list.split_in(commas) {
-      pieces: List<Str> = if listed_clause(part) is none { part.lines() } else { [part] }
+      // A dash that isn't in a clause, as it is in "21 - 25", does the work of a colon.
+      divided = part.replace(" - ", "\n:\n")
+      pieces: List<Str> = if listed_clause(part) is none { divided.lines() } else { [part] }
       for piece in pieces {
         match listed_clause(piece) {
           some(clause) => clauses.push(clause)

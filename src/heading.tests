@@ -53,6 +53,7 @@ test "footnotes count in a sentence with only the name and clauses" {
     "Figure 1 5, 8 at 2",
     "Fig.1 – 5 at 2; 8 at 2",
     "Diagram 2.1: 5, 8 at 2",
+    "Figure 1 - White first - 5, 8 at 2 (1 - 8)",
     "Var. A#2 (1–8, 5 at 2)\n8 at 2",
     "Dia. 3, a variation, after move 4 of\nFig. 1, White first: 5, 8 at 2. Black lives.",
     "Dia. 3 (after move 4) 5, 8 at 2",
@@ -69,6 +70,7 @@ test "no other footnote counts" {
     "Figure 1\n5 at 2\nwould be better",
     "Figure 1. After White 4, Black 5 at b.",
     "Figure 1 (1996) 5 at 2",
+    "Figure 1: 1996 - 5 at 2",
     "Figure 5 at 2",
   )
   expect footnoted(text).is_empty()
