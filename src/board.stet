@@ -215,6 +215,8 @@ spec fn captures(board: Board, color: Color, move: Point, stone: Point) -> Bool 
 
 // The new stone is there, all that it captures is gone, and nothing else has changed.
 pub spec fn is_result(before: Board, after: Board, color: Color, move: Point) -> Bool {
+  opaque
+
   after.size == before.size and after.stone(move) == color and every point: Point {
     point == move
       or after.stone(point)
@@ -224,6 +226,8 @@ pub spec fn is_result(before: Board, after: Board, color: Color, move: Point) ->
 
 // Why the rules forbid a move, if they do. `previous` is the board as it was one move ago.
 pub spec fn refusal(board: Board, previous: Board, color: Color, move: Point) -> Illegal? {
+  opaque
+
   if not board.contains(move) { return :off_board }
   if board.stone(move) is not none { return :occupied }
 

@@ -1,5 +1,5 @@
 // The branching game record, and how a diagram's moves are replayed into it.
-import ./board { Board, Color, Illegal, Point }
+import ./board { Board, Color, Illegal, Point, is_result, refusal }
 import ./diagram { Diagram, Place }
 import ./grid { Clue }
 
@@ -33,15 +33,50 @@ pub fn Branch.end(self) -> Size { @path[@path.size - 1] }
 
 pub type Record { pub readonly nodes: List<Node>, pub readonly branches: List<Branch> }
   claim is_tree(@nodes)
+
+  // Every board is the result of its move, and only moves that the rules forbid are refused.
+  claim obeys_rules(@nodes)
   claim every branch in @branches {
     branch.path.size == branch.diagram.moves.size + 1 and is_line(@nodes, branch.path)
   }
 
-spec fn is_tree(nodes: [Node]) -> Bool {
-  nodes.size > 0 and every id, node in nodes {
-    every child in node.children { id < child < nodes.size and nodes[child].parent == id }
+pub spec fn is_tree(nodes: [Node]) -> Bool {
+  nodes.size > 0
+    and nodes[root].parent == root
+    and (every id in 1..nodes.size {
+      nodes[id].parent < id and nodes[nodes[id].parent].children.has(id)
+    })
+    and every id, node in nodes {
+      every child in node.children { id < child < nodes.size and nodes[child].parent == id }
+    }
+}
+
+spec fn obeys_rules(nodes: [Node]) -> Bool {
+  every id in 1..nodes.size { follows(nodes, nodes[id]) }
+}
+
+// The node has a turn, and its board is what that turn makes of its parent's.
+spec fn follows(nodes: [Node], node: Node) -> Bool {
+  node.turn is some(turn)
+    and nodes.get(node.parent) is some(parent)
+    and nodes.get(parent.parent) is some(grandparent)
+    and is_step(grandparent.board, parent.board, turn, node.board)
+}
+
+spec fn is_step(previous: Board, before: Board, turn: Turn, after: Board) -> Bool {
+  opaque
+
+  match turn.action {
+    :play(point) => refusal(before, previous, turn.color, point) is none
+      and is_result(before, after, turn.color, point)
+    :impossible(:illegal(reason, point)) =>
+      refusal(before, previous, turn.color, point) == reason and after == before
+    :pass | :impossible(_) => after == before
   }
 }
+
+// Whether the rules have refused a move.
+spec fn is_refused(action: Action) -> Bool { action is :impossible(:illegal(_, _)) }
 
 // Each node is a child of the one before. In a tree, no node can then come twice.
 spec fn is_line(nodes: [Node], path: [Size]) -> Bool {
@@ -49,9 +84,13 @@ spec fn is_line(nodes: [Node], path: [Size]) -> Bool {
     and every index in 1..path.size { nodes[path[index - 1]].children.has(path[index]) }
 }
 
-spec fn keeps_children(before: [Node], after: [Node]) -> Bool {
+// Nodes may be added, and may gain children, but nothing else changes.
+pub spec fn keeps_nodes(before: [Node], after: [Node]) -> Bool {
   after.size >= before.size and every id, node in before {
-    every child in node.children { after[id].children.has(child) }
+    after[id].parent == node.parent
+      and after[id].turn == node.turn
+      and after[id].board == node.board
+      and every child in node.children { after[id].children.has(child) }
   }
 }
 
@@ -73,6 +112,11 @@ pub spec fn Record.matches(self, clues: [Clue], fit: Fit) -> Bool {
 pub fn Record.attach(edit self, diagram: Diagram, fit: Fit) {
   proved require @matches(diagram.grid.clues, fit)
   claim @branches.last() is some(branch) and branch.path[0] == (old self).node_at(fit.position)
+
+  // Earlier moves, boards and diagrams are left alone.
+  claim keeps_nodes(old @nodes, @nodes)
+  claim @branches.size == old @branches.size + 1
+  claim every index, branch in old @branches { @branches[index] == branch }
 
   @add_branch(diagram, fit.position, fit.origin)
 }
@@ -131,6 +175,8 @@ fn Record.intended_actions(
   parent: Position?,
   origin: Point,
 ) -> List<Action> {
+  claim every action in result { not is_refused(action) }
+
   // A footnote may name any stone on the grid, even a later one, or an earlier footnote.
   var points = Map<Int, Point>()
   for move in diagram.moves {
@@ -200,8 +246,9 @@ fn Record.earlier_point(self, from: Position?, number: Int) -> Point? {
 
 // Returns the path of the turns from `start`.
 fn replay(edit nodes: List<Node>, start: Size, turns: [Turn]) -> List<Size> {
-  proved require is_tree(nodes) and start < nodes.size
-  claim is_tree(nodes) and keeps_children(old nodes, nodes)
+  proved require is_tree(nodes) and obeys_rules(nodes) and start < nodes.size
+  proved require every turn in turns { not is_refused(turn.action) }
+  claim is_tree(nodes) and obeys_rules(nodes) and keeps_nodes(old nodes, nodes)
   claim result.size == turns.size + 1 and result[0] == start and is_line(nodes, result)
 
   var path: List<Size> = [start]
@@ -216,7 +263,8 @@ fn replay(edit nodes: List<Node>, start: Size, turns: [Turn]) -> List<Size> {
 
 // Applies the rules to a turn. One that breaks them leaves the board as it was.
 fn judged(nodes: [Node], parent: Size, turn: Turn) -> Node {
-  claim result.parent == parent
+  proved require is_tree(nodes) and not is_refused(turn.action)
+  claim result.parent == parent and result.children.is_empty() and follows(nodes, result)
   claim result.turn?.action is some(:play(_)) or result.board == nodes[parent].board
 
   before = nodes[parent].board
@@ -232,7 +280,8 @@ fn judged(nodes: [Node], parent: Size, turn: Turn) -> Node {
 // A move that an earlier diagram has already shown keeps its one node.
 fn add_node(edit nodes: List<Node>, take node: Node) -> Size {
   proved require is_tree(nodes) and node.parent < nodes.size and node.children.is_empty()
-  claim is_tree(nodes) and keeps_children(old nodes, nodes)
+  proved require obeys_rules(nodes) and follows(nodes, node)
+  claim is_tree(nodes) and obeys_rules(nodes) and keeps_nodes(old nodes, nodes)
   claim nodes[(old node).parent].children.has(result) and nodes[result].turn == (old node).turn
 
   parent = node.parent
