@@ -17,23 +17,33 @@ pub fn Move.first_number(self) -> Int {
   if @place is :missing(from) { from } else { @number }
 }
 
-pub data Diagram {
-  heading: Heading,
-  grid: Grid,
-  first_number: Int,
-  moves: List<Move>,
+pub type Diagram {
+  pub readonly heading: Heading,
+  pub readonly grid: Grid,
+  pub readonly first_number: Int,
+  pub readonly moves: List<Move>,
 
   // Commentary that may be a footnote for one more move, whose loss would leave no gap to notice.
-  doubt: Mention?,
+  pub readonly doubt: Mention?,
 }
+  // No number is skipped or repeated.
+  claim counts_from(@moves, @first_number)
 
 pub fn Diagram.new(heading: Heading, grid: Grid, notes: Notes) -> Diagram {
-  footnotes = heading.notes.footnotes + notes.footnotes
-  given = match heading.range {
-    some(range) => moves_within(range, grid, footnotes)
-    none => given_moves(grid, footnotes, 0)
+  // Only a range can make it fail.
+  claim heading.range is not none or succeeds
+  claim if succeeds { result.heading == heading and result.grid == grid }
+
+  // Its moves are those of the stones and the footnotes, and no others.
+  claim if succeeds {
+    given_in(heading, grid, notes) returns given and lists(result.moves, given)
   }
 
+  claim if succeeds and heading.range is some(range) and range.first <= range.last {
+    result.first_number == range.first and result.moves.last()?.number == range.last
+  }
+
+  given = given_in(heading, grid, notes)
   numbers = given.map(move => move.number)
   first = heading.range?.first else numbers.min() else 1
   last = heading.range?.last else numbers.max() else 0
@@ -48,12 +58,63 @@ pub fn Diagram.new(heading: Heading, grid: Grid, notes: Notes) -> Diagram {
   }
 }
 
+// Returns a move for each numbered stone, and then one for each footnote.
+fn given_in(heading: Heading, grid: Grid, notes: Notes) -> List<Move> {
+  claim heading.range is not none or succeeds
+  claim if succeeds {
+    are_readings(result, grid, heading.notes.footnotes + notes.footnotes, heading.range)
+  }
+
+  claim if succeeds and heading.range is some(range) {
+    every move in result { range.has(move.number) }
+  }
+
+  footnotes = heading.notes.footnotes + notes.footnotes
+  match heading.range {
+    some(range) => moves_within(range, grid, footnotes)
+    none => given_moves(grid, footnotes, 0)
+  }
+}
+
+// Each stone and each footnote has one move, which differs from it only in how numbers are read.
+spec fn are_readings(moves: [Move], grid: Grid, footnotes: [Footnote], range: Range?) -> Bool {
+  moves.size == grid.numbered.size + footnotes.size
+    and (every index, stone in grid.numbered {
+      moves[index].place == :drawn(stone.point)
+        and may_mean(stone.number, moves[index].number, range)
+    })
+    and every index, footnote in footnotes {
+      reads_footnote(moves[grid.numbered.size + index], footnote, range)
+    }
+}
+
+spec fn reads_footnote(move: Move, footnote: Footnote, range: Range?) -> Bool {
+  may_mean(footnote.number, move.number, range)
+    and move.place is :footnote(target)
+    and if footnote.target is :at_move(printed, offset) {
+      target is :at_move(number, same) and same == offset and may_mean(printed, number, range)
+    } else {
+      target == footnote.target
+    }
+}
+
+// A number is as printed, unless a range restores its hundreds or says where counting starts.
+spec fn may_mean(printed: Int, number: Int, range: Range?) -> Bool {
+  is_shift(number - printed, range)
+}
+
+spec fn is_shift(shift: Int, range: Range?) -> Bool {
+  shift == 0 or (range is some(given) and (shift % 100 == 0 or shift == given.first - 1))
+}
+
 // Gives the moves the numbers that they have in their branch. If no one shift brings them all into
 // the range, each number gets its own hundreds back.
 fn moves_within(range: Range, grid: Grid, footnotes: [Footnote]) -> List<Move> {
   claim if succeeds {
     every move in result { range.has(move.number) }
   }
+
+  claim if succeeds { are_readings(result, grid, footnotes, range) }
 
   shift = shift_into(range, grid.numbered.map(stone => stone.number))
   shifted = given_moves(grid, footnotes, shift)
@@ -66,12 +127,31 @@ fn moves_within(range: Range, grid: Grid, footnotes: [Footnote]) -> List<Move> {
   }
 
   var moves = List<Move>()
-  for move in printed { moves.push(with_hundreds(move, range)) }
+  for index, move in printed {
+    invariant moves.size == index
+    invariant every done in 0..index {
+      range.has(moves[done].number) and regains_hundreds(printed[done], moves[done])
+    }
+
+    moves.push(with_hundreds(move, range))
+  }
+
   moves
 }
 
+spec fn regains_hundreds(printed: Move, move: Move) -> Bool {
+  (move.number - printed.number) % 100 == 0
+    and if printed.place is :footnote(:at_move(target, offset)) {
+      move.place is :footnote(:at_move(number, same))
+        and same == offset
+        and (number - target) % 100 == 0
+    } else {
+      move.place == printed.place
+    }
+}
+
 fn with_hundreds(move: Move, range: Range) -> Move {
-  claim if succeeds { range.has(result.number) }
+  claim if succeeds { range.has(result.number) and regains_hundreds(move, result) }
 
   number = move_meant(move.number, range)
     else fail Unreadable { line: 0, reason: "move {move.number} is outside the heading's range" }
@@ -118,23 +198,25 @@ fn move_meant(printed: Int, range: Range) -> Int? {
 
 // The moves on the grid and in the footnotes, with `shift` added to the grid's numbers.
 fn given_moves(grid: Grid, footnotes: [Footnote], shift: Int) -> List<Move> {
-  var moves =
+  claim every range: Range? {
+    if is_shift(shift, range) { are_readings(result, grid, footnotes, range) }
+  }
+
+  moves =
     grid.numbered.map(stone => Move { number: stone.number + shift, place: :drawn(stone.point) })
 
   // Footnotes may count as the grid does, or as the heading does.
   counts_as_grid = footnotes.any(
     footnote => footnote.number <= shift or moves.any(move => move.number == footnote.number)
   )
-  for footnote in footnotes {
-    moves.push(footnote_move(footnote, if counts_as_grid { shift } else { 0 }))
-  }
-
-  moves
+  moves + footnotes.map(footnote => footnote_move(footnote, if counts_as_grid { shift } else { 0 }))
 }
 
 // A figure of moves 151 to 200 may number its stones from 151, from 51 or from 1. Returns what to
 // add to them.
 fn shift_into(range: Range, numbers: [Int]) -> Int {
+  claim is_shift(result, range)
+
   for shift in [0, (range.first - 1) / 100 * 100, range.first - 1] {
     if numbers.all(number => range.has(number + shift)) { return shift }
   }
@@ -154,25 +236,61 @@ spec fn accounts_for(moves: [Move], given: Move) -> Bool {
   }
 }
 
+// The given moves bear this one out. A gap or a conflict is marked only where there is one.
+spec fn is_borne_out(move: Move, given: [Move]) -> Bool {
+  match move.place {
+    :missing(from) => every other in given { other.number < from or other.number > move.number }
+    :conflicting => any a in given {
+      any b in given {
+        a.number == move.number and b.number == move.number and a.place != b.place
+      }
+    }
+    :drawn(_) | :footnote(_) => given.has(move)
+  }
+}
+
+// No move is lost, and none is invented.
+spec fn lists(moves: [Move], given: [Move]) -> Bool {
+  (every move in given { accounts_for(moves, move) })
+    and every move in moves { is_borne_out(move, given) }
+}
+
 spec fn is_rising(moves: [Move]) -> Bool {
-  every index in 1..moves.size { moves[index - 1].number < moves[index].number }
+  every later in 0..moves.size {
+    every earlier in 0..later { moves[earlier].number < moves[later].number }
+  }
+}
+
+// Each move's numbers begin where those of the one before it end.
+spec fn counts_from(moves: [Move], first: Int) -> Bool {
+  is_rising(moves) and every index, move in moves {
+    move.first_number() <= move.number
+      and move.first_number() == if index == 0 { first } else { moves[index - 1].number + 1 }
+  }
 }
 
 // Sorts the moves, and accounts for every number from `first` to `last` exactly once.
 fn in_order(given: [Move], first: Int, last: Int) -> List<Move> {
-  proved require every move in given { move.number >= first }
-  claim is_rising(result) and every move in given { accounts_for(result, move) }
+  proved require every move in given {
+    first <= move.number <= last and move.place is :drawn(_) | :footnote(_)
+  }
+
+  claim counts_from(result, first) and lists(result, given)
+  claim if first <= last { result.last()?.number == last } else { result.is_empty() }
 
   sorted = given.sorted_by(move => move.number)
   var moves = List<Move>(), next = first
   for index, move in sorted {
-    invariant is_rising(moves) and every done in 0..index { accounts_for(moves, sorted[done]) }
+    invariant counts_from(moves, first)
+      and every done in 0..index { accounts_for(moves, sorted[done]) }
+    invariant every done in moves { done.number < next and is_borne_out(done, given) }
     invariant if index == 0 {
       moves.is_empty() and next == first
     } else {
       next == sorted[index - 1].number + 1
         and moves.size > 0
         and moves[moves.size - 1].number == next - 1
+        and moves[moves.size - 1].place is not :missing(_)
     }
 
     if move.number < next {
