@@ -27,7 +27,7 @@ pub data Position { branch: Size, played: Size }
 pub data Fit { position: Position, origin: Point }
 
 // A diagram in the record. `path` has the node that it starts from, and then one for each move.
-pub data Branch { diagram: Diagram, parent: Position?, path: List<Size> }
+pub data Branch { diagram: Diagram, parent: Position?, first_player: Color, path: List<Size> }
 
 pub fn Branch.end(self) -> Size { @path[@path.size - 1] }
 
@@ -142,7 +142,8 @@ pub fn Record.number_at(self, position: Position) -> Int {
 // Returns none at the root, if the first diagram has no moves.
 pub fn Record.next_player(self, node: Size) -> Color? {
   if @nodes[node].turn is some(turn) { return turn.color.opponent() }
-  @nodes[try (try @branches.first()).path.get(1)].turn?.color
+  first = try @branches.first()
+  if first.diagram.moves.is_empty() { none } else { first.first_player }
 }
 
 fn Record.add_branch(edit self, diagram: Diagram, parent: Position?, origin: Point) {
@@ -158,7 +159,7 @@ fn Record.add_branch(edit self, diagram: Diagram, parent: Position?, origin: Poi
   })
 
   path = replay(edit @nodes, start, turns)
-  @branches.push(Branch { diagram, parent, path })
+  @branches.push(Branch { diagram, parent, first_player, path })
 }
 
 // Black has the odd numbers, unless the game opens on handicap stones.

@@ -62,3 +62,9 @@ test "a handicap counts even if the next diagram crops it out" {
   record.attach(sample("X ./. 1"), after(0, 0))
   expect last_turns(record) == ["white B4"]
 }
+
+test "Black still opens when the first diagram's first moves are missing" {
+  var record = record_of("Figure 1 (1-4)/3 4/. .")
+  record.attach(sample(". ./1 2"), after(0, 0))
+  expect last_turns(record) == ["black A4", "white B4"]
+}
