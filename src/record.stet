@@ -1,5 +1,5 @@
 // The branching game record, and how a diagram's moves are replayed into it.
-import ./board { Board, Color, Illegal, Point, is_result, refusal }
+import ./board { Board, Color, Illegal, Point, is_result, is_sum, refusal }
 import ./diagram { Diagram, Place }
 import ./grid { Clue }
 
@@ -26,8 +26,15 @@ pub data Position { branch: Size, played: Size }
 // A position, and the point of the board at the diagram's top left.
 pub data Fit { position: Position, origin: Point }
 
-// A diagram in the record. `path` has the node that it starts from, and then one for each move.
-pub data Branch { diagram: Diagram, parent: Position?, first_player: Color, path: List<Size> }
+// A diagram in the record.
+pub data Branch {
+  diagram: Diagram,
+  parent: Position?,
+  origin: Point,
+  first_player: Color,
+  turns: List<Turn>,  // What each move sets out to do, before the rules are applied.
+  path: List<Size>,   // The node that it starts from, and then one for each move.
+}
 
 pub fn Branch.end(self) -> Size { @path[@path.size - 1] }
 
@@ -40,9 +47,15 @@ pub type Record { pub readonly nodes: List<Node>, pub readonly branches: List<Br
     branch.path.size == branch.diagram.moves.size + 1 and is_line(@nodes, branch.path)
   }
 
+  // A branch's nth node is its diagram's nth move, with its color and at its point.
+  claim every branch in @branches {
+    has_turns(@nodes, branch.path, branch.turns) and reads_diagram(branch, @nodes[root].board.size)
+  }
+
 pub spec fn is_tree(nodes: [Node]) -> Bool {
   nodes.size > 0
     and nodes[root].parent == root
+    and nodes[root].turn is none
     and (every id in 1..nodes.size {
       nodes[id].parent < id and nodes[nodes[id].parent].children.has(id)
     })
@@ -84,6 +97,93 @@ spec fn is_line(nodes: [Node], path: [Size]) -> Bool {
     and every index in 1..path.size { nodes[path[index - 1]].children.has(path[index]) }
 }
 
+// The turn is the one that was meant, whether or not the rules allowed it.
+spec fn is_attempt(turn: Turn?, meant: Turn) -> Bool {
+  turn is some(taken)
+    and taken.color == meant.color
+    and if taken.action is :impossible(:illegal(_, point)) {
+      meant.action == :play(point)
+    } else {
+      meant.action == taken.action
+    }
+}
+
+// After its first node, the path has one for each of the turns.
+spec fn has_turns(nodes: [Node], path: [Size], turns: [Turn]) -> Bool {
+  path.size == turns.size + 1 and every index, turn in turns {
+    nodes.get(path[index + 1]) is some(node) and is_attempt(node.turn, turn)
+  }
+}
+
+// The first player has every other number, and each move goes where the diagram puts it.
+spec fn reads_diagram(branch: Branch, size: Int) -> Bool {
+  opaque
+
+  diagram = branch.diagram
+  branch.turns.size == diagram.moves.size
+    and are_placed(branch.turns.map(turn => turn.action), diagram, branch.origin, size)
+    and every index, move in diagram.moves {
+      (branch.turns[index].color == branch.first_player)
+        == ((move.number - diagram.first_number) % 2 == 0)
+    }
+}
+
+spec fn are_placed(actions: [Action], diagram: Diagram, origin: Point, size: Int) -> Bool {
+  every index, action in actions {
+    diagram.moves.get(index) is some(move)
+      and is_placed(action, move.place, actions[..index], diagram, origin, size)
+  }
+}
+
+// `done` has the actions of the diagram's earlier moves. This doesn't say where a footnote goes if
+// it names a move of an earlier diagram.
+spec fn is_placed(
+  action: Action,
+  place: Place,
+  done: [Action],
+  diagram: Diagram,
+  origin: Point,
+  size: Int,
+) -> Bool {
+  opaque
+
+  match place {
+    :drawn(drawn) => action is :play(point) and is_sum(point, drawn, origin)
+    :footnote(:at_move(number, offset)) => if action is :play(point) {
+      number < diagram.first_number or any target: Point {
+        was_at(number, target, done, diagram, origin) and is_sum(point, target, offset)
+      }
+    } else {
+      action == :impossible(:unknown_move(number))
+        and every target: Point { not was_at(number, target, done, diagram, origin) }
+    }
+    :footnote(:at_mark(symbol)) => if diagram.grid.marks.count(mark => mark.symbol == symbol) == 1 {
+      action is :play(point) and any mark in diagram.grid.marks {
+        mark.symbol == symbol and is_sum(point, mark.point, origin)
+      }
+    } else {
+      action == :impossible(:unknown_mark(symbol))
+    }
+    :footnote(:at_coordinate(named)) =>
+      action is :play(point) and point.x == named.column and point.y == size - named.row
+    :footnote(:pass) => action is :pass
+    :conflicting => action == :impossible(:conflicting)
+    :missing(from) => action == :impossible(:missing(from))
+  }
+}
+
+// The diagram's move with this number is drawn at the point, or an earlier footnote put it there.
+spec fn was_at(number: Int, point: Point, done: [Action], diagram: Diagram, origin: Point) -> Bool {
+  any index, move in diagram.moves {
+    move.number == number
+      and if move.place is :drawn(drawn) {
+        is_sum(point, drawn, origin)
+      } else {
+        index < done.size and done[index] == :play(point)
+      }
+  }
+}
+
 // Nodes may be added, and may gain children, but nothing else changes.
 pub spec fn keeps_nodes(before: [Node], after: [Node]) -> Bool {
   after.size >= before.size and every id, node in before {
@@ -96,6 +196,13 @@ pub spec fn keeps_nodes(before: [Node], after: [Node]) -> Bool {
 
 // The first diagram's unnumbered stones are the opening position.
 pub fn Record.new(take board: Board, diagram: Diagram, origin: Point) -> Record {
+  claim result.branches is [only]
+    and only.diagram == diagram
+    and only.origin == origin
+    and only.path[0] == root
+  claim diagram.heading.first_player is none
+    or diagram.heading.first_player == result.branches[0].first_player
+
   for clue in diagram.grid.clues { board.set(clue.point.plus(origin), clue.stone) }
   var record = Record { nodes: [Node { parent: root, turn: none, board }], branches: [] }
   record.add_branch(diagram, none, origin)
@@ -112,6 +219,17 @@ pub spec fn Record.matches(self, clues: [Clue], fit: Fit) -> Bool {
 pub fn Record.attach(edit self, diagram: Diagram, fit: Fit) {
   proved require @matches(diagram.grid.clues, fit)
   claim @branches.last() is some(branch) and branch.path[0] == (old self).node_at(fit.position)
+  claim @branches.last() is some(branch)
+    and branch.diagram == diagram
+    and branch.origin == fit.origin
+    and branch.parent == fit.position
+
+  // The player whose turn it is starts, unless the heading names one.
+  claim if (diagram.heading.first_player
+        else (old self).next_player((old self).node_at(fit.position)))
+      is some(player) {
+    @branches.last()?.first_player == player
+  }
 
   // Earlier moves, boards and diagrams are left alone.
   claim keeps_nodes(old @nodes, @nodes)
@@ -141,6 +259,11 @@ pub fn Record.number_at(self, position: Position) -> Int {
 
 // Returns none at the root, if the first diagram has no moves.
 pub fn Record.next_player(self, node: Size) -> Color? {
+  claim if @nodes[node].turn is some(turn) { result is some(player) and player != turn.color }
+  claim if node == root and @branches.first() is some(first) and first.turns.size > 0 {
+    result == first.first_player
+  }
+
   if @nodes[node].turn is some(turn) { return turn.color.opponent() }
   first = try @branches.first()
   if first.diagram.moves.is_empty() { none } else { first.first_player }
@@ -158,8 +281,11 @@ fn Record.add_branch(edit self, diagram: Diagram, parent: Position?, origin: Poi
     Turn { color, action: actions[index] }
   })
 
+  prove turns.map(turn => turn.action) == actions
   path = replay(edit @nodes, start, turns)
-  @branches.push(Branch { diagram, parent, first_player, path })
+  branch = Branch { diagram, parent, origin, first_player, turns, path }
+  prove reads_diagram(branch, @nodes[root].board.size)
+  @branches.push(branch)
 }
 
 // Black has the odd numbers, unless the game opens on handicap stones.
@@ -177,15 +303,14 @@ fn Record.intended_actions(
   origin: Point,
 ) -> List<Action> {
   claim every action in result { not is_refused(action) }
+  claim result.size == diagram.moves.size and are_placed(result, diagram, origin, @opening().size)
 
-  // A footnote may name any stone on the grid, even a later one, or an earlier footnote.
-  var points = Map<Int, Point>()
-  for move in diagram.moves {
-    if move.place is :drawn(point) { points[move.number] = point.plus(origin) }
-  }
+  var points = drawn_points(diagram, origin), actions = List<Action>()
+  for index, move in diagram.moves {
+    invariant actions.size == index and are_placed(actions, diagram, origin, @opening().size)
+    invariant knows_points(points, actions, diagram, origin)
+    invariant every action in actions { not is_refused(action) }
 
-  var actions = List<Action>()
-  for move in diagram.moves {
     action = @action_at(move.place, diagram, origin, number => {
       if number < diagram.first_number {
         @earlier_point(parent, number)
@@ -194,11 +319,37 @@ fn Record.intended_actions(
       }
     })
 
+    prove is_placed(action, move.place, actions, diagram, origin, @opening().size)
     if action is :play(point) { points[move.number] = point }
     actions.push(action)
   }
 
   actions
+}
+
+spec fn knows_points(
+  points: Map<Int, Point>,
+  done: [Action],
+  diagram: Diagram,
+  origin: Point,
+) -> Bool {
+  every number: Int {
+    every point: Point {
+      (points.get(number) == point) == was_at(number, point, done, diagram, origin)
+    }
+  }
+}
+
+// A footnote may name any stone on the grid, even a later one, as well as an earlier footnote.
+fn drawn_points(diagram: Diagram, origin: Point) -> Map<Int, Point> {
+  claim knows_points(result, [], diagram, origin)
+
+  var points = Map<Int, Point>()
+  for move in diagram.moves {
+    if move.place is :drawn(point) { points[move.number] = point.plus(origin) }
+  }
+
+  points
 }
 
 fn Record.action_at(
@@ -233,10 +384,7 @@ fn Record.earlier_point(self, from: Position?, number: Int) -> Point? {
     branch = @branches[position.branch]
     played = branch.diagram.moves[..position.played]
     if played.find_where(move => move.first_number() <= number <= move.number) is some(index) {
-      return match try @nodes[branch.path[index + 1]].turn?.action {
-        :play(point) | :impossible(:illegal(_, point)) => point
-        else => none
-      }
+      return if branch.turns[index].action is :play(point) { point } else { none }
     }
 
     next = branch.parent
@@ -251,10 +399,12 @@ fn replay(edit nodes: List<Node>, start: Size, turns: [Turn]) -> List<Size> {
   proved require every turn in turns { not is_refused(turn.action) }
   claim is_tree(nodes) and obeys_rules(nodes) and keeps_nodes(old nodes, nodes)
   claim result.size == turns.size + 1 and result[0] == start and is_line(nodes, result)
+  claim has_turns(nodes, result, turns)
 
   var path: List<Size> = [start]
   for index, turn in turns {
     invariant path.size == index + 1 and path[0] == start and is_line(nodes, path)
+    invariant has_turns(nodes, path, turns[..index])
 
     path.push(add_node(edit nodes, judged(nodes, path[index], turn)))
   }
@@ -266,6 +416,7 @@ fn replay(edit nodes: List<Node>, start: Size, turns: [Turn]) -> List<Size> {
 fn judged(nodes: [Node], parent: Size, turn: Turn) -> Node {
   proved require is_tree(nodes) and not is_refused(turn.action)
   claim result.parent == parent and result.children.is_empty() and follows(nodes, result)
+  claim is_attempt(result.turn, turn)
   claim result.turn?.action is some(:play(_)) or result.board == nodes[parent].board
 
   before = nodes[parent].board
