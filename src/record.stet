@@ -239,6 +239,10 @@ pub fn Record.attach(edit self, diagram: Diagram, fit: Fit) {
   @add_branch(diagram, fit.position, fit.origin)
 }
 
+pub spec fn Record.has(self, position: Position) -> Bool {
+  @branches.get(position.branch) is some(branch) and position.played < branch.path.size
+}
+
 pub fn Record.opening(self) -> read Board { @nodes[root].board }
 
 pub fn Record.node_at(self, position: Position) -> Size {

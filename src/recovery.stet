@@ -1,7 +1,7 @@
 // Builds one record from a newsletter's diagrams, and keeps what became of each.
 import ./board { Board, BoardSize, max_size }
 import ./diagram { Diagram }
-import ./matching { NearMiss }
+import ./matching { NearMiss, are_all_fits }
 import ./newsletter { Item }
 import ./placement
 import ./record { Fit, Record }
@@ -66,24 +66,35 @@ fn start_record(item: Item, size: BoardSize) -> Record {
 
 fn add_diagram(edit record: Record, diagram: Diagram) -> Outcome {
   spec before = old record
-  spec places = placement.origins(diagram.grid.frame, before.opening().size)
-  spec found = matching.best_fits(before, diagram, matching.candidates(before, diagram), places)
-  claim (result is :attached(_)) == (found.size == 1)
-  claim if found.size > 1 { result is :several_fits(listed) and listed == found }
+
+  // It's attached only where it fits, and only if no other position or place fits as plainly.
+  claim if result is :attached(index) {
+    index == before.branches.size
+      and record.branches.get(index) is some(branch)
+      and branch.diagram == diagram
+      and branch.parent is some(position)
+      and are_all_fits(before, diagram, [Fit { position, origin: branch.origin }])
+  }
+
+  claim if result is :several_fits(listed) {
+    listed.size > 1 and are_all_fits(before, diagram, listed)
+  }
+
+  claim result is :attached(_) | :several_fits(_) or are_all_fits(before, diagram, [])
   claim result is :attached(_) or identical(record, old record)
 
-  origins = placement.origins(diagram.grid.frame, record.opening().size)
-  if origins.is_empty() { return :off_board }
-
-  positions = matching.candidates(record, diagram)
-  fits = matching.best_fits(record, diagram, positions, origins)
+  fits = matching.fits_of(record, diagram)
   if fits.size > 1 { return :several_fits(fits) }
   if fits is [only] {
     record.attach(diagram, only)
     return :attached(record.branches.size - 1)
   }
 
+  origins = placement.origins(diagram.grid.frame, record.opening().size)
+  if origins.is_empty() { return :off_board }
+
   elsewhere = matching.fits_anywhere(record, diagram, origins)
   if not elsewhere.is_empty() { return :out_of_sequence(elsewhere) }
+  positions = matching.candidates(record, diagram)
   :no_fit(matching.nearest(record, diagram.grid.clues, positions, origins))
 }
