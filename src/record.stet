@@ -47,6 +47,14 @@ pub type Record { pub readonly nodes: List<Node>, pub readonly branches: List<Br
     branch.path.size == branch.diagram.moves.size + 1 and is_line(@nodes, branch.path)
   }
 
+  // Each later diagram starts from a position that has all of its unnumbered stones.
+  claim every branch in @branches {
+    branch.parent is none
+      or shows(@nodes[branch.path[0]].board, branch.diagram.grid.clues, branch.origin)
+  }
+
+  claim every index in 1..@branches.size { @branches[index].parent is not none }
+
   // A branch's nth node is its diagram's nth move, with its color and at its point.
   claim every branch in @branches {
     has_turns(@nodes, branch.path, branch.turns) and reads_diagram(branch, @nodes[root].board.size)
@@ -196,6 +204,8 @@ pub spec fn keeps_nodes(before: [Node], after: [Node]) -> Bool {
 
 // The first diagram's unnumbered stones are the opening position.
 pub fn Record.new(take board: Board, diagram: Diagram, origin: Point) -> Record {
+  // A grid has one clue at most for each point, though that's only tested.
+  claim if are_apart(diagram.grid.clues) { shows(result.opening(), diagram.grid.clues, origin) }
   claim result.branches is [only]
     and only.diagram == diagram
     and only.origin == origin
@@ -203,17 +213,35 @@ pub fn Record.new(take board: Board, diagram: Diagram, origin: Point) -> Record 
   claim diagram.heading.first_player is none
     or diagram.heading.first_player == result.branches[0].first_player
 
-  for clue in diagram.grid.clues { board.set(clue.point.plus(origin), clue.stone) }
+  clues = diagram.grid.clues
+  for index, clue in clues {
+    invariant if are_apart(clues) { shows(board, clues[..index], origin) }
+
+    board.set(clue.point.plus(origin), clue.stone)
+  }
+
   var record = Record { nodes: [Node { parent: root, turn: none, board }], branches: [] }
   record.add_branch(diagram, none, origin)
   record
 }
 
-// Every unnumbered stone is on the board at the fit, and every point that's drawn empty is empty.
-pub spec fn Record.matches(self, clues: [Clue], fit: Fit) -> Bool {
-  every clue in clues {
-    @board_at(fit.position).stone(clue.point.plus(fit.origin)) == clue.stone
+spec fn are_apart(clues: [Clue]) -> Bool {
+  every later in 0..clues.size {
+    every earlier in 0..later { clues[earlier].point != clues[later].point }
   }
+}
+
+// Every unnumbered stone is on the board, and every point that's drawn empty is empty.
+spec fn shows(board: Board, clues: [Clue], origin: Point) -> Bool {
+  every clue in clues {
+    every point: Point {
+      if is_sum(point, clue.point, origin) { board.stone(point) == clue.stone }
+    }
+  }
+}
+
+pub spec fn Record.matches(self, clues: [Clue], fit: Fit) -> Bool {
+  @has(fit.position) and shows(@board_at(fit.position), clues, fit.origin)
 }
 
 pub fn Record.attach(edit self, diagram: Diagram, fit: Fit) {
@@ -274,6 +302,12 @@ pub fn Record.next_player(self, node: Size) -> Color? {
 }
 
 fn Record.add_branch(edit self, diagram: Diagram, parent: Position?, origin: Point) {
+  proved require if parent is some(position) {
+    @matches(diagram.grid.clues, Fit { position, origin })
+  } else {
+    @branches.is_empty()
+  }
+
   start = if parent is some(position) { @node_at(position) } else { root }
   first_player = diagram.heading.first_player
     else @next_player(start)

@@ -21,10 +21,15 @@ pub data Recovery { record: Record, entries: List<Entry> }
 pub data NoRecord { reason: Text }
 
 pub fn recover(items: [Item], size: BoardSize?) -> Recovery {
+  // Every item gets an entry, and the record has just the diagrams that are said to be attached.
+  claim if succeeds { accounts_for(items, result.entries, result.record) }
+
   first = items.first() else fail NoRecord { reason: "no diagrams were found" }
   var record = start_record(first, size else board_size(items))
   var entries: List<Entry> = [Entry { name: first.name, line: first.line, outcome: :attached(0) }]
-  for item in items[1..] {
+  for index, item in items[1..] {
+    invariant accounts_for(items[..index + 1], entries, record)
+
     outcome: Outcome = match item.content {
       :diagram(diagram) => add_diagram(edit record, diagram)
       :unreadable(reason) => :unreadable(reason)
@@ -34,6 +39,24 @@ pub fn recover(items: [Item], size: BoardSize?) -> Recovery {
   }
 
   Recovery { record, entries }
+}
+
+spec fn accounts_for(items: [Item], entries: [Entry], record: Record) -> Bool {
+  entries.size == items.size
+    and (every index, entry in entries { describes(entry, items[index], record) })
+    and every branch in 0..record.branches.size {
+      any entry in entries { entry.outcome is :attached(index) and index == branch }
+    }
+}
+
+spec fn describes(entry: Entry, item: Item, record: Record) -> Bool {
+  entry.name == item.name
+    and entry.line == item.line
+    and if entry.outcome is :attached(index) {
+      record.branches.get(index) is some(branch)
+        and item.content is :diagram(diagram)
+        and branch.diagram == diagram
+    }
 }
 
 fn no_record(item: Item, reason: Str) -> NoRecord {
@@ -82,6 +105,8 @@ fn add_diagram(edit record: Record, diagram: Diagram) -> Outcome {
 
   claim result is :attached(_) | :several_fits(_) or are_all_fits(before, diagram, [])
   claim result is :attached(_) or identical(record, old record)
+  claim if result is :attached(_) { record.branches.size == before.branches.size + 1 }
+  claim every index, branch in before.branches { record.branches.get(index) == branch }
 
   fits = matching.fits_of(record, diagram)
   if fits.size > 1 { return :several_fits(fits) }
