@@ -9,6 +9,7 @@
 - **Is "After White 4, Black 5 at b" in a heading a footnote?** Here it's commentary, though "after White 4" does choose a position. After "after move 4", a footnote counts.
 - **Should a lone name that's set apart win, even in mid-sentence?** Here it does, as README.md says. So a variation whose own name isn't set apart can still pass for a figure, in spite of rule 6.
 - **Under "(198-202)", is "1 at 96" at move 96 or 196?** Here it's move 96, the one that it names.
+- **Is a Diagram the game if the only Figure before it has no moves?** Here it is, since it's the first diagram that has any. Add "(variation)" to its heading if it isn't.
 
 ## Rules that must always hold
 1. A diagram is never attached to a position that differs from its unnumbered stones.
@@ -27,7 +28,7 @@
 - In the first diagram Black has the odd numbers, unless move 1 follows two or more black stones and no white ones, which is a handicap. A color in a footnote is ignored, and "elsewhere" is recorded as a pass.
 - Only the immediate recapture of a ko is forbidden, and not longer cycles.
 - Diagrams that overlap share their moves in the record.
-- The main line is a chain of diagrams, each going on from the last move of the one before. A Variation is never part of it, nor is a Diagram after a Figure, nor anything but a Figure that counts afresh from 1.
+- The main line is a chain of diagrams, each going on from the last move of the one before. A Variation is never part of it, nor is a Diagram that's printed after a Figure with moves, nor anything but a Figure that counts afresh from 1.
 - Where the chain forks, a Figure wins, then the diagram with the longest chain after it, and then the one printed first. A diagram that lost only by that last test is reported, and so is a Figure off the main line.
 - If a variation starts from the game's last move, the main line ends with a comment, so that a viewer doesn't run on into it.
 - A grid with no heading is named by its place among the diagrams, as "Grid 3", and a second "Diagram 1" is "Diagram 1#2". A heading can choose by those names.

@@ -23,7 +23,11 @@ pub fn find(record: Record) -> MainLine {
   }
 
   var line = MainLine { branches: [], nodes: Set.of([Size(root)]), rivals: [] }
-  var claimants = Set.of(eligible.filter(index => is_figure(record.branches[index])))
+  var claimants = Set<Size>()
+  for index, branch in record.branches {
+    if is_figure(branch) and not branch.diagram.moves.is_empty() { claimants.add(index) }
+  }
+
   var options = openings(record.branches, eligible)
   while options.min_by(index => (rank(record.branches[index], reach[index]), index))
       is some(chosen) {
@@ -57,7 +61,9 @@ fn eligible_branches(branches: [Branch]) -> List<Size> {
 
     if is_repeat { continue }
 
-    eligible.push(index)
+    // By custom, figures show the game, and diagrams printed after one show what might have been.
+    is_aside = branch.diagram.heading.kind is :diagram and not shown_in_figures.is_empty()
+    if not is_aside { eligible.push(index) }
     shown.extend(branch.path)
     if is_figure(branch) { shown_in_figures.extend(branch.path) }
   }
@@ -90,10 +96,7 @@ fn sequels_of(record: Record, eligible: [Size]) -> List<List<Size>> {
   sequels
 }
 
-// `number` is the later diagram's number for the earlier one's last move. By custom, figures show
-// the game, and the diagrams printed with them show what might have been.
+// `number` is the later diagram's number for the earlier one's last move.
 fn carries_on(earlier: Branch, later: Branch, number: Int) -> Bool {
-  if is_figure(later) { return true }
-  if is_figure(earlier) and later.diagram.heading.kind is :diagram { return false }
-  earlier.diagram.moves.last()?.number == number
+  is_figure(later) or earlier.diagram.moves.last()?.number == number
 }

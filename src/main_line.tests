@@ -53,3 +53,16 @@ test "a figure that leaves the game is a rival" {
   record.attach(sample("Fig. 2/X ./2 ."), after(0, 1))
   expect find(record).branches == [0] and find(record).rivals == [1]
 }
+
+test "a grid between a figure and a diagram doesn't make the diagram the game" {
+  var record = record_of("Fig. 1/1 2/. .")
+  record.attach(sample("X O/3 ."), after(0, 2))
+  record.attach(sample("Dia. 1/X O/X 4"), after(1, 1))
+  expect find(record).branches == [0, 1]
+}
+
+test "a figure that repeats a rival is a rival too" {
+  var record = fork("Fig. 1", "Fig. 2", "Fig. 3")
+  record.attach(sample("Fig. 4/X O/. 3"), after(0, 2))
+  expect find(record).branches == [0, 1] and find(record).rivals == [2, 3]
+}
