@@ -100,7 +100,7 @@ spec fn is_step(previous: Board, before: Board, turn: Turn, after: Board) -> Boo
 spec fn is_refused(action: Action) -> Bool { action is :impossible(:illegal(_, _)) }
 
 // Each node is a child of the one before. In a tree, no node can then come twice.
-spec fn is_line(nodes: [Node], path: [Size]) -> Bool {
+pub spec fn is_line(nodes: [Node], path: [Size]) -> Bool {
   (every node in path { node < nodes.size })
     and every index in 1..path.size { nodes[path[index - 1]].children.has(path[index]) }
 }
