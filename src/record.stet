@@ -65,7 +65,7 @@ pub spec fn is_tree(nodes: [Node]) -> Bool {
     and nodes[root].parent == root
     and nodes[root].turn is none
     and (every id in 1..nodes.size {
-      nodes[id].parent < id and nodes[nodes[id].parent].children.has(id)
+      nodes[id].parent < id and nodes[nodes[id].parent].children.count_of(id) == 1
     })
     and every id, node in nodes {
       every child in node.children { id < child < nodes.size and nodes[child].parent == id }

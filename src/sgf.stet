@@ -1,8 +1,10 @@
 // Writes the record in the Smart Game Format, where a node's first child is the main line.
+part proofs/sgf
+
 import printf
 import ./board { Board, Color, Point }
-import ./main_line { MainLine }
-import ./record { Record, root }
+import ./main_line { MainLine, is_one_line }
+import ./record { Node, Record, is_tree, root }
 import ./wording
 
 const letters = "abcdefghijklmnopqrstuvwxyzABCDEFGHIJKLMNOPQRSTUVWXYZ"
@@ -13,35 +15,125 @@ const end_of_game = "\n(;C[The game's moves end here.])"
 // What the diagrams say of a node.
 data Label { number: Int = 0, captions: List<Text> = [] }
 
-type Step = write(Size) | open_variation(Size) | close
+// The record's outline. `end_game` is a branch of its own, with only a comment.
+type Step = write(Size) | open_variation(Size) | end_game | close
 
 pub fn write(record: Record, line: MainLine) -> Text {
+  proved require is_one_line(record.nodes, line.nodes)
+
   labels = labels_of(record, line)
-  var text = "(", steps: List<Step> = [:close, :write(root)]
-  while steps.pop() is some(step) {
-    :write(node) | :open_variation(node) = step else {
-      text.add(")")
-      continue
-    }
-
-    if node != root {
-      text.add(if step is :open_variation(_) { "\n(" } else { "\n" })
-    }
-
-    text.add(node_text(record, labels, node))
-
-    children = record.nodes[node].children.sorted_by(child => not line.nodes.has(child))
-    is_game_over =
-      line.nodes.has(node) and children.first() is some(first) and not line.nodes.has(first)
-    if is_game_over { text.add(end_of_game) }
-    if children is [only] and not is_game_over {
-      steps.push(:write(only))
-    } else {
-      for _, child in reverse children { steps.extend([:close, :open_variation(child)]) }
+  var text = ""
+  for step in outline(record.nodes, line.nodes) {
+    match step {
+      :write(node) if node == root => text.add("({node_text(record, labels, root)}")
+      :write(node) => text.add("\n{node_text(record, labels, node)}")
+      :open_variation(node) => text.add("\n({node_text(record, labels, node)}")
+      :end_game => text.add(end_of_game)
+      :close => text.add(")")
     }
   }
 
   text + "\n"
+}
+
+spec fn node_of(step: Step) -> Size? {
+  if step is :write(node) | :open_variation(node) { node } else { none }
+}
+
+spec fn times_written(steps: [Step], id: Int) -> Int { steps.count(step => node_of(step) == id) }
+
+// As a viewer reads the steps: the latest node in each bracket that's still open.
+spec fn open_branches(steps: [Step]) -> [Size] {
+  step = steps.last() else return [root]
+  open = open_branches(steps[..steps.size - 1])
+  match step {
+    :write(node) => but_last(open) + [node]
+    :open_variation(node) => open + [node]
+    :end_game => open
+    :close => but_last(open)
+  }
+}
+
+spec fn but_last<T: Exact>(items: [T]) -> [T] { items[..max(items.size - 1, 0)] }
+
+spec fn is_nested(tree: [Node], steps: [Step]) -> Bool {
+  every at, step in steps {
+    if node_of(step) is some(id) {
+      id < tree.size and open_branches(steps[..at]).last() == tree[id].parent
+    }
+  }
+}
+
+// The first branch to end is the one that a viewer plays, and its nodes are exactly the game's.
+spec fn opens_with(steps: [Step], game: Set<Size>, end: Int) -> Bool {
+  0 <= end < steps.size
+    and node_of(steps[end]) is none
+    and (every at in 0..end { node_of(steps[at]) is some(id) and game.has(id) })
+    and every id in game {
+      any at in 0..end { node_of(steps[at]) == id }
+    }
+}
+
+fn outline(tree: [Node], game: Set<Size>) -> List<Step> {
+  proved require is_tree(tree) and is_one_line(tree, game)
+
+  // The game comes first, whole, and with no variation's move in it.
+  claim any end in 0..result.size { opens_with(result, game, end) }
+
+  // Every node is written once, as the move after its parent, and every bracket is closed.
+  claim every id in 0..tree.size { times_written(result, id) == 1 }
+  claim is_nested(tree, result) and open_branches(result).is_empty()
+
+  var steps = List<Step>(), pending: List<Step> = [:close, :write(root)]
+  spec var game_end: Int = -1
+  while pending.pop() is some(step) {
+    invariant is_nested(tree, steps) and can_follow(tree, pending, open_branches(steps))
+    invariant are_all_due(tree, steps, pending)
+    invariant opens_with(steps, game, game_end) or is_in_game(steps, pending, game)
+
+    spec before = steps
+    spec rest = pending
+    steps.push(step)
+    if step is :write(node) | :open_variation(node) { pending.extend(next_steps(tree, game, node)) }
+
+    proof keeps_nesting(tree, before, rest, step, pending)
+    proof keeps_all_due(tree, before, rest, step, pending)
+    proof keeps_game_first(tree, game, before, rest, step, pending, game_end)
+    spec game_end = if opens_with(before, game, game_end) { game_end } else { before.size }
+  }
+
+  prove every id in 0..tree.size { times_written(steps, id) == 1 } by {
+    written_once(tree, steps, id)
+  }
+
+  steps
+}
+
+// Returns the steps that follow a node, with the first of them last.
+fn next_steps(tree: [Node], game: Set<Size>, node: Size) -> List<Step> {
+  proved require is_tree(tree)
+  claim are_branches(tree, result, node) and names_children(tree, result, node)
+  claim if game.has(node) { leads_with_game(tree, game, result, node) }
+
+  children = tree[node].children.sorted_by(child => not game.has(child))
+  is_game_over = game.has(node) and children.first() is some(first) and not game.has(first)
+  if children is [only] and not is_game_over { return [:write(only)] }
+
+  var steps = List<Step>()
+  for at, child in reverse children {
+    invariant are_variations(tree, steps, node)
+    invariant every id: Size { times_written(steps, id) == children[at..].count_of(id) }
+    invariant if at == children.size {
+      steps.is_empty()
+    } else {
+      steps.last() == :open_variation(children[at])
+    }
+
+    steps.extend([:close, :open_variation(child)])
+  }
+
+  if is_game_over { steps.push(:end_game) }
+  steps
 }
 
 fn labels_of(record: Record, line: MainLine) -> List<Label> {
