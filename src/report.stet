@@ -12,10 +12,29 @@ pub data Report { text: Text = "", problem_count: Int = 0 }
 
 data Problem { message: Text, details: List<Text> = [] }
 
+// The branch's nodes after its first whose moves couldn't be played.
+spec fn impossible_count(record: Record, path: [Size]) -> Int {
+  path[min(1, path.size)..].count(id => record.nodes.get(id)?.turn?.action is some(:impossible(_)))
+}
+
+// How many problems the editor has to hear of, at the least.
+spec fn problems_due(record: Record, line: MainLine, outcome: Outcome) -> Int {
+  :attached(index) = outcome else return 1
+  branch = record.branches.get(index) else return 0
+  impossible_count(record, branch.path) + if line.rivals.has(index) { 1 } else { 0 }
+}
+
 pub fn write(recovery: Recovery, line: MainLine) -> Report {
+  // Each diagram that's left out, each impossible move and each rival counts as a problem.
+  claim result.problem_count
+    >= recovery.entries.sum(entry => problems_due(recovery.record, line, entry.outcome))
+
   record = recovery.record
   var report = Report {}
-  for entry in recovery.entries {
+  for at, entry in recovery.entries {
+    invariant report.problem_count
+      >= recovery.entries[..at].sum(done => problems_due(record, line, done.outcome))
+
     status = if entry.outcome is :attached(branch) {
       summary(record, line, branch)
     } else {
@@ -44,6 +63,13 @@ fn summary(record: Record, line: MainLine, index: Size) -> Text {
 }
 
 fn problems_of(record: Record, line: MainLine, outcome: Outcome) -> List<Problem> {
+  claim result.size >= problems_due(record, line, outcome)
+
+  // Every fit gets a line.
+  claim if outcome is :several_fits(fits) {
+    result is [problem] and problem.details.size == fits.size
+  }
+
   size = record.opening().size
   problem = match outcome {
     :attached(branch) =>
@@ -63,9 +89,13 @@ fn problems_of(record: Record, line: MainLine, outcome: Outcome) -> List<Problem
 }
 
 fn branch_problems(record: Record, line: MainLine, index: Size) -> List<Text> {
+  claim result.size >= problems_due(record, line, :attached(index))
+
   branch = record.branches[index]
   var messages = if index == 0 { opening_problems(record.opening()) } else { List<Text>() }
   for played, move in branch.diagram.moves {
+    invariant messages.size >= impossible_count(record, branch.path[..played + 1])
+
     turn = record.nodes[branch.path[played + 1]].turn else panic("only the root has no turn")
     if wording.fault(turn, move.number, record.opening().size) is some(fault) {
       messages.push("{fault}.")

@@ -5,6 +5,8 @@ import ./record { Turn }
 
 // Returns none if the turn could be played.
 pub fn fault(turn: Turn, number: Int, size: BoardSize) -> Text? {
+  claim (result is not none) == (turn.action is :impossible(_))
+
   :impossible(reason) = turn.action else return none
   move = "{turn.color.title} {number}"
   match reason {
