@@ -1,135 +1,88 @@
-// Plays a random game with variations, prints it as a newsletter would, and compares the recovered
-// SGF with what was played. Only the board's rules are shared with the program.
-import random { Rng }
-import ./board { Board, Color, Point }
+// Recovers the model's random newsletters, and compares the SGF and the report with what was
+// played.
 import ./main_line
 import ./newsletter
+import ./newsletter_model { Model, Printed }
 import ./recovery
+import ./report
 import ./sgf
 
-const size = 5
-const column_letters = "ABCDE"
+// The history at each move of an SGF text, and at the end of its first branch.
+data Histories { all: List<Text> = [], game: Text? = none }
 
-// `history` is the moves so far, as SGF writes them.
-data State { history: Text, board: Board, previous: Board, player: Color, last_move: Point? }
+fn histories_in(text: Str) -> Histories {
+  var histories = Histories {}, forks = List<Text>(), history = ""
 
-// Returns the state after each move. A player passes if the point that's drawn is illegal.
-fn play_line(edit rng: Rng, from: State) -> List<State> {
-  var states = List<State>(), state = from
-  for _ in 0..=rng.below(14) {
-    point = Point { x: rng.below(size), y: rng.below(size) }
-    board = state.board.after_move(state.player, point, state.previous) catch _ { state.board }
-    last_move: Point? = if board == state.board { none } else { point }
-    place = if last_move is none { "" } else { "{Char("abcde"[point.x])}{Char("abcde"[point.y])}" }
-    history = "{state.history}{state.player.title[..1]}[{place}]"
-    state = State {
-      history,
-      board,
-      previous: state.board,
-      player: state.player.opponent(),
-      last_move,
+  var at = 0
+  while at < text.size {
+    if text[at] == '(' { forks.push(history) }
+    if text[at] == ')' {
+      histories.game = histories.game else history
+      history = forks.pop() else panic("unbalanced parentheses")
     }
 
-    states.push(state)
-  }
-
-  states
-}
-
-// A random run of at least two lines that includes the needed ones.
-fn crop(edit rng: Rng, needed: List<Int>) -> List<Int> {
-  anchor = rng.below(size - 1)
-  lines = (needed + [anchor, anchor + 1]).sorted()
-  List.filled_by(lines[lines.size - 1] - lines[0] + 1, index => lines[0] + index)
-}
-
-// Returns the diagram's text, and the points that it shows.
-fn draw(edit rng: Rng, start: Board, states: [State], first_number: Int) -> (Text, List<Point>) {
-  var numbers = Map<Point, Int>(), footnotes = List<Text>()
-  for index, state in states {
-    number = first_number + index
-    match state.last_move {
-      none => footnotes.push("{number} passes")
-      some(point) if numbers.get(point) is some(other) => footnotes.push("{number} at {other}")
-      some(point) if start.stone(point) is none => numbers[point] = number
-      some(point) => footnotes.push("{number} at {Char(column_letters[point.x])}{size - point.y}")
-    }
-  }
-
-  columns = crop(edit rng, numbers.keys().map(point => point.x))
-  var text = columns.map(x => "{Char(column_letters[x])}").join(" "), shown = List<Point>()
-  for y in crop(edit rng, numbers.keys().map(point => point.y)) {
-    text.add("\n{size - y}")
-    for x in columns {
-      point = Point { x, y }
-      shown.push(point)
-      symbol = match start.stone(point) {
-        some(:black) => "X"
-        some(:white) => "O"
-        none => "."
+    if text[at] == '[' {
+      end = at + text[at..].find_or_end(']')
+      if text[at - 2..at] is ";B" | ";W" {
+        history.add(text[at - 1..end + 1])
+        histories.all.push(history)
       }
 
-      text.add(if numbers.get(point) is some(number) { " {number}" } else { " {symbol}" })
-    }
-  }
-
-  rng.shuffle(edit footnotes)
-  ("{text}\n{footnotes.join(", ")}\n\n", shown)
-}
-
-// Reads SGF, and returns the history at each move, in the order that they're written.
-fn histories_in(text: Str) -> List<Text> {
-  var histories = List<Text>(), forks = List<Text>(), history = ""
-  for node in text.split(';') {
-    if node.starts_with("B[") or node.starts_with("W[") {
-      history.add("{node.cut(']').0}]")
-      histories.push(history)
+      at = end
     }
 
-    for _ in 0..node.count(")") { history = forks.pop() else panic("unbalanced parentheses") }
-    if node.ends_with("(") { forks.push(history) }
+    at += 1
   }
 
+  expect forks.is_empty()
   histories
 }
 
-test "a random game and its variations are recovered from their diagrams" (seed: u64) {
-  var rng = random.new(seed), text = ""
-  empty = Board(size)
-  var known: List<State> = [
-    State { history: "", board: empty, previous: empty, player: :black, last_move: none },
-  ]
-  var fit_counts = List<Int>()
-  for figure in 1..=1 + rng.below(8) {
-    start = known[known.size - 1]
-    states = play_line(edit rng, start)
-    text.add("Figure {figure}\n{draw(edit rng, start.board, states, known.size).0}")
-    known.extend(states)
-    fit_counts.push(1)
+// Splits the report at each diagram's line.
+fn sections_of(text: Str) -> List<List<Text>> {
+  var sections = List<List<Text>>()
+  for line in text.lines() {
+    if not line.starts_with(" ") { sections.push([]) }
+    sections[sections.size - 1].push(line.trim())
   }
 
-  game = known[known.size - 1].history
-  for diagram in 0..rng.below(6) {
-    start = known[rng.below(known.size)]
-    states = play_line(edit rng, start)
-    (picture, shown) = draw(edit rng, start.board, states, 1)
-    text.add("Diagram {diagram}\n{picture}")
-    fit_count =
-      known.count(state => shown.all(point => state.board.stone(point) == start.board.stone(point)))
-    fit_counts.push(fit_count)
-    if fit_count == 1 {
-      for state in states { known.push_unique(state) }
-    }
+  sections
+}
+
+// The history of the position that a clause such as "after move 2 of Figure 1" chooses.
+fn Model.history_at(self, clause: Str) -> Text? {
+  @known.first_where(stage => stage.clause == clause)?.state.history
+}
+
+// The editor is shown every fit, in words that would choose it, or else the diagram is attached.
+fn check_section(model: Model, printed: Printed, section: [Text]) {
+  expect section[0].starts_with("{printed.name} (line ")
+  if printed.fits is [only] {
+    expect model.history_at(section[0].cut_last(',').1?.trim() else "") == only.0
+    return
   }
 
-  recovered = recovery.recover(newsletter.read(text), size)
-  expect fit_counts == recovered.entries.map(entry => match entry.outcome {
-    :attached(_) => 1
-    :several_fits(fits) => fits.size
-    else => 0
+  expect section[0].ends_with("left out") and section[1].starts_with("! Several positions fit.")
+  listed = section[2..].map(line => {
+    (clause, corner) = line[1..].cut(')')
+    place = corner?.strip_prefix(" with its top left at ") else printed.fits[0].1
+    (model.history_at(clause) else "unknown: {clause}", "{place}")
   })
 
-  written = sgf.write(recovered.record, main_line.find(recovered.record))
-  expect histories_in(written).sorted() == known[1..].map(state => state.history).sorted()
-  expect histories_in(written.cut(')').0).last() == game
+  expect listed.sorted() == printed.fits.sorted()
+}
+
+test "a random game and its variations are recovered from their diagrams" (seed: u64) {
+  model = Model(seed)
+  recovered = recovery.recover(newsletter.read(model.text), model.size)
+  line = main_line.find(recovered.record)
+
+  sections = sections_of(report.write(recovered, line).text)
+  expect sections.size == model.printed.size
+  for index, printed in model.printed { check_section(model, printed, sections[index]) }
+
+  written = histories_in(sgf.write(recovered.record, line))
+  played = Set.of(model.known[1..].map(stage => stage.state.history))
+  expect written.all.sorted() == played.keys().sorted()
+  expect written.game == model.game.state.history
 }

@@ -1,0 +1,255 @@
+// A slow model for round_trip.tests. It plays a random game with variations, prints it as a
+// newsletter would, and works out by brute force where each diagram fits. Only the board's rules,
+// which are proved, are shared with the program.
+import arrays
+import random { Rng }
+import ./board { Board, Color, Point }
+
+const column_letters = "ABCDEFGHJKLMNOPQRST"
+const sgf_letters = "abcdefghijklmnopqrs"
+
+// Most moves fall in a square of this side, so that there are captures on any board.
+const fight_size = 5
+
+// `history` is the moves so far, as SGF writes them.
+pub data State { history: Text, board: Board, previous: Board, player: Color, last_move: Point? }
+
+// A state as one diagram knows it, with the heading's clause that chooses it.
+pub data Stage { state: State, number: Int, clause: Text }
+
+// A diagram, with the history and the top left corner of each of its fits.
+pub data Printed { name: Text, fits: List<(Text, Text)> }
+
+pub data Model {
+  rng: Rng,
+  size: Int,
+  fight: Point,
+  known: List<Stage>,
+  game: Stage,
+  text: Text = "",
+  printed: List<Printed> = [],
+}
+
+pub fn Model.new(seed: u64) -> Model {
+  var rng = random.new(seed)
+  size = [5, 5, 5, 6, 9, 13, 19][rng.below(7)]
+  slack = size - fight_size
+  fight = Point {
+    x: rng.between(-4, slack + 4).clamp(0, slack),
+    y: rng.between(-4, slack + 4).clamp(0, slack),
+  }
+
+  empty = Board(size)
+  state = State { history: "", board: empty, previous: empty, player: :black, last_move: none }
+  start = Stage { state, number: 0, clause: "from the start" }
+  var model = Model { rng, size, fight, known: [start], game: start }
+
+  for _ in 0..=model.rng.below(8) { model.add_figure() }
+  for _ in 0..model.rng.below(6) { model.add_variation() }
+  model
+}
+
+fn Model.add_figure(edit self) {
+  @game = @add_diagram("Figure", @game, @game.number + 1) else panic("the editor places figures")
+}
+
+fn Model.add_variation(edit self) {
+  start = @known[@rng.below(@known.size)]
+  _ = @add_diagram("Diagram", start, 1)
+}
+
+// Returns the diagram's last stage, unless it's left out. If it fits in several ways, the editor
+// may print it again with coordinates and a choice.
+fn Model.add_diagram(edit self, kind: Str, start: Stage, first_number: Int) -> Stage? {
+  states = @play_line(start.state)
+  (numbers, footnotes) = @number_moves(start, states, first_number)
+  var window = @crop(numbers)
+  var name = "{kind} {@printed.size + 1}"
+  fits = @fits(window, start.state, first_number)
+  @print(name, @picture(window, start.state.board, numbers), footnotes)
+  @printed.push(Printed { name, fits })
+
+  if fits.size > 1 {
+    if kind != "Figure" and @rng.chance(0.5) { return none }
+    window.has_coordinates = true
+    name = "{kind} {@printed.size + 1}"
+    @print("{name} ({start.clause})", @picture(window, start.state.board, numbers), footnotes)
+    @printed.push(Printed { name, fits: [(start.state.history, @name_of(window.corner))] })
+  }
+
+  for index, state in states {
+    number = first_number + index
+    @known.push(Stage { state, number, clause: "after move {number} of {name}" })
+  }
+
+  @known.last()
+}
+
+fn Model.print(edit self, heading: Str, picture: Str, footnotes: [Text]) {
+  @text.add("{heading}\n{picture}\n{footnotes.join(", ")}\n\n")
+}
+
+fn Model.name_of(self, point: Point) -> Text { "{Char(column_letters[point.x])}{@size - point.y}" }
+
+fn Model.random_point(edit self) -> Point {
+  if @rng.chance(0.05) { return Point { x: @rng.below(@size), y: @rng.below(@size) } }
+  Point { x: @fight.x + @rng.below(fight_size), y: @fight.y + @rng.below(fight_size) }
+}
+
+// Returns the state after each move. A player passes if the point that's drawn is illegal.
+fn Model.play_line(edit self, from: State) -> List<State> {
+  var states = List<State>(), state = from
+  for _ in 0..=@rng.below(14) {
+    point = @random_point()
+    board = state.board.after_move(state.player, point, state.previous) catch _ { state.board }
+    last_move: Point? = if board == state.board { none } else { point }
+    place = if last_move is none {
+      ""
+    } else {
+      "{Char(sgf_letters[point.x])}{Char(sgf_letters[point.y])}"
+    }
+
+    history = "{state.history}{state.player.title[..1]}[{place}]"
+    state = State {
+      history,
+      board,
+      previous: state.board,
+      player: state.player.opponent(),
+      last_move,
+    }
+
+    states.push(state)
+  }
+
+  states
+}
+
+// Returns the numbers that go on the grid, and footnotes for the other moves.
+fn Model.number_moves(
+  edit self,
+  start: Stage,
+  states: [State],
+  first_number: Int,
+) -> (Map<Point, Int>, List<Text>) {
+  var numbers = Map<Point, Int>(), footnotes = List<Text>()
+  for index, state in states {
+    number = first_number + index
+    match state.last_move {
+      none => footnotes.push("{number} passes")
+      some(point) if numbers.get(point) is some(other) => footnotes.push("{number} at {other}")
+      some(point) if start.state.board.stone(point) is none => numbers[point] = number
+      some(point) => footnotes.push("{number} at {@name_of(point)}")
+    }
+  }
+
+  @rng.shuffle(edit footnotes)
+  (numbers, footnotes)
+}
+
+// The part of the board that a diagram shows. If it has edges, it has all those that it reaches.
+data Window { corner: Point, width: Int, height: Int, has_edges: Bool, has_coordinates: Bool }
+
+// A random window of at least two lines each way that has all the numbers.
+fn Model.crop(edit self, numbers: Map<Point, Int>) -> Window {
+  anchor = Point {
+    x: @fight.x + @rng.below(fight_size - 1),
+    y: @fight.y + @rng.below(fight_size - 1),
+  }
+
+  var points = numbers.keys() + [anchor, Point { x: anchor.x + 1, y: anchor.y + 1 }]
+  if @rng.chance(0.1) {
+    points.extend([Point { x: 0, y: 0 }, Point { x: @size - 1, y: @size - 1 }])
+  }
+
+  (xs, ys) = (points.map(point => point.x).sorted(), points.map(point => point.y).sorted())
+  (right, bottom) = (xs[xs.size - 1], ys[ys.size - 1])
+  has_edges = @rng.chance(0.6)
+
+  // The first diagram can't be placed by its stones, and a column that counts down would be refused
+  // as row numbers with no letters.
+  counts_down = [xs[0], right].any(
+    x => numbers.get(Point { x, y: ys[0] }) is some(top)
+      and ys.all(y => numbers.get(Point { x, y }) == top - (y - ys[0]))
+  )
+  has_coordinates = @printed.is_empty() or counts_down or @rng.chance(0.3)
+  Window {
+    corner: Point { x: xs[0], y: ys[0] },
+    width: right - xs[0] + 1,
+    height: bottom - ys[0] + 1,
+    has_edges,
+    has_coordinates,
+  }
+}
+
+// The edges that a window would reach with its top left at `corner`: left, top, right and bottom.
+fn Model.edges(self, window: Window, corner: Point) -> [Bool; 4] {
+  [
+    corner.x == 0,
+    corner.y == 0,
+    corner.x + window.width == @size,
+    corner.y + window.height == @size,
+  ]
+}
+
+fn Model.picture(self, window: Window, board: Board, numbers: Map<Point, Int>) -> Text {
+  corner = window.corner
+  [left, top, right, bottom] = arrays.map(@edges(window, corner), edge => edge and window.has_edges)
+  columns = List.filled_by(window.width, x => corner.x + x)
+  var lines = List<Text>()
+  if window.has_coordinates {
+    lines.push(columns.map(x => "{Char(column_letters[x])}").join(" "))
+  }
+
+  if top { lines.push("+----") }
+  for y in corner.y..corner.y + window.height {
+    var words = columns.map(x => match (numbers.get(Point { x, y }), board.stone(Point { x, y })) {
+      (some(number), _) => "{number}"
+      (none, some(:black)) => "X"
+      (none, some(:white)) => "O"
+      (none, none) => "."
+    })
+
+    if left { words.insert(0, "|") }
+    if right { words.push("|") }
+    if window.has_coordinates { words.insert(0, "{@size - y}") }
+    lines.push(words.join(" "))
+  }
+
+  if bottom { lines.push("+----") }
+  lines.join("\n")
+}
+
+// Tries every state that the numbering allows, at every place on the board.
+fn Model.fits(self, window: Window, start: State, first_number: Int) -> List<(Text, Text)> {
+  drawn = @edges(window, window.corner)
+  corners = start.board.points().filter(corner => {
+    reached = @edges(window, corner)
+    corner.x + window.width <= @size
+      and corner.y + window.height <= @size
+      and (corner == window.corner or not window.has_coordinates)
+      and (not window.has_edges or [0, 1, 2, 3].all(side => reached[side] or not drawn[side]))
+  })
+
+  var fits = Set<(Text, Text)>()
+  for stage in @known {
+    if first_number != 1 and stage.number != first_number - 1 { continue }
+    for corner in corners {
+      if looks_the_same(window, start.board, stage.state.board, corner) {
+        fits.add((stage.state.history, @name_of(corner)))
+      }
+    }
+  }
+
+  fits.keys()
+}
+
+fn looks_the_same(window: Window, drawn: Board, other: Board, corner: Point) -> Bool {
+  for y in 0..window.height {
+    for x in 0..window.width {
+      here = drawn.stone(Point { x: window.corner.x + x, y: window.corner.y + y })
+      if here != other.stone(Point { x: corner.x + x, y: corner.y + y }) { return false }
+    }
+  }
+
+  true
+}
