@@ -17,8 +17,8 @@ pub data State { history: Text, board: Board, previous: Board, player: Color, la
 // A state as one diagram knows it, with the heading's clause that chooses it.
 pub data Stage { state: State, number: Int, clause: Text }
 
-// A diagram, with the history and the top left corner of each of its fits.
-pub data Printed { name: Text, fits: List<(Text, Text)> }
+// A diagram, with the history and the top left corner of each of its fits, and the history at its end.
+pub data Printed { name: Text, fits: List<(Text, Text)>, end: Text }
 
 pub data Model {
   rng: Rng,
@@ -44,37 +44,48 @@ pub fn Model.new(seed: u64) -> Model {
   start = Stage { state, number: 0, clause: "from the start" }
   var model = Model { rng, size, fight, known: [start], game: start }
 
-  for _ in 0..=model.rng.below(8) { model.add_figure() }
-  for _ in 0..model.rng.below(6) { model.add_variation() }
+  for _ in 0..=model.rng.below(8) {
+    model.add_figure()
+    while model.rng.chance(0.5) { model.add_variation() }
+  }
+
   model
 }
 
 fn Model.add_figure(edit self) {
-  @game = @add_diagram("Figure", @game, @game.number + 1) else panic("the editor places figures")
+  @game = @add_diagram("Figure", "", @game, @game.number + 1) else panic("the editor places figures")
 }
 
+// A variation counts afresh from 1, or keeps the numbers of the line that it leaves. It often starts
+// from the game's latest move, where it could be taken for the game.
 fn Model.add_variation(edit self) {
-  start = @known[@rng.below(@known.size)]
-  _ = @add_diagram("Diagram", start, 1)
+  wanted = if @rng.chance(0.3) { @game } else { @known[@rng.below(@known.size)] }
+  start = @known.first_where(stage => stage.state.history == wanted.state.history and stage.number == wanted.number) else panic("it's known")
+  first_number = if @rng.chance(0.5) { 1 } else { start.number + 1 }
+  (kind, remark) = [("Diagram", ""), ("Variation", ""), ("Figure", ", variation")][@rng.below(3)]
+  _ = @add_diagram(kind, remark, start, first_number)
 }
 
 // Returns the diagram's last stage, unless it's left out. If it fits in several ways, the editor
 // may print it again with coordinates and a choice.
-fn Model.add_diagram(edit self, kind: Str, start: Stage, first_number: Int) -> Stage? {
+fn Model.add_diagram(edit self, kind: Str, remark: Str, start: Stage, first_number: Int) -> Stage? {
+  is_game = kind == "Figure" and remark.is_empty()
   states = @play_line(start.state)
   (numbers, footnotes) = @number_moves(start, states, first_number)
   var window = @crop(numbers)
   var name = "{kind} {@printed.size + 1}"
   fits = @fits(window, start.state, first_number)
-  @print(name, @picture(window, start.state.board, numbers), footnotes)
-  @printed.push(Printed { name, fits })
+  end = states[states.size - 1].history
+  range = if @rng.chance(0.3) { " ({first_number}-{first_number + states.size - 1})" } else { "" }
+  @print("{name}{range}{remark}", @picture(window, start.state.board, numbers), footnotes)
+  @printed.push(Printed { name, fits, end })
 
   if fits.size > 1 {
-    if kind != "Figure" and @rng.chance(0.5) { return none }
+    if not is_game and @rng.chance(0.5) { return none }
     window.has_coordinates = true
     name = "{kind} {@printed.size + 1}"
-    @print("{name} ({start.clause})", @picture(window, start.state.board, numbers), footnotes)
-    @printed.push(Printed { name, fits: [(start.state.history, @name_of(window.corner))] })
+    @print("{name}{remark} ({start.clause})", @picture(window, start.state.board, numbers), footnotes)
+    @printed.push(Printed { name, fits: [(start.state.history, @name_of(window.corner))], end })
   }
 
   for index, state in states {

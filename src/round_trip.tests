@@ -59,6 +59,9 @@ fn check_section(model: Model, printed: Printed, section: [Text]) {
   expect section[0].starts_with("{printed.name} (line ")
   if printed.fits is [only] {
     expect model.history_at(section[0].cut_last(',').1?.trim() else "") == only.0
+    is_game = model.game.state.history.starts_with(printed.end)
+    expect section[0].contains(if is_game { ": main line," } else { ": variation," })
+    expect section.size == 1
     return
   }
 
