@@ -45,7 +45,25 @@ pub fn parse(text: Str) -> Heading? {
   heading.add_notes(after_name(text))
   heading.add_clause(clauses[0][2..])
   for clause in clauses[1..] { heading.add_clause(clause) }
+  heading.add_line_ends(text.lines())
   heading
+}
+
+// Commentary on the next line mustn't turn a variation into the game, or swap the colors. Other
+// clauses need punctuation, since "After move 12 / Black is ahead" is only a sentence that wraps.
+fn Heading.add_line_ends(edit self, lines: [Str]) {
+  for index in 1..lines.size {
+    (line, next) = (lines[index - 1].trim(), lines[index].trim())
+    label = next.split_in(clause_ends).first()?.words().first() else continue
+    is_name = line.ends_with("Variation") and parse_name("variation", label) is not none
+    if is_name or label[0] is 'a'..='z' { continue }
+
+    // A line's first clause may have begun on the line above.
+    clauses = clauses_of(line)
+    if clauses.size == 1 and index > 1 { continue }
+    words = if clauses is [only] { only[min(2, only.size)..] } else { clauses[clauses.size - 1] }
+    if parse_clause(words) is some(:variation | :first_player(_)) { @add_clause(words) }
+  }
 }
 
 // Tells a heading from prose that opens with a name, as in "Figure 2 shows the ko".

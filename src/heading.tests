@@ -82,3 +82,23 @@ test "a line of footnotes doesn't hide the clause above it" {
   expect heading.notes.footnotes.size == 1
   expect heading_of("Figure 2: the avalanche\nvariation").kind == :figure
 }
+
+test "nor does commentary that starts on the next line" {
+  prose = each("White tries a ko.", "B4 passes would be better.", "4 is bad", "A ko follows.")
+  expect heading_of("{each("Figure 2,", "Fig. 2 -", "Fig. 2: Ko,")} variation\n{prose}").kind
+    == :variation
+  expect heading_of("Figure 2: Ko\n(1-4) White to play\n{prose}").first_player == :white
+}
+
+test "a sentence or a name that only wraps there has no clause" {
+  heading = heading_of(
+    each(
+      "Figure 2: the avalanche variation\nWhite tries a ko.",
+      "Figure 2: the avalanche\nvariation\nWhite tries a ko.",
+      "Figure 2: Ko, a variation\nof the last game's.",
+      "Figure 2: Ko. Variation\nA shows why.",
+      "Figure 2: Ko. White first\ntakes the corner.",
+    )
+  )
+  expect heading.kind == :figure and heading.first_player is none
+}
