@@ -13,7 +13,7 @@ fn suggestion(edit rng: Rng) -> Text {
 }
 
 // One sentence, with prose somewhere among its suggestions. It may wrap at any space but a "~".
-fn remark(edit rng: Rng) -> Text {
+pub fn remark(edit rng: Rng) -> Text {
   var clauses = List.filled_by(1 + rng.below(3), _ => suggestion(edit rng))
   at = rng.below(clauses.size)
   clauses[at] = if rng.chance(0.5) {

@@ -4,6 +4,7 @@
 import arrays
 import random { Rng }
 import ./board { Board, Color, Point }
+import ./commentary
 
 const column_letters = "ABCDEFGHJKLMNOPQRST"
 const sgf_letters = "abcdefghijklmnopqrs"
@@ -11,14 +12,23 @@ const sgf_letters = "abcdefghijklmnopqrs"
 // Most moves fall in a square of this side, so that there are captures on any board.
 const fight_size = 5
 
-// `history` is the moves so far, as SGF writes them.
-pub data State { history: Text, board: Board, previous: Board, player: Color, last_move: Point? }
+// `history` is the moves so far: as SGF writes them, or by their faults if they were impossible.
+pub data State {
+  history: Text,
+  board: Board,
+  previous: Board,
+  player: Color,
+  last_move: Point?,
+  fault: Text? = none,  // As in "at A5 is suicide".
+}
 
-// A state as one diagram knows it, with the heading's clause that chooses it.
-pub data Stage { state: State, number: Int, clause: Text }
+// A state as one diagram knows it. `moves` has the points of its line's moves from 1 to `number`,
+// and `clause` chooses it in a heading.
+pub data Stage { state: State, number: Int, moves: List<Point?>, clause: Text }
 
-// A diagram, with the history and the top left corner of each of its fits, and the history at its end.
-pub data Printed { name: Text, fits: List<(Text, Text)>, end: Text }
+// A diagram, with the history and the top left corner of each of its fits, the history at its end,
+// and the report's lines for its impossible moves.
+pub data Printed { name: Text, fits: List<(Text, Text)>, end: Text, faults: List<Text> }
 
 pub data Model {
   rng: Rng,
@@ -41,7 +51,7 @@ pub fn Model.new(seed: u64) -> Model {
 
   empty = Board(size)
   state = State { history: "", board: empty, previous: empty, player: :black, last_move: none }
-  start = Stage { state, number: 0, clause: "from the start" }
+  start = Stage { state, number: 0, moves: [], clause: "from the start" }
   var model = Model { rng, size, fight, known: [start], game: start }
 
   for _ in 0..=model.rng.below(8) {
@@ -53,14 +63,17 @@ pub fn Model.new(seed: u64) -> Model {
 }
 
 fn Model.add_figure(edit self) {
-  @game = @add_diagram("Figure", "", @game, @game.number + 1) else panic("the editor places figures")
+  @game =
+    @add_diagram("Figure", "", @game, @game.number + 1) else panic("the editor places figures")
 }
 
-// A variation counts afresh from 1, or keeps the numbers of the line that it leaves. It often starts
-// from the game's latest move, where it could be taken for the game.
+// A variation counts afresh from 1, or keeps the numbers of the line that it leaves. It often
+// starts from the game's latest move, where it could be taken for the game.
 fn Model.add_variation(edit self) {
   wanted = if @rng.chance(0.3) { @game } else { @known[@rng.below(@known.size)] }
-  start = @known.first_where(stage => stage.state.history == wanted.state.history and stage.number == wanted.number) else panic("it's known")
+  start = @known.first_where(
+    stage => stage.state.history == wanted.state.history and stage.number == wanted.number
+  ) else panic("it's known")
   first_number = if @rng.chance(0.5) { 1 } else { start.number + 1 }
   (kind, remark) = [("Diagram", ""), ("Variation", ""), ("Figure", ", variation")][@rng.below(3)]
   _ = @add_diagram(kind, remark, start, first_number)
@@ -70,91 +83,184 @@ fn Model.add_variation(edit self) {
 // may print it again with coordinates and a choice.
 fn Model.add_diagram(edit self, kind: Str, remark: Str, start: Stage, first_number: Int) -> Stage? {
   is_game = kind == "Figure" and remark.is_empty()
-  states = @play_line(start.state)
-  (numbers, footnotes) = @number_moves(start, states, first_number)
+
+  // Counting afresh, a footnote can't name the move before the first.
+  from = if first_number == 1 { State { ..start.state, last_move: none } } else { start.state }
+  states = @play_line(from)
+  earlier = start.moves[..first_number - 1]
+  moves = earlier + states.map(state => state.last_move)
+  (numbers, footnotes) = @number_moves(start.state.board, moves, first_number)
+  var faults = List<Text>()
+  for index, state in states {
+    if state.fault is some(fault) {
+      faults.push("! {state.player.opponent().title} {first_number + index} {fault}.")
+    }
+  }
+
   var window = @crop(numbers)
   var name = "{kind} {@printed.size + 1}"
   fits = @fits(window, start.state, first_number)
   end = states[states.size - 1].history
   range = if @rng.chance(0.3) { " ({first_number}-{first_number + states.size - 1})" } else { "" }
   @print("{name}{range}{remark}", @picture(window, start.state.board, numbers), footnotes)
-  @printed.push(Printed { name, fits, end })
+  @printed.push(Printed { name, fits, end, faults })
 
   if fits.size > 1 {
     if not is_game and @rng.chance(0.5) { return none }
     window.has_coordinates = true
     name = "{kind} {@printed.size + 1}"
-    @print("{name}{remark} ({start.clause})", @picture(window, start.state.board, numbers), footnotes)
-    @printed.push(Printed { name, fits: [(start.state.history, @name_of(window.corner))], end })
+    @print(
+      "{name}{remark} ({start.clause})",
+      @picture(window, start.state.board, numbers),
+      footnotes,
+    )
+    @printed.push(Printed {
+      name,
+      fits: [(start.state.history, @name_of(window.corner))],
+      end,
+      faults,
+    })
   }
 
   for index, state in states {
     number = first_number + index
-    @known.push(Stage { state, number, clause: "after move {number} of {name}" })
+    @known.push(Stage {
+      state,
+      number,
+      moves: moves[..number],
+      clause: "after move {number} of {name}",
+    })
   }
 
   @known.last()
 }
 
+// Adds commentary at random. In a heading, "After White 4" would choose a position.
 fn Model.print(edit self, heading: Str, picture: Str, footnotes: [Text]) {
-  @text.add("{heading}\n{picture}\n{footnotes.join(", ")}\n\n")
+  (above, below) = (@commentary(), @commentary())
+  @text.add("{heading}\n{if above.contains("After") { "" } else { above }}")
+  @text.add("{picture}\n{footnotes.join(", ")}\n{below}\n")
+}
+
+fn Model.commentary(edit self) -> Text {
+  if @rng.chance(0.5) { "" } else { commentary.remark(edit @rng).replace("/", "\n") + "\n" }
 }
 
 fn Model.name_of(self, point: Point) -> Text { "{Char(column_letters[point.x])}{@size - point.y}" }
 
-fn Model.random_point(edit self) -> Point {
+const directions: List<(Text, Int, Int)> = [
+  ("at", 0, 0),
+  ("left of", -1, 0),
+  ("right of", 1, 0),
+  ("above", 0, -1),
+  ("below", 0, 1),
+]
+
+fn near(point: Point) -> List<Point> {
+  directions.map(((_, x, y)) => Point { x: point.x + x, y: point.y + y })
+}
+
+// Favors the points where a move is likely to capture or to be impossible.
+fn Model.random_point(edit self, state: State) -> Point {
+  board = state.board
+  if state.last_move is some(last) and board.contains(last) and @rng.chance(0.4) {
+    nearby = near(last)
+    emptied = nearby.first_where(
+      point => board.stone(point) is none and state.previous.stone(point) is not none
+    )
+    if emptied is some(point) { return point }
+
+    // Only one point off the board is used, since the record's text doesn't tell two apart.
+    choice = nearby[@rng.below(nearby.size)]
+    return if board.contains(choice) {
+      choice
+    } else {
+      nearby.first_where(point => not board.contains(point)) else choice
+    }
+  }
+
   if @rng.chance(0.05) { return Point { x: @rng.below(@size), y: @rng.below(@size) } }
   Point { x: @fight.x + @rng.below(fight_size), y: @fight.y + @rng.below(fight_size) }
 }
 
-// Returns the state after each move. A player passes if the point that's drawn is illegal.
+// Returns the state after each move.
 fn Model.play_line(edit self, from: State) -> List<State> {
   var states = List<State>(), state = from
   for _ in 0..=@rng.below(14) {
-    point = @random_point()
-    board = state.board.after_move(state.player, point, state.previous) catch _ { state.board }
-    last_move: Point? = if board == state.board { none } else { point }
-    place = if last_move is none {
-      ""
-    } else {
-      "{Char(sgf_letters[point.x])}{Char(sgf_letters[point.y])}"
-    }
-
-    history = "{state.history}{state.player.title[..1]}[{place}]"
-    state = State {
-      history,
-      board,
-      previous: state.board,
-      player: state.player.opponent(),
-      last_move,
-    }
-
+    state = @play(state)
     states.push(state)
   }
 
   states
 }
 
-// Returns the numbers that go on the grid, and footnotes for the other moves.
+// A player who draws an occupied point passes half the time.
+fn Model.play(edit self, state: State) -> State {
+  point = @random_point(state)
+  title = state.player.title
+  passed = State {
+    history: "{state.history}{title[..1]}[]",
+    board: state.board,
+    previous: state.board,
+    player: state.player.opponent(),
+    last_move: none,
+  }
+
+  board = state.board.after_move(state.player, point, state.previous) catch reason {
+    if reason is :occupied and @rng.chance(0.5) { return passed }
+    fault = match reason {
+      :off_board => "is off the board"
+      :occupied => "at {@name_of(point)} is on an occupied point"
+      :suicide => "at {@name_of(point)} is suicide"
+      :ko => "at {@name_of(point)} retakes the ko at once"
+    }
+
+    return State { ..passed, history: "{state.history}({title} {fault})", last_move: point, fault }
+  }
+
+  place = "{Char(sgf_letters[point.x])}{Char(sgf_letters[point.y])}"
+  State { ..passed, history: "{state.history}{title[..1]}[{place}]", board, last_move: point }
+}
+
+// Returns the numbers that go on the grid, and footnotes for the diagram's other moves.
 fn Model.number_moves(
   edit self,
-  start: Stage,
-  states: [State],
+  board: Board,
+  moves: [Point?],
   first_number: Int,
 ) -> (Map<Point, Int>, List<Text>) {
   var numbers = Map<Point, Int>(), footnotes = List<Text>()
-  for index, state in states {
-    number = first_number + index
-    match state.last_move {
-      none => footnotes.push("{number} passes")
-      some(point) if numbers.get(point) is some(other) => footnotes.push("{number} at {other}")
-      some(point) if start.state.board.stone(point) is none => numbers[point] = number
-      some(point) => footnotes.push("{number} at {@name_of(point)}")
+  for number in first_number..=moves.size {
+    point = moves[number - 1] else {
+      footnotes.push("{number} passes")
+      continue
     }
+
+    is_free = board.contains(point) and board.stone(point) is none and not numbers.has(point)
+    if is_free and @rng.chance(0.9) {
+      numbers[point] = number
+      continue
+    }
+
+    var ways = ways_to_name(point, moves[..number - 1])
+    if board.contains(point) { ways.push("at {@name_of(point)}") }
+    footnotes.push("{number} {ways[@rng.below(ways.size)]}")
   }
 
   @rng.shuffle(edit footnotes)
   (numbers, footnotes)
+}
+
+// Each way to name a point by an earlier move, which may be an earlier diagram's.
+fn ways_to_name(point: Point, earlier: [Point?]) -> List<Text> {
+  var ways = List<Text>()
+  for index, move in earlier {
+    if near(move else continue).find(point) is some(way) {
+      ways.push("{directions[way].0} {index + 1}")
+    }
+  }
+
+  ways
 }
 
 // The part of the board that a diagram shows. If it has edges, it has all those that it reaches.

@@ -28,6 +28,13 @@ fn histories_in(text: Str) -> Histories {
         histories.all.push(history)
       }
 
+      if text[at..end].cut_text("Not played: ").1 is some(sentence) {
+        expect text[at - 2..at] == ";C"
+        words = sentence.trim_suffix(".").words().list()
+        history.add("({words[0]} {words[2..].join(" ")})")
+        histories.all.push(history)
+      }
+
       at = end
     }
 
@@ -61,7 +68,8 @@ fn check_section(model: Model, printed: Printed, section: [Text]) {
     expect model.history_at(section[0].cut_last(',').1?.trim() else "") == only.0
     is_game = model.game.state.history.starts_with(printed.end)
     expect section[0].contains(if is_game { ": main line," } else { ": variation," })
-    expect section.size == 1
+    expect section[1..].filter(line => not line.contains("wasn't read as a footnote"))
+      == printed.faults
     return
   }
 
@@ -88,4 +96,17 @@ test "a random game and its variations are recovered from their diagrams" (seed:
   played = Set.of(model.known[1..].map(stage => stage.state.history))
   expect written.all.sorted() == played.keys().sorted()
   expect written.game == model.game.state.history
+}
+
+test "the model's newsletters have every kind of trouble" {
+  models = List.filled_by(50, seed => Model(u64(seed)))
+  printed = models.flat_map(model => model.printed)
+  faults = printed.filter(diagram => diagram.fits.size == 1).flat_map(diagram => diagram.faults)
+  for kind in ["off the board", "occupied", "suicide", "ko"] {
+    expect faults.any(fault => fault.contains(kind))
+  }
+
+  // Some fits differ in their positions, and some in their places.
+  expect printed.any(diagram => diagram.fits.any(fit => fit.0 != diagram.fits[0].0))
+  expect printed.any(diagram => diagram.fits.any(fit => fit.1 != diagram.fits[0].1))
 }
