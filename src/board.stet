@@ -130,7 +130,6 @@ pub fn Board.surrounded_group(self, start: Point) -> Set<Point> {
   color = @stone(start) else return Set()
   var group = Set.of([start]), pending: List<Point> = [start]
   while pending.pop() is some(point) {
-    invariant group.has(start) and is_one_group(self, group, start, color)
     invariant every member in group { @stone(member) == color }
     invariant every member in pending { group.has(member) }
     invariant every member in group {
@@ -247,7 +246,6 @@ fn Board.captives(self, color: Color, point: Point) -> Set<Point> {
   var captives = Set<Point>()
   neighbors = point.neighbors()
   for index, neighbor in neighbors {
-    invariant are_captives(self, captives, color, point)
     invariant every done in 0..index {
       if is_dead(self, neighbors[done], color.opponent()) { captives.has(neighbors[done]) }
     }

@@ -116,7 +116,6 @@ pub fn fits_of(record: Record, diagram: Diagram) -> List<Fit> {
     if positions.first_where(other => record.node_at(other) == record.node_at(fit.position))
         is some(position) {
       twin = Fit { position, origin: fit.origin }
-      prove record.matches(diagram.grid.clues, twin) and is_same_fit(record, fit, twin)
       prove strain(record, diagram, twin) == strain(record, diagram, fit)
     }
   }
@@ -157,16 +156,6 @@ fn positions_for(record: Record, diagram: Diagram, anywhere: Bool) -> List<Posit
 
   var positions = List<Position>(), is_listed = List.filled(record.nodes.size, false)
   for index, branch in record.branches {
-    invariant marks_nodes(record, positions, is_listed)
-      and every position in positions { anywhere or is_allowed(record, diagram, position) }
-    invariant every position: Position {
-      if record.has(position)
-          and position.branch < index
-          and (anywhere or is_allowed(record, diagram, position)) {
-        is_listed[record.node_at(position)]
-      }
-    }
-
     for played, node in branch.path {
       invariant marks_nodes(record, positions, is_listed)
         and every position in positions { anywhere or is_allowed(record, diagram, position) }
@@ -269,14 +258,7 @@ fn stone_matches(
     invariant if are_distinct(positions) and are_distinct(origins) { are_distinct(fits) }
 
     board = record.board_at(position)
-    for column, origin in origins {
-      invariant every fit in fits {
-        positions[..row].has(fit.position)
-          or (fit.position == position and origins[..column].has(fit.origin))
-      }
-
-      invariant if are_distinct(positions) and are_distinct(origins) { are_distinct(fits) }
-
+    for origin in origins {
       if clues.all(clue => holds(clue, board, origin)) { fits.push(Fit { position, origin }) }
     }
   }

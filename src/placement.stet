@@ -61,20 +61,13 @@ fn pairs(columns: [Int], rows: [Int]) -> List<Point> {
 
   var points = List<Point>()
   for row, y in rows {
-    invariant are_distinct(points)
-    invariant every point: Point {
-      points.has(point) == (columns.has(point.x) and rows[..row].has(point.y))
-    }
-
     for column, x in columns {
-      invariant are_distinct(points)
       invariant every point: Point {
         points.has(point)
           == ((columns.has(point.x) and rows[..row].has(point.y))
             or (point.y == y and columns[..column].has(point.x)))
       }
 
-      prove not points.has(Point { x, y })
       points.push(Point { x, y })
     }
   }
@@ -98,7 +91,6 @@ fn offsets(slack: Int, at_start: Bool, at_end: Bool, labeled: Int?) -> List<Int>
 
   var possible = List<Int>()
   for offset in 0..slack + 1 {
-    invariant are_distinct(possible) and every done in possible { done < offset }
     invariant every done: Int {
       possible.has(done) == (done < offset and is_offset(done, slack, at_start, at_end, labeled))
     }

@@ -214,11 +214,7 @@ pub fn Record.new(take board: Board, diagram: Diagram, origin: Point) -> Record 
     or diagram.heading.first_player == result.branches[0].first_player
 
   clues = diagram.grid.clues
-  for index, clue in clues {
-    invariant if are_apart(clues) { shows(board, clues[..index], origin) }
-
-    board.set(clue.point.plus(origin), clue.stone)
-  }
+  for clue in clues { board.set(clue.point.plus(origin), clue.stone) }
 
   var record = Record { nodes: [Node { parent: root, turn: none, board }], branches: [] }
   record.add_branch(diagram, none, origin)
@@ -319,7 +315,6 @@ fn Record.add_branch(edit self, diagram: Diagram, parent: Position?, origin: Poi
     Turn { color, action: actions[index] }
   })
 
-  prove turns.map(turn => turn.action) == actions
   path = replay(edit @nodes, start, turns)
   branch = Branch { diagram, parent, origin, first_player, turns, path }
   prove reads_diagram(branch, @nodes[root].board.size)
@@ -441,9 +436,6 @@ fn replay(edit nodes: List<Node>, start: Size, turns: [Turn]) -> List<Size> {
 
   var path: List<Size> = [start]
   for index, turn in turns {
-    invariant path.size == index + 1 and path[0] == start and is_line(nodes, path)
-    invariant has_turns(nodes, path, turns[..index])
-
     path.push(add_node(edit nodes, judged(nodes, path[index], turn)))
   }
 

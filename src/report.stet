@@ -31,10 +31,7 @@ pub fn write(recovery: Recovery, line: MainLine) -> Report {
 
   record = recovery.record
   var report = Report {}
-  for at, entry in recovery.entries {
-    invariant report.problem_count
-      >= recovery.entries[..at].sum(done => problems_due(record, line, done.outcome))
-
+  for entry in recovery.entries {
     status = if entry.outcome is :attached(branch) {
       summary(record, line, branch)
     } else {

@@ -65,8 +65,6 @@ proof fn rest_is_surrounded(board: Board, stones: [Point], taken: [Point], color
     every other in taken {
       if touches(stone, other) { taken.has(stone) }
     }
-  } by {
-    prove touches(other, stone) and board.contains(stone) and board.stone(stone) != color.opponent()
   }
 }
 

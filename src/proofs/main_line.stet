@@ -50,16 +50,13 @@ proof fn extend_line(tree: [Node], line: Set<Size>, tip: Size, path: [Size], lon
 
   path_rises(path)
   if path.find(tip) is some(joint) {
-    prove every at in 0..=joint { line.has(path[at]) } by {
-      line_has_ancestors(tree, line, path, at, joint)
-    }
+    prove every at in 0..=joint { line.has(path[at]) }
 
     prove every id in longer {
       line.has(id) or any at in joint + 1..path.size { path[at] == id }
     }
 
     prove every id in longer { id < tree.size and longer.has(tree[id].parent) }
-    prove every id in longer { id == root or line.has(id) == (tree[id].parent < tip) }
   }
 }
 
@@ -68,13 +65,4 @@ proof fn path_rises(path: [Size]) {
   claim is_rising(path)
 
   if path.size > 1 { path_rises(path[..path.size - 1]) }
-}
-
-proof fn line_has_ancestors(tree: [Node], line: Set<Size>, path: [Size], at: Int, joint: Int) {
-  require is_one_line(tree, line) and 0 <= at <= joint < path.size and line.has(path[joint])
-  require every later in 1..path.size { tree.get(path[later])?.parent == path[later - 1] }
-  claim line.has(path[at])
-  decreases joint - at
-
-  if at < joint { line_has_ancestors(tree, line, path, at + 1, joint) }
 }

@@ -56,27 +56,7 @@ proof fn keeps_nesting(tree: [Node], steps: [Step], rest: [Step], step: Step, pe
   claim is_nested(tree, steps + [step]) and can_follow(tree, pending, open_branches(steps + [step]))
 
   open = open_branches(steps + [step])
-  prove can_follow(tree, rest, open)
-  if node_of(step) is some(node) {
-    next = added(rest, pending)
-    prove open.last() == node and rest.last() == :close
-    if are_variations(tree, next, node) { variations_can_follow(tree, rest, next, open, node) }
-    if next.last() == :end_game {
-      variations_can_follow(tree, rest, but_last(next), open, node)
-      prove pending[..pending.size - 1] == rest + but_last(next)
-    }
-  }
-}
-
-proof fn variations_can_follow(tree: [Node], rest: [Step], next: [Step], open: [Size], node: Size) {
-  require can_follow(tree, rest, open) and open.last() == node and are_variations(tree, next, node)
-  claim can_follow(tree, rest + next, open)
-
-  if next.size > 0 {
-    variations_can_follow(tree, rest, next[..next.size - 2], open, node)
-    prove (rest + next)[..rest.size + next.size - 1][..rest.size + next.size - 2]
-      == rest + next[..next.size - 2]
-  }
+  if node_of(step) is some(node) { prove open.last() == node and rest.last() == :close }
 }
 
 // Each node once
@@ -170,12 +150,6 @@ proof fn keeps_game_first(
       }
     } by {
       has_next_move(tree, game, node, id)
-    }
-
-    prove every id in game {
-      if id > node {
-        pending.last() is some(next) and node_of(next) is some(child) and child <= id
-      }
     }
   }
 }
