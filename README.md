@@ -75,11 +75,29 @@ One that fits none is compared with the nearest. Moves are listed if they're on 
 
 ## What's proved and what's tested
 
-Proved, of diagrams once they've been read:
-- A diagram is attached only to a position that has all of its unnumbered stones and empty points.
-- Among the positions and places that are tried, a match is passed over only for a plainer reading. If one fit remains the diagram is attached, and if several do, they're all handed to the report and the record doesn't change.
-- Where numbers are read one by one, the move that's found for a number is the only one in the range that it could stand for. A number is refused as ambiguous only if it has two.
-- Putting a diagram's moves in order loses no number and repeats none, and its branch is an unbroken line with one node for each entry in that order.
-- A move removes only opposing stones, in whole groups that have no liberty. A move that's refused changes nothing.
+The proofs begin with grids, headings and footnotes that have been read from the text. They end with the order of the record's moves and brackets, and the number of problems in the report. They don't rule out a crash.
 
-Only tested: reading the text, choosing how a diagram's numbers are read and applying that to its footnotes, which positions and places are tried, how a grid's points map to the board's, which reading is plainer, each move's color and point, that every surrounded group is captured, suicide and ko, the choice of main line, and the text of the SGF and the report. The tests include a slow model of capture, random games that are printed as cropped diagrams and recovered, and random commentary around a figure.
+**Where a diagram goes**
+- A later diagram is attached only to a position that has all of its unnumbered stones and empty points. The first one's are the opening position.
+- Every position that its numbers or heading allow is considered, at every place that its edges and coordinates allow. A fit is passed over only for a plainer reading, as NOTES.md defines that.
+- If one fit remains, the diagram is attached there. If several do, the record doesn't change, and the report is given a line for each, once. The words of those lines are only tested.
+- Attaching a diagram changes no earlier move or board.
+
+**Its moves**
+- Its moves are those of its numbered stones and footnotes, in order, with none lost, repeated or invented. A number is marked as missing, or as given twice, only if it is.
+- With no range, numbers are read as printed. With one, they all fall in it, and each is as printed, shifted by hundreds or counted from the first move. Choosing among those readings is only tested. But where numbers are read one by one, the move that's found is the only one that the number could stand for, and it's refused as ambiguous only if it has two.
+- Its branch is an unbroken line whose nth node is its nth move, at the point that the grid or the footnote gives. Finding a move that a footnote names in an earlier diagram is only tested.
+- Colors alternate by number, from the player that the heading names, or else whose turn it is. Who opens the game when no heading says is only tested.
+
+**The rules of Go**
+- A move removes exactly the opposing groups whose last liberty it takes, and every board in the record is the result of its move.
+- A move is refused exactly when it's off the board, on an occupied point, suicide or an immediate ko recapture, and for the right reason. An impossible move leaves the board as it was, and counts as a problem in the report.
+
+**The main line**
+- It's one line from the start, with no gap or fork. Its moves all come from a chain of diagrams that has no Variation, and no Diagram that's printed after a Figure with moves.
+- It doesn't stop while a diagram that may be the game carries it on to a new move. A Figure whose moves are off it counts as a problem. Which diagram wins at a fork is only tested.
+- The record's first branch has the whole main line and no other move. Every move is put in the record once, after the move that it follows.
+
+**Only tested,** besides the jobs named above: all reading of the text, including telling commentary from footnotes and a variation's heading from a figure's; the board's size; why a diagram fits nowhere; the text of the SGF and the report; and the exit code.
+
+The tests include a slow model of capture, and random commentary around a figure. They also print random games on boards from 5x5 to 19x19, and compare the SGF and the report with a brute-force model. Those newsletters have crops placed by edges, coordinates or stones, impossible moves, commentary, and variations that count afresh or keep the game's numbers.
