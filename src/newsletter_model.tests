@@ -1,7 +1,6 @@
 // A slow model for round_trip.tests. It plays a random game with variations, prints it as a
 // newsletter would, and works out by brute force where each diagram fits. Only the board's rules,
 // which are proved, are shared with the program.
-import arrays
 import random { Rng }
 import ./board { Board, Color, Point }
 import ./commentary
@@ -310,7 +309,7 @@ fn Model.edges(self, window: Window, corner: Point) -> [Bool; 4] {
 
 fn Model.picture(self, window: Window, board: Board, numbers: Map<Point, Int>) -> Text {
   corner = window.corner
-  [left, top, right, bottom] = arrays.map(@edges(window, corner), edge => edge and window.has_edges)
+  [left, top, right, bottom] = if window.has_edges { @edges(window, corner) } else { [false; 4] }
   columns = List.filled_by(window.width, x => corner.x + x)
   var lines = List<Text>()
   if window.has_coordinates {
