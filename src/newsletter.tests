@@ -86,3 +86,8 @@ test "a grid has one heading, which is never a guess between two names" (paragra
     }
   }
 }
+
+test "a list of figures with dot leaders, under a heading, is reported" {
+  expect outline("Fig. 1: Contents//Fig. 2 . . . . 4/Fig. 3 . . . . 7")
+    == ["3 Figure 1: \"Fig.\" isn't a stone or a point"]
+}
