@@ -91,3 +91,21 @@ test "a list of figures with dot leaders, under a heading, is reported" {
   expect outline("Fig. 1: Contents//Fig. 2 . . . . 4/Fig. 3 . . . . 7")
     == ["3 Figure 1: \"Fig.\" isn't a stone or a point"]
 }
+
+table Scrap  | text: Str {
+  blank      | ""
+  name       | "Figure 1"
+  leaders    | "Fig. 2 . . . . 4"
+  row        | "1 . ."
+  border     | "+---"
+  letters    | "A B C"
+  footnote   | "2 at 1"
+  commentary | "Dia. 3 shows why."
+}
+
+test "lines in any order are divided among diagrams that don't overlap" (scraps: List<Scrap>) {
+  items = read(scraps.map(scrap => "{scrap.text}\n").join(""))
+  for index, item in items {
+    expect item.line < (items.get(index + 1)?.line else scraps.size + 1)
+  }
+}
