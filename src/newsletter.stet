@@ -58,7 +58,11 @@ fn find_blocks(lines: [Str]) -> List<Block> {
 
 // A heading with no grid gets an empty block, so that a picture that wasn't recognized is reported.
 fn with_stray_headings(blocks: [Block], lines: [Str]) -> List<Block> {
-  claimed = Set.of(blocks.map(block => block.start))
+  var claimed = Set<Size>()
+  for block in blocks {
+    for line in block.start..block.grid_end { claimed.add(line) }
+  }
+
   var all = copy blocks
   for start, line in lines {
     opens_paragraph = start == 0 or lines[start - 1].is_blank()
