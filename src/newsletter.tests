@@ -109,3 +109,7 @@ test "lines in any order are divided among diagrams that don't overlap" (scraps:
     expect item.line < (items.get(index + 1)?.line else scraps.size + 1)
   }
 }
+
+test "a grid with no heading may be drawn in small letters and commas" {
+  expect outline("+---/| , x ,/| x o 4") == ["1 Grid 1: 1 moves"]
+}
