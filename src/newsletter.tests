@@ -113,3 +113,9 @@ test "lines in any order are divided among diagrams that don't overlap" (scraps:
 test "a grid with no heading may be drawn in small letters and commas" {
   expect outline("+---/| , x ,/| x o 4") == ["1 Grid 1: 1 moves"]
 }
+
+test "any plain stone or empty point makes a grid a diagram" {
+  symbol = each("X", "x", "O", "o", ".", ",", "+")
+  picture = each("1 S/2 3", "+---/| 1 2/| S 3", "1 2 |/3 S |/---+", "C D/5 1 3/4 2 S")
+  expect outline(picture.replace("S", symbol)) == ["1 Grid 1: 3 moves"]
+}
