@@ -80,7 +80,13 @@ fn is_prose(word: Str) -> Bool {
 
 // Tells a picture from other runs of such lines, like a table of numbers.
 pub fn has_points(lines: [Str]) -> Bool {
-  lines.any(line => is_packed_row(line) or words_of(line).any(word => is_common_point(word)))
+  if lines.any(line => is_packed_row(line) or words_of(line).any(word => is_common_point(word))) {
+    return true
+  }
+
+  // Tables have commas and small letters too, so those count only in a grid that can be read.
+  grid = parse(lines) catch _ { return false }
+  grid.clues.size > grid.marks.size
 }
 
 // A row with no spaces can't be read, since 12 might be one move or two.
