@@ -58,3 +58,8 @@ test "a line of footnotes needs no stop" {
   text = each("7 at 1\nBlack lives.", "7 at 1\n8 at a is better.", "7 at 1;\n\nblack lives")
   expect found(text) == [(7, same_as(1))]
 }
+
+test "0 means 10, as it does on the grid" {
+  expect found("0 at 2") == [(10, same_as(2))]
+  expect found("11 at 0") == [(11, same_as(10))]
+}
