@@ -1,3 +1,5 @@
+import ./grid
+
 fn same_as(number: Int) -> Target { :at_move(number, Point { x: 0, y: 0 }) }
 
 fn found(text: Str) -> List<(Int, Target)> {
@@ -62,4 +64,11 @@ test "a line of footnotes needs no stop" {
 test "0 means 10, as it does on the grid" {
   expect found("0 at 2") == [(10, same_as(2))]
   expect found("11 at 0") == [(11, same_as(10))]
+}
+
+test "a number means the same on both sides of a footnote as on the grid" {
+  word = each(0..=110).zero_pad(each(1, 2))
+  number = grid.parse([word]).numbered[0].number
+  expect found("{word} at {word}") == [(number, same_as(number))]
+  expect found("{word} above {word}") == [(number, :at_move(number, Point { x: 0, y: -1 }))]
 }
