@@ -29,7 +29,7 @@ A diagram is a grid, with an optional heading above it and footnotes below. Diag
 |-|-|
 | `X` `O`, or `x` `o` | a black or a white stone that's there before the diagram's first move |
 | `.` `,` `+` | an empty point |
-| `1` `2` … `123` | a move. `0` means 10 |
+| `1` `2` … `123` | a move. `0` means 10, in a footnote too |
 | other small letters, and `C` `S` `T` `M` | a marked empty point |
 | `B` `#` `Y` `Z`, and `W` `@` `Q` `P` | a marked black stone, and a marked white one |
 | `\|` and `---` | the board's edges |

@@ -1,7 +1,7 @@
 // Finds footnotes such as "7 at 1" among a diagram's commentary.
 import ./board { Point }
 import ./coordinates { Coordinate }
-import ./grid { mark_symbols, parse_number }
+import ./grid { mark_symbols, parse_move_number }
 
 pub type Target =
   | at_move(number: Int, offset: Point)
@@ -43,7 +43,7 @@ fn words_of(sentence: Str) -> List<Text> {
 
 // Takes 7, B7 or W7. After "at", B7 is a point and not a move.
 fn parse_move(word: Str) -> Size? {
-  parse_number(word.strip_prefix("B") else word.strip_prefix("W") else word)
+  parse_move_number(word.strip_prefix("B") else word.strip_prefix("W") else word)
 }
 
 // Reads a target from the start of the words, and returns it with how many words it took.
@@ -57,7 +57,10 @@ fn parse_target(words: [Text]) -> (Target, Size)? {
     return (:at_move(try parse_move(object), Point { x: direction.x, y: direction.y }), 2)
   }
 
-  if parse_number(object) is some(number) { return (:at_move(number, Point { x: 0, y: 0 }), 2) }
+  if parse_move_number(object) is some(number) {
+    return (:at_move(number, Point { x: 0, y: 0 }), 2)
+  }
+
   if object.bytes is [symbol] and mark_symbols.has(symbol) { return (:at_mark(symbol), 2) }
   (:at_coordinate(try coordinates.parse(object)), 2)
 }
@@ -67,7 +70,7 @@ pub fn parse_sentence(sentence: Str) -> List<Footnote>? {
   words = words_of(sentence)
   var footnotes = List<Footnote>(), numbers = List<Int>(), at = 0
   while at < words.size {
-    if parse_move(words[at]) is some(number) and number > 0 {
+    if parse_move(words[at]) is some(number) {
       numbers.push(number)
       at += 1
       continue

@@ -37,6 +37,12 @@ const empty_symbols = ascii_set(".,+")
 
 pub fn parse_number(word: Str) -> Size? { Size.of(try word.parse_digits(10)) }
 
+// Diagrams with one character for each point write 10 as 0.
+pub fn parse_move_number(word: Str) -> Size? {
+  number = try parse_number(word)
+  if number == 0 { 10 } else { number }
+}
+
 fn words_of(line: Str) -> List<Text> {
   spaced = line.replace("|", " | ")
   spaced.words().map(word => "{word}")
@@ -207,9 +213,8 @@ fn strip_margin(edit rows: List<Row>, edit frame: Frame, side: Side, letter_coun
 }
 
 fn Grid.add(edit self, word: Str, point: Point, line: Int) {
-  if parse_number(word) is some(number) {
-    // Diagrams with one character for each point write 10 as 0.
-    @numbered.push(NumberedStone { point, number: if number == 0 { 10 } else { number } })
+  if parse_move_number(word) is some(number) {
+    @numbered.push(NumberedStone { point, number })
     return
   }
 
