@@ -72,3 +72,8 @@ test "a number means the same on both sides of a footnote as on the grid" {
   expect found("{word} at {word}") == [(number, same_as(number))]
   expect found("{word} above {word}") == [(number, :at_move(number, Point { x: 0, y: -1 }))]
 }
+
+test "a question plays no move" {
+  text = "White 8 at a? No, that's slow."
+  expect found(text).is_empty() and mentioned(text) == [8]
+}
