@@ -12,9 +12,14 @@ fn suggestion(edit rng: Rng) -> Text {
   "{player}{1 + rng.below(8)} {pick(edit rng, ["at a", "at 2", "at C3", "left of 4", "passes"])}"
 }
 
-// One sentence, with prose somewhere among its suggestions. It may wrap at any space but a "~".
+// One sentence, which is a question or has prose somewhere among its suggestions. It may wrap at
+// any space but a "~".
 pub fn remark(edit rng: Rng) -> Text {
   var clauses = List.filled_by(1 + rng.below(3), _ => suggestion(edit rng))
+  if rng.chance(0.2) {
+    return clauses.join(pick(edit rng, [", ", ",/"])) + pick(edit rng, ["?", "!?"])
+  }
+
   at = rng.below(clauses.size)
   clauses[at] = if rng.chance(0.5) {
     opening = pick(edit rng, ["If", "Better:", "After White~4,", "As in~Dia.~2,", "Play, e.g."])
