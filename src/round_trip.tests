@@ -99,7 +99,7 @@ test "a random game and its variations are recovered from their diagrams" (seed:
 }
 
 test "the model's newsletters have every kind of trouble" {
-  models = List.filled_by(50, seed => Model(u64(seed)))
+  models = List.filled_by(150, seed => Model(u64(seed)))
   printed = models.flat_map(model => model.printed)
   faults = printed.filter(diagram => diagram.fits.size == 1).flat_map(diagram => diagram.faults)
   for kind in ["off the board", "occupied", "suicide", "ko"] {
