@@ -23,7 +23,7 @@ table Direction | x: Int | y: Int {
   right         | 1      | 0
 }
 
-const separators = ascii_set(" \t\n,;()")
+const separators = ascii_set(" \t\n,;()?")
 
 // Leaves out punctuation and words that add nothing. In "Black 7", the number gives the color.
 fn words_of(sentence: Str) -> List<Text> {
@@ -65,8 +65,11 @@ fn parse_target(words: [Text]) -> (Target, Size)? {
   (:at_coordinate(try coordinates.parse(object)), 2)
 }
 
-// Returns none unless the whole sentence is footnotes, so "8 at a is better" plays no move.
+// Returns none unless the whole sentence is footnotes, so "8 at a is better" plays no move, and nor
+// does "8 at a?".
 pub fn parse_sentence(sentence: Str) -> List<Footnote>? {
+  if sentence.has('?') { return none }
+
   words = words_of(sentence)
   var footnotes = List<Footnote>(), numbers = List<Int>(), at = 0
   while at < words.size {
@@ -95,7 +98,7 @@ pub fn parse_all(parts: [Str]) -> List<Footnote>? {
 
 const abbreviations: List<Text> = ["fig.", "dia.", "diag.", "var.", "e.g.", "i.e.", "cf."]
 
-// The last one is what follows the last stop, and may be blank.
+// A question keeps its mark. The last sentence is what follows the last stop, and may be blank.
 pub fn sentences_of(text: Str) -> List<Str> {
   lower = text.lower_ascii()
   var sentences = List<Str>(), start = 0, at = 0
@@ -109,7 +112,7 @@ pub fn sentences_of(text: Str) -> List<Str> {
     }
 
     if is_stop(text, at) {
-      sentences.push(text[start..at])
+      sentences.push(text[start..if text[at] == '?' { at + 1 } else { at }])
       start = at + 1
     }
 
@@ -120,9 +123,9 @@ pub fn sentences_of(text: Str) -> List<Str> {
   sentences
 }
 
-// A sentence goes on through "6.5", "etc.," and "(why not?);".
+// A sentence goes on through "6.5", "etc.,", "(why not?);" and the first half of "!?".
 fn is_stop(text: [u8], at: Size) -> Bool {
-  if text[at] is not '.' | '!' | '?' { return false }
+  if text[at] is not '.' | '!' | '?' or text[at..].starts_with("!?") { return false }
   is_decimal = at > 0 and text[at - 1..] is ['0'..='9', '.', '0'..='9', ..]
   not is_decimal and text.get(text.skip(at + 1, ")")) is not some(',' | ';')
 }
