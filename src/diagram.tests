@@ -105,3 +105,7 @@ test "stones that can all count from the figure's first move do" {
   moves = diagram_of("Figure 2 (51-150)", "1 100").moves
   expect moves.has(drawn(51, 0)) and moves.has(drawn(150, 1))
 }
+
+test "a move that's early in a list of unread footnotes is doubted too" {
+  expect diagram_of("Figure 1", "1 2 3 4", "Recaptures: 5, 7 at 2, 6 at 1").doubt?.number == 5
+}
