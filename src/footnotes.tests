@@ -77,3 +77,11 @@ test "a question plays no move" {
   text = "White 8 at a? No, that's slow."
   expect found(text).is_empty() and mentioned(text) == [8]
 }
+
+test "every move that a footnote would give is mentioned if commentary hides it" {
+  numbers = each("5", "5, 8", "B5 and W8", "Black 5, White 8, 11")
+  notes = "{numbers} {each("at 2", "at a", "left of 4", "pass")}{each("", "; 6, 9 at C3")}"
+  text = each("Recaptures: {notes}", "{notes} in turn", "Then {notes}, as before")
+  expect not found(notes).is_empty() and found(text).is_empty()
+  expect mentioned(text).sorted() == found(notes).map(footnote => footnote.0).sorted()
+}
