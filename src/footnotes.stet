@@ -174,13 +174,24 @@ fn runs_on(line: Str, next: Str) -> Bool {
 
 const breaks = ascii_set(";\n")
 
-// Finds the numbers that have a target after them, or that come where a footnote might begin.
+// Finds the numbers that have a target after their list, or that come where a footnote might begin.
 pub fn mentions_in(sentence: Str) -> List<Mention> {
   var numbers = sentence.split_in(breaks).filter_map(part => parse_move(try words_of(part).first()))
   words = words_of(sentence)
+  var list = List<Size>(), target_end = 0
   for index, word in words {
-    number = parse_move(word) else continue
-    if parse_target(words[index + 1..]) is not none { numbers.push_unique(number) }
+    if index < target_end { continue }
+    if parse_move(word) is some(number) {
+      list.push(number)
+      continue
+    }
+
+    if not list.is_empty() and parse_target(words[index..]) is some((_, word_count)) {
+      for number in list { numbers.push_unique(number) }
+      target_end = index + word_count
+    }
+
+    list.clear()
   }
 
   numbers.map(number => Mention { number, sentence: sentence.trim().replace("\n", " ") })
