@@ -85,3 +85,7 @@ test "every move that a footnote would give is mentioned if commentary hides it"
   expect not found(notes).is_empty() and found(text).is_empty()
   expect mentioned(text).sorted() == found(notes).map(footnote => footnote.0).sorted()
 }
+
+test "B3 isn't taken for a point in a footnote that calls a move W4" {
+  expect found("W4 at B3").is_empty() and mentioned("W4 at B3") == [4]
+}
