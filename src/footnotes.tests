@@ -1,3 +1,4 @@
+import ./coordinates
 import ./grid
 
 fn same_as(number: Int) -> Target { :at_move(number, Point { x: 0, y: 0 }) }
@@ -88,4 +89,15 @@ test "every move that a footnote would give is mentioned if commentary hides it"
 
 test "B3 isn't taken for a point in a footnote that calls a move W4" {
   expect found("W4 at B3").is_empty() and mentioned("W4 at B3") == [4]
+}
+
+test "a target that could be a move or a point is never guessed" {
+  (prefix, column) = (each("", "Black ", "B", "W"), each("A", "B", "b", "C", "W"))
+  text = each("{prefix}7 at {column}3", "{prefix}7, 9 at {column}3", "5 at 1, {prefix}7={column}3")
+  if prefix is "B" | "W" and column is "B" | "W" {
+    expect found(text).is_empty() and mentioned(text).has(7)
+  } else {
+    point = coordinates.parse("{column}3") else panic("it's a point")
+    expect found(text).has((7, :at_coordinate(point)))
+  }
 }
