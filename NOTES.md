@@ -35,6 +35,7 @@
 - Any punctuation mark or symbol sets a name apart, but the apostrophe in "Figure 1's" doesn't.
 - A diagram that can't be read, or a heading with no grid, is reported and left out. If it's the first, there's no record.
 - Commentary that looks like a footnote for the move after a diagram's last is reported, in the heading or under the grid, unless the heading has a range.
+- A footnote may write Black 7 as "B7". Then "at B3" or "at W3" could be a move or a point, so the sentence is taken for commentary.
 - A sentence ends at ".", "!", "?" or a blank line, but not at a stop that a comma or a semicolon follows, at a decimal point, or at Fig., Dia., Diag., Var., e.g., i.e. or cf.
 - Under a grid, a line of footnotes ends its sentence too, unless it breaks off (as at a comma, a semicolon, "and" or "Black") or the next line begins with a small letter. In a heading, no line break ends a sentence.
 - In a heading, the end of a line also closes "variation" or "White first", unless the next line begins with a small letter or makes a name of it, as in "Variation / A". Other clauses need punctuation.

@@ -41,10 +41,12 @@ fn words_of(sentence: Str) -> List<Text> {
   words
 }
 
-// Takes 7, B7 or W7. After "at", B7 is a point and not a move.
+// Takes 7, B7 or W7.
 fn parse_move(word: Str) -> Size? {
   parse_move_number(word.strip_prefix("B") else word.strip_prefix("W") else word)
 }
+
+fn is_abbreviated_move(word: Str) -> Bool { word[0].is_letter() and parse_move(word) is not none }
 
 // Reads a target from the start of the words, and returns it with how many words it took.
 fn parse_target(words: [Text]) -> (Target, Size)? {
@@ -71,16 +73,23 @@ pub fn parse_sentence(sentence: Str) -> List<Footnote>? {
   if sentence.has('?') { return none }
 
   words = words_of(sentence)
-  var footnotes = List<Footnote>(), numbers = List<Int>(), at = 0
+  var footnotes = List<Footnote>(), numbers = List<Int>(), abbreviates = false, at = 0
   while at < words.size {
     if parse_move(words[at]) is some(number) {
       numbers.push(number)
+      abbreviates = abbreviates or is_abbreviated_move(words[at])
       at += 1
       continue
     }
 
     if numbers.is_empty() { return none }
     (target, word_count) = try parse_target(words[at..])
+
+    // In "4 at B3" the target is a point, but in "W4 at B3" it may as well be Black 3.
+    if abbreviates and target is :at_coordinate(_) and is_abbreviated_move(words[at + 1]) {
+      return none
+    }
+
     for number in numbers { footnotes.push(Footnote { number, target }) }
     numbers.clear()
     at += word_count
