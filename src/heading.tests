@@ -102,3 +102,9 @@ test "a sentence or a name that only wraps there has no clause" {
   )
   expect heading.kind == :figure and heading.first_player is none
 }
+
+test "a dash, square brackets and any stop set a clause apart" {
+  text = each("Fig. 2 - Ko - variation", "Fig. 2 [variation]", "Fig. 2: As in India. Variation")
+  expect heading_of(text).kind == :variation
+  expect heading_of("Figure 1: White to play!").first_player == :white
+}
