@@ -108,3 +108,21 @@ test "a dash, square brackets and any stop set a clause apart" {
   expect heading_of(text).kind == :variation
   expect heading_of("Figure 1: White to play!").first_player == :white
 }
+
+fn meaning(text: Str) -> Heading { Heading { ..heading_of(text), caption: "", notes: Notes {} } }
+
+test "a clause means the same whatever punctuation sets it apart" {
+  clause = each("variation", "White to play", "21-25", "moves 21 - 25", "after move 4 of Fig. 1")
+  prose = each("the 3-4 point", "as in India")
+  marks = [": ", "; ", ", ", ". ", "! ", "? ", " - ", " – ", "—", "--"]
+  (before, after) = (marks[each(0..marks.size)], marks[each(0..marks.size)])
+  expected = meaning("Figure 2 ({clause})")
+  expect expected != meaning("Figure 2")
+  for text in [
+    "Figure 2{before}{clause}{after}{prose}",
+    "Figure 2: {prose}{before}{clause}{after}",
+    "Figure 2{before}{prose} [{clause}] {prose}",
+  ] {
+    expect (text, meaning(text)) == (text, expected)
+  }
+}
