@@ -80,15 +80,43 @@ pub fn is_set_apart(line: Str) -> Bool {
   )
 }
 
-const clause_ends = ascii_set(":;,.()")
+const clause_ends = ascii_set(":;,.!?()[]")
 
-fn plain_dashes(text: Str) -> Text { text.replace("–", "-").replace("—", ",") }
+fn plain_dashes(text: Str) -> Text {
+  text.replace("–", "-").replace("--", " - ").replace("—", ",")
+}
 
 // Splits text into clauses, each a list of lower-case words.
 fn clauses_of(text: Str) -> List<List<Text>> {
-  var plain = plain_dashes(text).lower_ascii().replace("-", " - ")
-  for short in ["fig", "dia", "diag", "var"] { plain = plain.replace("{short}.", "{short} ") }
-  plain.split_in(clause_ends).map(clause => clause.words().map(word => "{word}"))
+  plain = plain_dashes(text).lower_ascii()
+  var marked = ""
+  for piece in plain.split('.') {
+    marked.add(piece + if ends_with_short_kind(piece) { " " } else { ":" })
+  }
+
+  marked[..marked.size - 1].split_in(clause_ends).list().flat_map(part => split_at_dashes(part))
+}
+
+fn ends_with_short_kind(text: Str) -> Bool {
+  start = text.bytes.find_last_where(byte => not byte.is_letter()).map(at => at + 1) else 0
+  text.bytes[start..].utf8() is some("fig" | "dia" | "diag" | "var")
+}
+
+// A dash that stands alone ends a clause, unless it's in a range such as "21 - 25". In a clause,
+// a dash or a hyphen is a word.
+fn split_at_dashes(text: Str) -> List<List<Text>> {
+  var clauses = List<List<Text>>()
+  for words in text.words().list().split_where(word => word == "-") {
+    spaced = words.join(" ").replace("-", " - ")
+    clause = spaced.words().map(word => "{word}")
+    is_range = clause is [to]
+      and parse_number(to) is not none
+      and clauses.last() is some([.., from])
+      and parse_number(from) is not none
+    if is_range { clauses[clauses.size - 1].extend(["-", clause[0]]) } else { clauses.push(clause) }
+  }
+
+  clauses
 }
 
 fn parse_name(kind_word: Str, label: Str) -> (Kind, Text)? {
@@ -194,7 +222,7 @@ fn bracketed_footnotes(text: Str) -> List<Footnote> {
 }
 
 // A list of moves doesn't run past these, so "(1996) 5 at 2" has no move 1996.
-const list_ends = ascii_set(":()")
+const list_ends = ascii_set(":()[]")
 const commas = ascii_set(",;")
 const padding = ascii_set(" \t\n-")
 
