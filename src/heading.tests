@@ -126,3 +126,7 @@ test "a clause means the same whatever punctuation sets it apart" {
     expect (text, meaning(text)) == (text, expected)
   }
 }
+
+test "a choice of Diagram 2.2 isn't a choice of Diagram 2.1" {
+  expect heading_of("Dia. 3 (after Dia. 2.2)").choice != :after_diagram(heading_of("Dia. 2.1").name)
+}
