@@ -130,3 +130,13 @@ test "a clause means the same whatever punctuation sets it apart" {
 test "a choice of Diagram 2.2 isn't a choice of Diagram 2.1" {
   expect heading_of("Dia. 3 (after Dia. 2.2)").choice != :after_diagram(heading_of("Dia. 2.1").name)
 }
+
+test "a heading chooses the diagram that it names, and no other" {
+  labels = ["2", "2a", "2.1", "2.2", "2.10", "2.1.1", "21", "A"]
+  (chosen, other) = (labels[each(0..labels.size)], labels[each(0..labels.size)])
+  name = heading_of("Dia. {other}{each("", ".", ". 5 at 2", ": Ko")}").name
+  is_same = chosen == other
+  expect (heading_of("Dia. 3, after Dia. {chosen}.").choice == :after_diagram(name)) == is_same
+  expect (heading_of("Dia. 3 (after move 4 of Diagram {chosen})").choice == :after_move(4, name))
+    == is_same
+}
