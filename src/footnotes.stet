@@ -135,8 +135,11 @@ pub fn sentences_of(text: Str) -> List<Str> {
 // A sentence goes on through "6.5", "etc.,", "(why not?);" and the first half of "!?".
 fn is_stop(text: [u8], at: Size) -> Bool {
   if text[at] is not '.' | '!' | '?' or text[at..].starts_with("!?") { return false }
-  is_decimal = at > 0 and text[at - 1..] is ['0'..='9', '.', '0'..='9', ..]
-  not is_decimal and text.get(text.skip(at + 1, ")")) is not some(',' | ';')
+  not is_decimal_point(text, at) and text.get(text.skip(at + 1, ")")) is not some(',' | ';')
+}
+
+pub fn is_decimal_point(text: [u8], at: Size) -> Bool {
+  at > 0 and text[at - 1..] is ['0'..='9', '.', '0'..='9', ..]
 }
 
 // Reads the text under a grid.

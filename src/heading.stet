@@ -81,6 +81,7 @@ pub fn is_set_apart(line: Str) -> Bool {
 }
 
 const clause_ends = ascii_set(":;,.!?()[]")
+const short_kinds: List<Text> = ["fig", "dia", "diag", "var"]
 
 fn plain_dashes(text: Str) -> Text {
   text.replace("–", "-").replace("--", " - ").replace("—", ",")
@@ -89,17 +90,23 @@ fn plain_dashes(text: Str) -> Text {
 // Splits text into clauses, each a list of lower-case words.
 fn clauses_of(text: Str) -> List<List<Text>> {
   plain = plain_dashes(text).lower_ascii()
-  var marked = ""
-  for piece in plain.split('.') {
-    marked.add(piece + if ends_with_short_kind(piece) { " " } else { ":" })
+  var clauses = List<List<Text>>(), start = 0
+  for at in 0..=plain.size {
+    if at < plain.size and not ends_clause(plain, at) { continue }
+    clauses.append(split_at_dashes(plain[start..at]))
+    start = at + 1
   }
 
-  marked[..marked.size - 1].split_in(clause_ends).list().flat_map(part => split_at_dashes(part))
+  clauses
 }
 
-fn ends_with_short_kind(text: Str) -> Bool {
-  start = text.bytes.find_last_where(byte => not byte.is_letter()).map(at => at + 1) else 0
-  text.bytes[start..].utf8() is some("fig" | "dia" | "diag" | "var")
+// The stop in "Dia. 2" doesn't, and nor does the one in "Diagram 2.1".
+fn ends_clause(text: Str, at: Size) -> Bool {
+  if text[at] != '.' { return clause_ends.has(text[at]) }
+  before = text[..at].bytes
+  word_start = before.find_last_where(byte => not byte.is_letter()).map(last => last + 1) else 0
+  not short_kinds.any(short => before[word_start..] == short.bytes)
+    and not footnotes.is_decimal_point(text, at)
 }
 
 // A dash that stands alone ends a clause, unless it's in a range such as "21 - 25". In a clause,
@@ -107,7 +114,8 @@ fn ends_with_short_kind(text: Str) -> Bool {
 fn split_at_dashes(text: Str) -> List<List<Text>> {
   var clauses = List<List<Text>>()
   for words in text.words().list().split_where(word => word == "-") {
-    spaced = words.join(" ").replace("-", " - ")
+    var spaced = words.join(" ").replace("-", " - ")
+    for short in short_kinds { spaced = spaced.replace("{short}.", "{short} ") }
     clause = spaced.words().map(word => "{word}")
     is_range = clause is [to]
       and parse_number(to) is not none
