@@ -140,3 +140,7 @@ test "a heading chooses the diagram that it names, and no other" {
   expect (heading_of("Dia. 3 (after move 4 of Diagram {chosen})").choice == :after_move(4, name))
     == is_same
 }
+
+test "commentary on a diagram's own move doesn't choose its position" {
+  expect heading_of("Dia. 1: Black extends. After Black 3, she is safe.").choice is none
+}
