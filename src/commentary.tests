@@ -36,6 +36,14 @@ pub fn remark(edit rng: Rng) -> Text {
   wrapped[..wrapped.size - 1].replace("~", " ") + pick(edit rng, [".", "!", "?"])
 }
 
+test "commentary never chooses a position" (seed: u64) {
+  var rng = random.new(seed)
+  for _ in 0..20 {
+    text = "{pick(edit rng, ["Dia. 1. ", "Dia. 1: ", "Dia. 1 (1-4)/"])}{remark(edit rng)}/{grid}"
+    expect (text, sample(text).heading.choice) == (text, none)
+  }
+}
+
 test "commentary never adds a move to a figure, or takes one away" (seed: u64) {
   var rng = random.new(seed)
   plain = sample("Figure 1/{grid}/5, 7 at 2/6 at a").moves

@@ -134,10 +134,10 @@ fn Model.add_diagram(edit self, kind: Str, remark: Str, start: Stage, first_numb
   @known.last()
 }
 
-// Adds commentary at random. In a heading, "After White 4" would choose a position.
+// Adds commentary at random.
 fn Model.print(edit self, heading: Str, picture: Str, footnotes: [Text]) {
   (above, below) = (@commentary(), @commentary())
-  @text.add("{heading}\n{if above.contains("After") { "" } else { above }}")
+  @text.add("{heading}\n{above}")
   @text.add("{picture}\n{footnotes.join(", ")}\n{below}\n")
 }
 
