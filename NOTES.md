@@ -6,7 +6,7 @@
 - **Is a diagram that fits several positions recorded?** Here it's left out until the editor chooses, so the record holds no guesses.
 - **Is an impossible move played?** Here it keeps its place in its branch as a comment, and the board stays as it was.
 - **Is a footnote in brackets played when commentary surrounds it?** In a heading it is, so "If White 4 at a (5 at b), she lives" plays a move 5. Under a grid it isn't.
-- **Is "After White 4, Black 5 at b" in a heading a footnote?** Here it's commentary, though "after White 4" does choose a position. After "after move 4", a footnote counts.
+- **Is "After White 4, Black 5 at b" in a heading a footnote?** Here it's commentary. After "after move 4", a footnote counts.
 - **Should a lone name that's set apart win, even in mid-sentence?** Here it does, as README.md says. So a variation whose own name isn't set apart can still pass for a figure, in spite of rule 6.
 - **Under "(198-202)", is "1 at 96" at move 96 or 196?** Here it's move 96, the one that it names.
 - **Is a Diagram the game if the only Figure before it has no moves?** Here it is, since it's the first diagram that has any. Add "(variation)" to its heading if it isn't.
@@ -39,5 +39,6 @@
 - A sentence ends at ".", "!", "?" or a blank line, but not at a stop that a comma or a semicolon follows, at a decimal point, or at Fig., Dia., Diag., Var., e.g., i.e. or cf.
 - Under a grid, a line of footnotes ends its sentence too, unless it breaks off (as at a comma, a semicolon, "and" or "Black") or the next line begins with a small letter. In a heading, no line break ends a sentence.
 - In a heading, the end of a line also closes "variation" or "White first", unless the next line begins with a small letter or makes a name of it, as in "Variation / A". Other clauses need punctuation.
+- "After White 4" or "after 4" chooses a position only if its sentence, or its pair of brackets, has nothing but clauses.
 - In a heading's sentence of footnotes, a line break or a dash sets a clause apart. Brackets that footnotes fill may be round or square.
 - A board is square, with at most 52 lines, which is SGF's limit.

@@ -43,10 +43,32 @@ pub fn parse(text: Str) -> Heading? {
   (kind, name) = try parse_name(kind_word, label)
   var heading = Heading { name, caption: text.trim().replace("\n", " "), kind }
   heading.add_notes(after_name(text))
-  heading.add_clause(clauses[0][2..])
-  for clause in clauses[1..] { heading.add_clause(clause) }
+  for clause in [copy clauses[0][2..]] + clauses[1..] {
+    if not is_remark(clause) { heading.add_clause(clause) }
+  }
+
+  for clause in chosen_by_remarks(after_name(text)) { heading.add_clause(clause) }
   heading.add_line_ends(text.lines())
   heading
+}
+
+// "After White 4" may choose a position, but it's also how commentary on a diagram's own moves
+// begins.
+fn is_remark(words: [Text]) -> Bool {
+  parse_clause(words) is some(:choice(:after_move(_, none))) and not words.has("move")
+}
+
+// So it counts only in a sentence or a pair of brackets that has nothing but clauses.
+fn chosen_by_remarks(text: Str) -> List<List<Text>> {
+  var remarks = List<List<Text>>()
+  for part in footnotes.sentences_of(text) + bracketed(text) {
+    clauses = clauses_of(part)
+    if clauses.all(words => words.is_empty() or parse_clause(words) is not none) {
+      remarks.append(clauses.filter(words => is_remark(words)))
+    }
+  }
+
+  remarks
 }
 
 // Commentary on the next line mustn't turn a variation into the game, or swap the colors. Other
@@ -218,12 +240,15 @@ fn Heading.add_notes(edit self, text: Str) {
 }
 
 fn bracketed_footnotes(text: Str) -> List<Footnote> {
-  var found = List<Footnote>(), starts = List<Int>()
+  bracketed(text).flat_map(part => footnotes.parse_all(footnotes.sentences_of(part)) else [])
+}
+
+// Returns what's inside each pair of brackets.
+fn bracketed(text: Str) -> List<Str> {
+  var found = List<Str>(), starts = List<Int>()
   for at, byte in text.bytes {
     if byte is '(' | '[' { starts.push(at + 1) }
-    if byte is ')' | ']' and starts.pop() is some(start) {
-      found.append(footnotes.parse_all(footnotes.sentences_of(text[start..at])) else [])
-    }
+    if byte is ')' | ']' and starts.pop() is some(start) { found.push(text[start..at]) }
   }
 
   found
@@ -256,10 +281,8 @@ fn take_out_clauses(sentence: Str) -> (List<List<Text>>, Text) {
   (clauses, rest)
 }
 
-// Returns the words of a clause that README.md lists. "After White 4" chooses a position too, but
-// it's how commentary begins, as in "After White 4, Black 5 at b".
+// Returns the words of a clause that README.md lists.
 fn listed_clause(text: Str) -> List<Text>? {
   [words] = clauses_of(text.trim_chars(padding)) else return none
-  is_remark = (try parse_clause(words)) is :choice(:after_move(_, none)) and not words.has("move")
-  if is_remark { none } else { words }
+  if parse_clause(words) is none or is_remark(words) { none } else { words }
 }

@@ -23,7 +23,8 @@ test "the same words inside a phrase mean nothing" {
 
 test "the editor can choose a position" {
   expect heading_of("Dia. 3, after move 20 of Fig. 2").choice == :after_move(20, "Figure 2")
-  expect heading_of("Dia. 3: after White 20").choice == :after_move(20, none)
+  expect heading_of(each("Dia. 3: after White 20", "Dia. 3: Ko (after 20)")).choice
+    == :after_move(20, none)
   expect heading_of("Dia. 3 (after Dia. 2)").choice == :after_diagram("Diagram 2")
   expect heading_of("Dia. 3 (after Var. A#2)").choice == :after_diagram("Variation A#2")
   expect heading_of("Dia. 3, from the start").choice == :start
