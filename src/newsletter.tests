@@ -1,3 +1,5 @@
+import ./samples { sample }
+
 // Lines are separated by slashes.
 fn outline(text: Str) -> List<Text> {
   read(text.replace("/", "\n")).map(item => match item.content {
@@ -118,4 +120,11 @@ test "any plain stone or empty point makes a grid a diagram" {
   symbol = each("X", "x", "O", "o", ".", ",", "+")
   picture = each("1 S/2 3", "+---/| 1 2/| S 3", "1 2 |/3 S |/---+", "C D/5 1 3/4 2 S")
   expect outline(picture.replace("S", symbol)) == ["1 Grid 1: 3 moves"]
+}
+
+test "a remark doesn't overrule the editor's choice, or a figure's range" {
+  title = "Dia. 1 (after move 2 of Figure 1). After move 3, she is safe."
+  expect sample("{title}/1 ./. .").heading.choice == :after_move(2, "Figure 1")
+  expect outline("Figure 1 (52-53): the komoku (3-4)/1 2/. .")
+    == ["1 Figure 1: its heading gives more than one range"]
 }
