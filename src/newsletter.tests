@@ -128,3 +128,26 @@ test "a remark doesn't overrule the editor's choice, or a figure's range" {
   expect outline("Figure 1 (52-53): the komoku (3-4)/1 2/. .")
     == ["1 Figure 1: its heading gives more than one range"]
 }
+
+test "the order of two clauses never decides between them" {
+  (one, other, topic) = each(
+    ("1-2", "moves 4-5", "range"),
+    ("White first", "Black to play", "first player"),
+    ("after move 2", "after move 2 of Figure 1", "position"),
+    ("from the start", "after Dia. 2", "position"),
+  )
+  (a, b) = each((one, other), (other, one))
+  meant = sample("Dia. 1 ({a})/1 2/. .").heading
+
+  // One in brackets wins, as does one that's only repeated.
+  for text in ["({a}). {b}", "- {b}. Ko [variation, {a}]", "({a}) ({a}): {b}", "- {a}, {a}"] {
+    found = sample("Dia. 1 {text}/1 2/. .").heading
+    expect (text, found.range, found.first_player, found.choice)
+      == (text, meant.range, meant.first_player, meant.choice)
+  }
+
+  for text in ["({a}) ({b})", "({a}, {b})", "- {a}. {b}"] {
+    expect outline("Dia. 1 {text}/1 2/. .")
+      == ["1 Diagram 1: its heading gives more than one {topic}"]
+  }
+}
