@@ -47,6 +47,8 @@ A cropped grid is placed by its edges, by column letters (with no I) and row num
 | `variation` | It isn't the game |
 | `after move 12 of Figure 1`, `after move 12`, `after Figure 1`, `from the start` | The position that it continues. Its stones still have to match |
 
+If two clauses disagree, one in brackets wins. If that doesn't settle it, the diagram is reported and left out.
+
 A heading may wrap onto more lines. Footnotes in it count if they fill a pair of brackets, as in `Figure 1: The ko (5 at 2)`, or if their sentence has nothing else but the name and those clauses, as with `5 at 2` on the line under `Figure 1`.
 
 Several lines in the paragraph above a grid may begin with a diagram's name. A name is *set apart* if it's alone on its line, or followed by punctuation.

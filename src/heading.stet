@@ -1,7 +1,7 @@
 // Reads a diagram's heading, such as "Diagram 3 (21-25): White first, after move 20 of Figure 2".
 import unicode
 import ./board { Color }
-import ./footnotes { Footnote, Notes }
+import ./footnotes { Footnote, Mention, Notes }
 import ./grid { parse_number }
 
 pub table Kind | title: Str {
@@ -20,6 +20,13 @@ pub type Choice = start | after_move(number: Int, diagram: Text?) | after_diagra
 
 type Clause = variation | first_player(Color) | range(Range) | choice(Choice)
 
+table topic(clause: Clause) -> Str {
+  :variation       => "kind"
+  :first_player(_) => "first player"
+  :range(_)        => "range"
+  :choice(_)       => "position"
+}
+
 pub data Heading {
   name: Text,
   caption: Text,
@@ -28,6 +35,9 @@ pub data Heading {
   first_player: Color? = none,
   choice: Choice? = none,
   notes: Notes = Notes {},
+
+  // What two of its clauses disagree on, such as "range".
+  dispute: Text? = none,
 }
 
 // A grid with no heading is named by its place in the text.
@@ -41,15 +51,37 @@ pub fn parse(text: Str) -> Heading? {
   clauses = clauses_of(text)
   [kind_word, label, ..] = try clauses.first() else return none
   (kind, name) = try parse_name(kind_word, label)
-  var heading = Heading { name, caption: text.trim().replace("\n", " "), kind }
-  heading.add_notes(after_name(text))
-  for clause in [copy clauses[0][2..]] + clauses[1..] {
-    if not is_remark(clause) { heading.add_clause(clause) }
-  }
+  body = after_name(text)
+  (notes, beside_notes) = notes_in(body)
+  punctuated = [copy clauses[0][2..]] + clauses[1..]
+  stated = punctuated.filter(words => not is_remark(words))
+    + chosen_by_remarks(body)
+    + beside_notes
+    + closed_by_line_ends(text.lines())
 
-  for clause in chosen_by_remarks(after_name(text)) { heading.add_clause(clause) }
-  heading.add_line_ends(text.lines())
+  var heading = Heading { name, caption: text.trim().replace("\n", " "), kind, notes }
+  heading.add_clauses(
+    stated.filter_map(words => parse_clause(words)),
+    bracketed(body).flat_map(part => clauses_of(part)).filter_map(words => parse_clause(words)),
+  )
   heading
+}
+
+// A clause in brackets overrules one outside them, which may be commentary.
+fn Heading.add_clauses(edit self, clauses: [Clause], in_brackets: [Clause]) {
+  preferred = clauses.filter(clause => in_brackets.has(clause))
+  var settled = Map<Text, Clause>()
+  for clause in clauses {
+    rivals = preferred.filter(other => topic(other) == topic(clause))
+    if not rivals.is_empty() and not rivals.has(clause) { continue }
+    if settled.get_or_insert(topic(clause), clause) != clause { @dispute = "{topic(clause)}" }
+    match clause {
+      :variation => @kind = :variation
+      :first_player(color) => @first_player = color
+      :range(range) => @range = range
+      :choice(choice) => @choice = choice
+    }
+  }
 }
 
 // "After White 4" may choose a position, but it's also how commentary on a diagram's own moves
@@ -73,7 +105,8 @@ fn chosen_by_remarks(text: Str) -> List<List<Text>> {
 
 // Commentary on the next line mustn't turn a variation into the game, or swap the colors. Other
 // clauses need punctuation, since "After move 12 / Black is ahead" is only a sentence that wraps.
-fn Heading.add_line_ends(edit self, lines: [Str]) {
+fn closed_by_line_ends(lines: [Str]) -> List<List<Text>> {
+  var closed = List<List<Text>>()
   for index in 1..lines.size {
     (line, next) = (lines[index - 1].trim(), lines[index].trim())
     label = next.split_in(clause_ends).first()?.words().first() else continue
@@ -84,8 +117,10 @@ fn Heading.add_line_ends(edit self, lines: [Str]) {
     clauses = clauses_of(line)
     if clauses.size == 1 and index > 1 { continue }
     words = if clauses is [only] { only[min(2, only.size)..] } else { clauses[clauses.size - 1] }
-    if parse_clause(words) is some(:variation | :first_player(_)) { @add_clause(words) }
+    if parse_clause(words) is some(:variation | :first_player(_)) { closed.push(words) }
   }
+
+  closed
 }
 
 // Tells a heading from prose that opens with a name, as in "Figure 2 shows the ko".
@@ -162,15 +197,6 @@ fn parse_name(kind_word: Str, label: Str) -> (Kind, Text)? {
   if is_label { (kind, "{kind.title} {label.upper_ascii()}") } else { none }
 }
 
-fn Heading.add_clause(edit self, words: [Text]) {
-  match parse_clause(words) else return {
-    :variation => @kind = :variation
-    :first_player(color) => @first_player = color
-    :range(range) => @range = range
-    :choice(choice) => @choice = choice
-  }
-}
-
 // Only a whole clause counts, so "the 3-4 point" isn't a range, and a figure of "the avalanche
 // variation" is still the game.
 fn parse_clause(clause: [Text]) -> Clause? {
@@ -218,25 +244,23 @@ fn after_name(text: Str) -> Text {
   plain[at..]
 }
 
-// Footnotes count if they fill a pair of brackets, or if their sentence has no commentary.
-fn Heading.add_notes(edit self, text: Str) {
-  var found = Set.of(bracketed_footnotes(text))
+// Footnotes count if they fill a pair of brackets, or if their sentence has no commentary. Also
+// returns the clauses of those sentences, since a line of footnotes sets one apart.
+fn notes_in(text: Str) -> (Notes, List<List<Text>>) {
+  var found = Set.of(bracketed_footnotes(text)), mentions = List<Mention>()
+  var beside = List<List<Text>>()
   for sentence in footnotes.sentences_of(text) {
     (clauses, rest) = take_out_clauses(sentence)
     if footnotes.parse_all(rest.split_in(list_ends)) is not some(in_sentence) {
-      @notes.mentions.append(footnotes.mentions_in(sentence))
+      mentions.append(footnotes.mentions_in(sentence))
       continue
     }
 
     found.extend(in_sentence)
-
-    // A line of footnotes sets a clause apart as punctuation does.
-    if not in_sentence.is_empty() {
-      for clause in clauses { @add_clause(clause) }
-    }
+    if not in_sentence.is_empty() { beside.append(clauses) }
   }
 
-  @notes.footnotes = found.keys()
+  (Notes { footnotes: found.keys(), mentions }, beside)
 }
 
 fn bracketed_footnotes(text: Str) -> List<Footnote> {

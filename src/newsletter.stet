@@ -106,6 +106,11 @@ fn read_block(block: Block, name: Text, lines: [Str]) -> Item {
     return Item { name, line: block.start + 1, content: :unreadable(reason) }
   }
 
+  if block.heading.dispute is some(topic) {
+    reason = "its heading gives more than one {topic}"
+    return Item { name, line: block.start + 1, content: :unreadable(reason) }
+  }
+
   notes = footnotes.read(lines[block.grid_end..])
   diagram = Diagram(
     Heading { ..block.heading, name },
