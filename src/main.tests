@@ -192,3 +192,12 @@ test "damaged input never crashes the program" (edits: List<(u16, u8)>) {
     expect report.write(recovered, line).text.lines().size >= recovered.entries.size
   }
 }
+
+test "a variation with no number isn't the game" with scenarios {
+  with_tool(() => {
+    grid = "+----------/| . . . . ./| . . X . ./| . X O 4 ./| . . 5 . ."
+    run = run_on("Figure 1/{three_moves}//Variation: White resists/{grid}/")
+    expect run.stderr.lines()[1]
+      == "Grid 2 (line 9): variation, moves 4-5, after move 3 of Figure 1"
+  })
+}
