@@ -1,3 +1,4 @@
+import ./heading { Kind }
 import ./samples { sample }
 
 // Lines are separated by slashes.
@@ -150,4 +151,20 @@ test "the order of two clauses never decides between them" {
     expect outline("Dia. 1 {text}/1 2/. .")
       == ["1 Diagram 1: its heading gives more than one {topic}"]
   }
+}
+
+test "a title that isn't a proper name still says what kind of diagram it is" {
+  (word, kind) = each(
+    ("Variation", Kind.variation),
+    ("VARIATION", :variation),
+    ("Var.", :variation),
+    ("Diagram", :diagram),
+    ("Dia.", :diagram),
+    ("Game", :grid),
+    ("variation", :grid),  // A sentence has wrapped here.
+    ("Variations", :grid),
+  )
+  title = each("%", "%: White resists", "% II", "**% 1**", "## % 2", "(%)").replace("%", word)
+  text = each("{title}/", "{title}//", "Black lives./{title}/It fails./")
+  expect sample("{text}1 ./. .").heading.kind == kind
 }
