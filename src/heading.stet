@@ -40,10 +40,27 @@ pub data Heading {
   dispute: Text? = none,
 }
 
-// A grid with no heading is named by its place in the text.
-pub fn untitled(ordinal: Int) -> Heading {
+// A grid with no heading is named by its place in the text. A title such as "Variation II" in the
+// paragraph above it isn't a name, but still keeps it from passing for the game.
+pub fn untitled(ordinal: Int, paragraph: [Str]) -> Heading {
   name = "{Kind.grid.title} {ordinal}"
-  Heading { name, caption: name, kind: :grid }
+  kinds = paragraph.filter_map(line => opening_kind(line))
+  kind: Kind = if kinds.has(:variation) {
+    :variation
+  } else if kinds.has(:diagram) {
+    :diagram
+  } else {
+    :grid
+  }
+
+  Heading { name, caption: name, kind }
+}
+
+// The kind that a line's first word names, if it has a capital.
+fn opening_kind(line: Str) -> Kind? {
+  start = try line.bytes.find_in(letters)
+  if line[start] is 'a'..='z' { return none }
+  parse_kind(line[start..line.bytes.skip(start, letters)].lower_ascii())
 }
 
 // Returns none unless the text begins with a name such as "Figure 2". It may have several lines.
@@ -184,15 +201,16 @@ fn split_at_dashes(text: Str) -> List<List<Text>> {
   clauses
 }
 
-fn parse_name(kind_word: Str, label: Str) -> (Kind, Text)? {
-  kind: Kind = match kind_word {
-    "figure" | "fig" => :figure
-    "diagram" | "diag" | "dia" => :diagram
-    "variation" | "var" => :variation
-    "grid" => :grid
-    else => return none
-  }
+table parse_kind(word: Str) -> Kind? {
+  "figure" or "fig"            => :figure
+  "diagram" or "diag" or "dia" => :diagram
+  "variation" or "var"         => :variation
+  "grid"                       => :grid
+  else                         => none
+}
 
+fn parse_name(kind_word: Str, label: Str) -> (Kind, Text)? {
+  kind = try parse_kind(kind_word)
   is_label = label[0].is_digit() or (label.cut('#').0.size == 1 and label[0].is_letter())
   if is_label { (kind, "{kind.title} {label.upper_ascii()}") } else { none }
 }

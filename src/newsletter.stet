@@ -42,13 +42,14 @@ fn find_blocks(lines: [Str]) -> List<Block> {
     grid_end += run.size
     if run.size < 2 or not grid.is_grid_line(run[0]) { continue }
 
-    starts = heading_starts(lines[..grid_start], blocks.last()?.grid_end else 0)
+    (from, end) = last_paragraph(lines[..grid_start], blocks.last()?.grid_end else 0)
+    starts = heading_starts(lines, from, end)
     if starts.first() is some(start) {
       text = lines[start..grid_start].map(line => line.trim()).join("\n")
       title = heading.parse(text) else panic("its first line begins with a name")
       blocks.push(Block { heading: title, start, grid_start, grid_end, rival_starts: starts[1..] })
     } else if grid.has_points(run) {
-      title = heading.untitled(blocks.size + 1)
+      title = heading.untitled(blocks.size + 1, lines[from..end])
       blocks.push(Block { heading: title, start: grid_start, grid_start, grid_end })
     }
   }
@@ -84,17 +85,22 @@ fn unique_name(name: Str, edit counts: Map<Text, Int>) -> Text {
   if count == 1 { "{name}" } else { "{name}#{count}" }
 }
 
-// Returns the lines of the last paragraph where a heading could begin, no further back than `from`.
-// A name that isn't set apart may just be where a sentence wrapped, so it's the last resort.
-fn heading_starts(lines: [Str], from: Size) -> List<Size> {
-  last = lines.find_last_where(line => not line.is_blank()) else return []
+// Returns where the last paragraph starts and ends, no further back than `from`.
+fn last_paragraph(lines: [Str], from: Size) -> (Size, Size) {
+  last = lines[from..].find_last_where(line => not line.is_blank()) else return (from, from)
+  end = from + last + 1
+  gap = lines[from..end].find_last_where(line => line.is_blank()) else return (from, end)
+  (from + gap + 1, end)
+}
+
+// Returns the lines of a paragraph where a heading could begin. A name that isn't set apart may
+// just be where a sentence wrapped, so it's the last resort.
+fn heading_starts(lines: [Str], from: Size, end: Size) -> List<Size> {
   var named = List<Size>()
-  for start in reverse from..last + 1 {
-    if lines[start].is_blank() { break }
+  for start in from..end {
     if heading.parse(lines[start]) is not none { named.push(start) }
   }
 
-  named.reverse()
   set_apart = named.filter(start => heading.is_set_apart(lines[start]))
   if set_apart.is_empty() { named.last_items(1) } else { set_apart }
 }
