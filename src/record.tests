@@ -68,3 +68,9 @@ test "Black still opens when the first diagram's first moves are missing" {
   record.attach(sample(". ./1 2"), after(0, 0))
   expect last_turns(record) == ["black A4", "white B4"]
 }
+
+test "a diagram that counts from 1 can name an earlier diagram's move" {
+  var record = record_of("Figure 1/96 95/97 .")
+  record.attach(sample("{each("Dia. 1", "Figure 2 (98-99)")}/. X 1/X . ./2 below 95"), after(0, 3))
+  expect last_turns(record) == ["white C5", "black B4"]
+}
