@@ -74,3 +74,17 @@ test "a diagram that counts from 1 can name an earlier diagram's move" {
   record.attach(sample("{each("Dia. 1", "Figure 2 (98-99)")}/. X 1/X . ./2 below 95"), after(0, 3))
   expect last_turns(record) == ["white C5", "black B4"]
 }
+
+test "a move's full number finds it, however a later diagram numbers its stones" {
+  last = each(4, 50, 99, 100, 200, 250)
+  var record = record_of("Figure 1/{last - 1} {last}/. .")
+
+  range = " ({last + 1}-{last + 2})"
+  (clause, first) =
+    each(("", last + 1), ("", 1), (range, last + 1), (range, 1), (range, last % 100 + 1))
+  (target, point) = each((last - 1, "A4"), (last, "B4"))
+  (odd, even) = if last % 2 == 0 { ("X", "O") } else { ("O", "X") }
+  text = "Figure 2{clause}/{odd} {even} {first}/. . ./{first + 1} below {target}"
+  record.attach(sample(text), after(0, 2))
+  expect (text, last_turns(record)[1].ends_with(point)) == (text, true)
+}
