@@ -29,6 +29,11 @@ pub type Diagram {
   // No number is skipped or repeated.
   claim counts_from(@moves, @first_number)
 
+// Whether the number is one of the diagram's own, even if that move is missing.
+pub fn Diagram.spans(self, number: Int) -> Bool {
+  @moves.last() is some(last) and @first_number <= number <= last.number
+}
+
 pub fn Diagram.new(heading: Heading, grid: Grid, notes: Notes) -> Diagram {
   // Only a range can make it fail.
   claim heading.range is not none or succeeds
@@ -72,7 +77,7 @@ fn given_in(heading: Heading, grid: Grid, notes: Notes) -> List<Move> {
   footnotes = heading.notes.footnotes + notes.footnotes
   match heading.range {
     some(range) => moves_within(range, grid, footnotes)
-    none => given_moves(grid, footnotes, 0)
+    none => given_moves(grid, footnotes)
   }
 }
 
@@ -117,11 +122,11 @@ fn moves_within(range: Range, grid: Grid, footnotes: [Footnote]) -> List<Move> {
   claim if succeeds { are_readings(result, grid, footnotes, range) }
 
   shift = shift_into(range, grid.numbered.map(stone => stone.number))
-  shifted = given_moves(grid, footnotes, shift)
+  shifted = given_moves(grid, footnotes, shift, range.last)
   if shifted.all(move => range.has(move.number)) { return shifted }
 
   // Stones that count from 1 aren't to blame for a stray footnote, so its move is tried first.
-  printed = given_moves(grid, footnotes, 0)
+  printed = given_moves(grid, footnotes)
   for index, move in shifted {
     if not range.has(move.number) { _ = with_hundreds(printed[index], range) }
   }
@@ -196,8 +201,9 @@ fn move_meant(printed: Int, range: Range) -> Int? {
   lowest
 }
 
-// The moves on the grid and in the footnotes, with `shift` added to the grid's numbers.
-fn given_moves(grid: Grid, footnotes: [Footnote], shift: Int) -> List<Move> {
+// The moves on the grid and in the footnotes, with `shift` added to the grid's numbers. `last` is
+// the number of the last move, if a range gives it.
+fn given_moves(grid: Grid, footnotes: [Footnote], shift: Int = 0, last: Int? = none) -> List<Move> {
   claim every range: Range? {
     if is_shift(shift, range) { are_readings(result, grid, footnotes, range) }
   }
@@ -209,7 +215,9 @@ fn given_moves(grid: Grid, footnotes: [Footnote], shift: Int) -> List<Move> {
   counts_as_grid = footnotes.any(
     footnote => footnote.number <= shift or moves.any(move => move.number == footnote.number)
   )
-  moves + footnotes.map(footnote => footnote_move(footnote, if counts_as_grid { shift } else { 0 }))
+  moves + footnotes.map(
+    footnote => footnote_move(footnote, if counts_as_grid { shift } else { 0 }, last)
+  )
 }
 
 // A figure of moves 151 to 200 may number its stones from 151, from 51 or from 1. Returns what to
@@ -224,9 +232,13 @@ fn shift_into(range: Range, numbers: [Int]) -> Int {
   0
 }
 
-fn footnote_move(footnote: Footnote, shift: Int) -> Move {
+// A target that the shift would carry past the last move already has its full number.
+fn footnote_move(footnote: Footnote, shift: Int, last: Int?) -> Move {
   var target = footnote.target
-  if footnote.target is :at_move(number, offset) { target = :at_move(number + shift, offset) }
+  if footnote.target is :at_move(number, offset) and last is some(end) and number + shift <= end {
+    target = :at_move(number + shift, offset)
+  }
+
   Move { number: footnote.number + shift, place: :footnote(target) }
 }
 

@@ -158,7 +158,7 @@ spec fn is_placed(
   match place {
     :drawn(drawn) => action is :play(point) and is_sum(point, drawn, origin)
     :footnote(:at_move(number, offset)) => if action is :play(point) {
-      number < diagram.first_number or any target: Point {
+      is_foreign(number, diagram) or any target: Point {
         was_at(number, target, done, diagram, origin) and is_sum(point, target, offset)
       }
     } else {
@@ -178,6 +178,11 @@ spec fn is_placed(
     :conflicting => action == :impossible(:conflicting)
     :missing(from) => action == :impossible(:missing(from))
   }
+}
+
+// The number comes before the diagram's first, or after its last.
+spec fn is_foreign(number: Int, diagram: Diagram) -> Bool {
+  number < diagram.first_number or every move in diagram.moves { move.number < number }
 }
 
 // The diagram's move with this number is drawn at the point, or an earlier footnote put it there.
@@ -345,11 +350,7 @@ fn Record.intended_actions(
     invariant every action in actions { not is_refused(action) }
 
     action = @action_at(move.place, diagram, origin, number => {
-      if number < diagram.first_number {
-        @earlier_point(parent, number)
-      } else {
-        points.get(number)
-      }
+      if diagram.spans(number) { points.get(number) } else { @earlier_point(parent, number) }
     })
 
     prove is_placed(action, move.place, actions, diagram, origin, @opening().size)
