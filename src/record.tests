@@ -88,3 +88,16 @@ test "a move's full number finds it, however a later diagram numbers its stones"
   record.attach(sample(text), after(0, 2))
   expect (text, last_turns(record)[1].ends_with(point)) == (text, true)
 }
+
+test "a position that's headed \"White to play\" is White's to continue" {
+  var record = record_of("Figure 1: White to play/X O/. .")
+  record.attach(sample("Dia. 1/X O/1 2"), after(0, 0))
+  expect last_turns(record) == ["white A4", "black B4"]
+}
+
+test "a variation from a position with no moves starts as the game did" {
+  var record = record_of("Figure 1/X O/. .")
+  record.attach(sample("Figure 2/X O/52 53"), after(0, 0))
+  record.attach(sample("Dia. 1/X O/. 1"), after(0, 0))
+  expect last_turns(record) == ["white B4"]
+}
