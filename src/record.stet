@@ -290,11 +290,29 @@ pub fn Record.number_at(self, position: Position) -> Int {
   }
 }
 
-// Returns none at the root, if the first diagram has no moves.
+// The first diagram says whose turn it is at the start, by its moves or its heading. So does a
+// figure that starts there.
+spec fn tells_opener(branches: [Branch], index: Int) -> Bool {
+  branches.get(index) is some(branch)
+    and branch.path.first() == root
+    and (index == 0 or branch.diagram.heading.kind is :figure)
+    and (branch.turns.size > 0 or branch.diagram.heading.first_player is not none)
+}
+
+// The earliest of those gives this player the first move.
+pub spec fn is_opener(branches: [Branch], player: Color) -> Bool {
+  any index, branch in branches {
+    branch.first_player == player
+      and tells_opener(branches, index)
+      and every earlier in 0..index { not tells_opener(branches, earlier) }
+  }
+}
+
+// Returns none at the root, until a diagram says who opens.
 pub fn Record.next_player(self, node: Size) -> Color? {
   claim if @nodes[node].turn is some(turn) { result is some(player) and player != turn.color }
-  claim if node == root and @branches.first() is some(first) and first.turns.size > 0 {
-    result == first.first_player
+  claim if node == root {
+    every player: Color { (result == player) == is_opener(@branches, player) }
   }
 
   if @nodes[node].turn is some(turn) { return turn.color.opponent() }
