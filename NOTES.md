@@ -26,6 +26,7 @@
 - A fit that puts a number over a stone counts only if no other fit avoids that. After that, the same goes for one where a player moves twice running.
 - An edge that isn't drawn may still be there. What the first diagram crops out is taken to be empty.
 - In the first diagram Black has the odd numbers, unless move 1 follows two or more black stones and no white ones, which is a handicap. A color in a footnote is ignored, and "elsewhere" is recorded as a pass.
+- If the first diagram has no moves, its heading may say whose turn it is. If it doesn't, the first Figure from that position does, for the diagrams below it.
 - Only the immediate recapture of a ko is forbidden, and not longer cycles.
 - Diagrams that overlap share their moves in the record.
 - The main line is a chain of diagrams, each going on from the last move of the one before. A Variation is never part of it, nor is a Diagram that's printed after a Figure with moves, nor anything but a Figure that counts afresh from 1.

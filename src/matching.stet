@@ -1,9 +1,9 @@
 // Finds the earlier position that a diagram continues.
-import ./board { Board, Point, is_sum }
+import ./board { Board, Color, Point, is_sum }
 import ./diagram { Diagram }
 import ./grid { Clue }
 import ./placement { are_distinct, lies_at }
-import ./record { Fit, Position, Record, root }
+import ./record { Fit, Position, Record, is_opener, root }
 
 // The diagram's numbering, or else the editor's choice, lets it start here.
 spec fn is_allowed(record: Record, diagram: Diagram, position: Position) -> Bool {
@@ -59,9 +59,7 @@ spec fn strain_at(record: Record, diagram: Diagram, id: Size, origin: Point) -> 
     and if node.turn is some(turn) {
       turn.color == player
     } else {
-      record.branches.first() is some(first)
-        and first.turns.size > 0
-        and first.first_player != player
+      any opener: Color { is_opener(record.branches, opener) and opener != player }
     }
 
   (if hides_stone { 2 } else { 0 }) + (if moves_twice { 1 } else { 0 })

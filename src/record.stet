@@ -316,8 +316,16 @@ pub fn Record.next_player(self, node: Size) -> Color? {
   }
 
   if @nodes[node].turn is some(turn) { return turn.color.opponent() }
-  first = try @branches.first()
-  if first.diagram.moves.is_empty() { none } else { first.first_player }
+  for index, branch in @branches {
+    invariant every earlier in 0..index { not tells_opener(@branches, earlier) }
+
+    heading = branch.diagram.heading
+    is_opening = index == 0 or heading.kind is :figure
+    has_player = not branch.turns.is_empty() or heading.first_player is not none
+    if branch.path[0] == root and is_opening and has_player { return branch.first_player }
+  }
+
+  none
 }
 
 fn Record.add_branch(edit self, diagram: Diagram, parent: Position?, origin: Point) {
