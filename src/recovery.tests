@@ -31,3 +31,10 @@ test "there's no record unless the first diagram has one place on a board" {
     each("", "Prose.", "--/| X ?//{opening}", "X ./. 1", "C D/| X 3", "--/| {". ".repeat(53)}|")
   expect recovered(text) fails NoRecord { .. }
 }
+
+// An empty square with no edges.
+fn bare(side: Int) -> Text { "{". ".repeat(side)}/".repeat(side) + "/" }
+
+test "a crop of 9 by 9 doesn't shrink the whole board above it" {
+  expect recovered(bare(19) + bare(9)).record.opening().size == 19
+}
