@@ -38,3 +38,19 @@ fn bare(side: Int) -> Text { "{". ".repeat(side)}/".repeat(side) + "/" }
 test "a crop of 9 by 9 doesn't shrink the whole board above it" {
   expect recovered(bare(19) + bare(9)).record.opening().size == 19
 }
+
+test "the size that's chosen has a place for every view of one board, in any order" {
+  size = each(13, 19)
+  row = ". ".repeat(size)
+  revealing = each(bare(size), "| {row}|/| {row}|//", "--/{size} | . ./{size - 1} | . .//")
+  views = [bare(each(2, 9, 13)), revealing]
+  text = each(opening + views.join(""), opening + views.reversed().join(""), bare(size) + views[0])
+  expect recovered(text).record.opening().size == size
+}
+
+test "a problem on another board doesn't cost the game its record" {
+  expect recovered(bare(9) + each(bare(13), "--/{bare(19).trim_suffix("/")}--")).record
+      .opening().size
+    == 9
+  expect recovered("Q R/17 1 ./16 . .//--/| . . |/| . . |").record.opening().size == 19
+}
