@@ -43,4 +43,5 @@
 - In a heading, the end of a line also closes "variation" or "White first", unless the next line begins with a small letter or makes a name of it, as in "Variation / A". Other clauses need punctuation.
 - "After White 4" or "after 4" chooses a position only if its sentence, or its pair of brackets, has nothing but clauses.
 - In a heading's sentence of footnotes, a line break or a dash sets a clause apart. Brackets that footnotes fill may be round or square.
+- The board's size is the first that a diagram's edges and coordinates show. Failing that, a grid of 9 by 9 or 13 by 13 with no edges is the whole board, if the other diagrams fit on it. A size that can't place the first diagram is passed over.
 - A board is square, with at most 52 lines, which is SGF's limit.

@@ -9,8 +9,12 @@ pub fn size_shown(frame: Frame) -> Int? {
   if edges.top and edges.bottom { return frame.height }
   if edges.top and frame.top_row is some(row) { return row }
   if edges.right and frame.left_column is some(column) { return column + frame.width }
+  none
+}
 
-  // Whole boards of the usual small sizes are often printed with no edges.
+// Whole boards of the usual small sizes are often printed with no edges, though so are crops.
+pub fn size_suggested(frame: Frame) -> BoardSize? {
+  edges = frame.edges
   has_edge = edges.top or edges.bottom or edges.left or edges.right
   side = try BoardSize.of(frame.width)
   is_usual = side is 9 | 13 and frame.height == side

@@ -25,7 +25,7 @@ test "a frame that contradicts the board has no place" {
 
 test "the board's size comes from opposite edges, coordinates or a bare square" {
   expect size_shown(frame_of(each("| . . . |/--", "--/./././--", "--/3 | . .", "B C/. . |"))) == 3
-  expect size_shown(Frame { width: 9, height: 9 }) == 9
-  expect size_shown(Frame { width: 9, height: 9, left_column: 10, top_row: 19 }) is none
+  expect size_suggested(Frame { width: 9, height: 9 }) == 9
+  expect size_suggested(Frame { width: 9, height: 9, left_column: 10, top_row: 19 }) is none
   expect size_shown(frame_of("--/| . ./| . .")) is none
 }

@@ -63,14 +63,27 @@ fn no_record(item: Item, reason: Str) -> NoRecord {
   NoRecord { reason: "{item.name} (line {item.line}): {reason}" }
 }
 
+// Takes the likeliest size that gives the first diagram one place, since there's no record without
+// it.
 fn board_size(items: [Item]) -> BoardSize {
-  for item in items {
-    :diagram(diagram) = item.content else continue
-    shown = placement.size_shown(diagram.grid.frame) else continue
-    return BoardSize.of(shown) else fail no_record(item, "a board has from 1 to {max_size} lines")
+  :diagram(first) = items[0].content else return usual_size
+  if placement.size_shown(first.grid.frame) is some(size) {
+    return BoardSize.of(size)
+      else fail no_record(items[0], "a board has from 1 to {max_size} lines")
   }
 
-  usual_size
+  frames = items.filter_map(item => if item.content is :diagram(diagram) {
+    diagram.grid.frame
+  } else {
+    none
+  })
+
+  shown = frames.filter_map(frame => BoardSize.of(try placement.size_shown(frame)))
+  suggested = Set.of(frames.filter_map(frame => placement.size_suggested(frame))).keys()
+  suits_all =
+    suggested.filter(size => frames.all(frame => not placement.origins(frame, size).is_empty()))
+  sizes = shown + suits_all + [BoardSize(usual_size)] + suggested
+  sizes.first_where(size => placement.origins(first.grid.frame, size).size == 1) else usual_size
 }
 
 // The first diagram can't be left out, or the next one would pass for the opening position.
