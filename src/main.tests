@@ -201,3 +201,10 @@ test "a variation with no number isn't the game" with scenarios {
       == "Grid 2 (line 9): variation, moves 4-5, after move 3 of Figure 1"
   })
 }
+
+test "a diagram doesn't become the game because the figure above it has a misprint" with scenarios {
+  with_tool(() => {
+    run = run_on("Fig. 1/+--/| X O .//Fig. 2/+--/| X ? 1//Dia. 1/+--/| X O 1/")
+    expect run.stderr.lines().last() == "Diagram 1 (line 9): variation, move 1, from the start"
+  })
+}
