@@ -1,3 +1,4 @@
+import ./main_line
 import ./newsletter
 import ./samples { after }
 
@@ -53,4 +54,13 @@ test "a problem on another board doesn't cost the game its record" {
       .opening().size
     == 9
   expect recovered("Q R/17 1 ./16 . .//--/| . . |/| . . |").record.opening().size == 19
+}
+
+test "a diagram after a figure with moves isn't the game, whatever became of the figure" {
+  first = each("Fig. 1/--/| X . O", "Dia. 1/--/| 1 . 2", "--/| 1 . 2")
+  figure =
+    each("--/| X 3 O", "--/| O 3 O", "--/| X ? 3", "--/X/3 4", "3", "--/| X 3 O |/| . . . . |")
+  recovery = recovered("{first}//Fig. 2/{figure}//Dia. 2/--/| X . O 3/")
+  :attached(index) = recovery.entries[2].outcome else panic("it fits")
+  expect not main_line.find(recovery.record).branches.has(index)
 }
