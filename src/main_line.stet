@@ -35,7 +35,8 @@ spec fn may_be_game(branches: [Branch], index: Int) -> Bool {
     and branch.diagram.moves.size > 0
     and match branch.diagram.heading.kind {
       :variation => false
-      :diagram => every earlier in 0..index { not is_figure_with_moves(branches[earlier]) }
+      :diagram => not branch.follows_lost_figure
+        and every earlier in 0..index { not is_figure_with_moves(branches[earlier]) }
       :figure | :grid => true
     }
 }
@@ -210,7 +211,8 @@ fn eligible_branches(branches: [Branch]) -> List<Size> {
     if is_repeat { continue }
 
     // By custom, figures show the game, and diagrams printed after one show what might have been.
-    is_aside = branch.diagram.heading.kind is :diagram and not shown_in_figures.is_empty()
+    is_aside = branch.diagram.heading.kind is :diagram
+      and (branch.follows_lost_figure or not shown_in_figures.is_empty())
     if not is_aside { eligible.push(index) }
     shown.extend(branch.path)
     if is_figure(branch) { shown_in_figures.extend(branch.path) }

@@ -3,12 +3,12 @@
 import ./diagram { Diagram }
 import ./footnotes
 import ./grid
-import ./heading { Heading }
+import ./heading { Heading, Kind }
 
 pub type Content = diagram(Diagram) | unreadable(Text)
 
 // `line` is where the diagram starts, or where it can't be read, counted from 1.
-pub data Item { name: Text, line: Int, content: Content }
+pub data Item { name: Text, kind: Kind, line: Int, content: Content }
 
 // The heading is on the lines from `start` to `grid_start`, and the grid from there to `grid_end`.
 data Block {
@@ -106,15 +106,16 @@ fn heading_starts(lines: [Str], from: Size, end: Size) -> List<Size> {
 }
 
 fn read_block(block: Block, name: Text, lines: [Str]) -> Item {
+  kind = block.heading.kind
   if not block.rival_starts.is_empty() {
     rivals = block.rival_starts.map(start => " or line {start + 1}").join("")
     reason = "its heading could begin at line {block.start + 1}{rivals}"
-    return Item { name, line: block.start + 1, content: :unreadable(reason) }
+    return Item { name, kind, line: block.start + 1, content: :unreadable(reason) }
   }
 
   if block.heading.dispute is some(topic) {
     reason = "its heading gives more than one {topic}"
-    return Item { name, line: block.start + 1, content: :unreadable(reason) }
+    return Item { name, kind, line: block.start + 1, content: :unreadable(reason) }
   }
 
   notes = footnotes.read(lines[block.grid_end..])
@@ -123,8 +124,8 @@ fn read_block(block: Block, name: Text, lines: [Str]) -> Item {
     grid.parse(lines[block.grid_start..block.grid_end]),
     notes,
   ) catch e {
-    return Item { name, line: block.grid_start + e.line + 1, content: :unreadable(e.reason) }
+    return Item { name, kind, line: block.grid_start + e.line + 1, content: :unreadable(e.reason) }
   }
 
-  Item { name, line: block.start + 1, content: :diagram(diagram) }
+  Item { name, kind, line: block.start + 1, content: :diagram(diagram) }
 }

@@ -34,6 +34,9 @@ pub data Branch {
   first_player: Color,
   turns: List<Turn>,  // What each move sets out to do, before the rules are applied.
   path: List<Size>,   // The node that it starts from, and then one for each move.
+
+  // A figure that may have had moves was printed before it, and was left out.
+  follows_lost_figure: Bool,
 }
 
 pub fn Branch.end(self) -> Size { @path[@path.size - 1] }
@@ -222,7 +225,7 @@ pub fn Record.new(take board: Board, diagram: Diagram, origin: Point) -> Record 
   for clue in clues { board.set(clue.point.plus(origin), clue.stone) }
 
   var record = Record { nodes: [Node { parent: root, turn: none, board }], branches: [] }
-  record.add_branch(diagram, none, origin)
+  record.add_branch(diagram, none, origin, follows_lost_figure: false)
   record
 }
 
@@ -245,13 +248,14 @@ pub spec fn Record.matches(self, clues: [Clue], fit: Fit) -> Bool {
   @has(fit.position) and shows(@board_at(fit.position), clues, fit.origin)
 }
 
-pub fn Record.attach(edit self, diagram: Diagram, fit: Fit) {
+pub fn Record.attach(edit self, diagram: Diagram, fit: Fit, follows_lost_figure: Bool = false) {
   proved require @matches(diagram.grid.clues, fit)
   claim @branches.last() is some(branch) and branch.path[0] == (old self).node_at(fit.position)
   claim @branches.last() is some(branch)
     and branch.diagram == diagram
     and branch.origin == fit.origin
     and branch.parent == fit.position
+    and branch.follows_lost_figure == follows_lost_figure
 
   // The player whose turn it is starts, unless the heading names one.
   claim if (diagram.heading.first_player
@@ -265,7 +269,7 @@ pub fn Record.attach(edit self, diagram: Diagram, fit: Fit) {
   claim @branches.size == old @branches.size + 1
   claim every index, branch in old @branches { @branches[index] == branch }
 
-  @add_branch(diagram, fit.position, fit.origin)
+  @add_branch(diagram, fit.position, fit.origin, follows_lost_figure)
 }
 
 pub spec fn Record.has(self, position: Position) -> Bool {
@@ -328,7 +332,13 @@ pub fn Record.next_player(self, node: Size) -> Color? {
   none
 }
 
-fn Record.add_branch(edit self, diagram: Diagram, parent: Position?, origin: Point) {
+fn Record.add_branch(
+  edit self,
+  diagram: Diagram,
+  parent: Position?,
+  origin: Point,
+  follows_lost_figure: Bool,
+) {
   proved require if parent is some(position) {
     @matches(diagram.grid.clues, Fit { position, origin })
   } else {
@@ -347,7 +357,7 @@ fn Record.add_branch(edit self, diagram: Diagram, parent: Position?, origin: Poi
   })
 
   path = replay(edit @nodes, start, turns)
-  branch = Branch { diagram, parent, origin, first_player, turns, path }
+  branch = Branch { diagram, parent, origin, first_player, turns, path, follows_lost_figure }
   prove reads_diagram(branch, @nodes[root].board.size)
   @branches.push(branch)
 }

@@ -23,16 +23,25 @@ pub data NoRecord { reason: Text }
 pub fn recover(items: [Item], size: BoardSize?) -> Recovery {
   // Every item gets an entry, and the record has just the diagrams that are said to be attached.
   claim if succeeds { accounts_for(items, result.entries, result.record) }
+  claim if succeeds { knows_lost_figures(items, result.entries, result.record) }
 
   first = items.first() else fail NoRecord { reason: "no diagrams were found" }
   var record = start_record(first, size else board_size(items))
   var entries: List<Entry> = [Entry { name: first.name, line: first.line, outcome: :attached(0) }]
+  var has_lost_figure = false
   for index, item in items[1..] {
     invariant accounts_for(items[..index + 1], entries, record)
+    invariant has_lost_figure == loses_figure(items, entries, index + 1)
+    invariant knows_lost_figures(items, entries, record)
 
     outcome: Outcome = match item.content {
-      :diagram(diagram) => add_diagram(edit record, diagram)
+      :diagram(diagram) => add_diagram(edit record, diagram, has_lost_figure)
       :unreadable(reason) => :unreadable(reason)
+    }
+
+    has_no_moves = item.content is :diagram(diagram) and diagram.moves.is_empty()
+    if item.kind is :figure and outcome is not :attached(_) and not has_no_moves {
+      has_lost_figure = true
     }
 
     entries.push(Entry { name: item.name, line: item.line, outcome })
@@ -57,6 +66,25 @@ spec fn describes(entry: Entry, item: Item, record: Record) -> Bool {
         and item.content is :diagram(diagram)
         and branch.diagram == diagram
     }
+}
+
+// One of the first `count` items is a figure that's left out, and that has moves or can't be read.
+spec fn loses_figure(items: [Item], entries: [Entry], count: Int) -> Bool {
+  any index in 0..count {
+    items.get(index) is some(item)
+      and item.kind is :figure
+      and entries.get(index) is some(entry)
+      and entry.outcome is not :attached(_)
+      and if item.content is :diagram(diagram) { diagram.moves.size > 0 }
+  }
+}
+
+spec fn knows_lost_figures(items: [Item], entries: [Entry], record: Record) -> Bool {
+  every index, entry in entries {
+    if entry.outcome is :attached(branch) {
+      record.branches.get(branch)?.follows_lost_figure == loses_figure(items, entries, index)
+    }
+  }
 }
 
 fn no_record(item: Item, reason: Str) -> NoRecord {
@@ -100,7 +128,7 @@ fn start_record(item: Item, size: BoardSize) -> Record {
   }
 }
 
-fn add_diagram(edit record: Record, diagram: Diagram) -> Outcome {
+fn add_diagram(edit record: Record, diagram: Diagram, follows_lost_figure: Bool) -> Outcome {
   spec before = old record
 
   // It's attached only where it fits, and only if no other position or place fits as plainly.
@@ -108,6 +136,7 @@ fn add_diagram(edit record: Record, diagram: Diagram) -> Outcome {
     index == before.branches.size
       and record.branches.get(index) is some(branch)
       and branch.diagram == diagram
+      and branch.follows_lost_figure == follows_lost_figure
       and branch.parent is some(position)
       and are_all_fits(before, diagram, [Fit { position, origin: branch.origin }])
   }
@@ -124,7 +153,7 @@ fn add_diagram(edit record: Record, diagram: Diagram) -> Outcome {
   fits = matching.fits_of(record, diagram)
   if fits.size > 1 { return :several_fits(fits) }
   if fits is [only] {
-    record.attach(diagram, only)
+    record.attach(diagram, only, follows_lost_figure)
     return :attached(record.branches.size - 1)
   }
 
