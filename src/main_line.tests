@@ -66,3 +66,11 @@ test "a figure that repeats a rival is a rival too" {
   record.attach(sample("Fig. 4/X O/. 3"), after(0, 2))
   expect find(record).branches == [0, 1] and find(record).rivals == [2, 3]
 }
+
+test "the game goes on through moves that a variation showed first" {
+  var record = record_of("Dia. 1/1 2 ./. . .")
+  record.attach(sample("{each("Dia. 2", "")}/X O 1/2 3 ."), after(0, 2))
+  record.attach(sample("Dia. 3/X O 3/4 . ."), after(0, 2))
+  record.attach(sample("Dia. 4/. O X/O . 5"), after(2, 2))
+  expect find(record).branches == [0, 2, 3]
+}
