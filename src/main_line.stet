@@ -84,11 +84,23 @@ spec fn are_nodes_of(branches: [Branch], chain: [Size], nodes: Set<Size>) -> Boo
   }
 }
 
-// No earlier diagram has the branch's last move.
+// Some chain leads from the start to this branch.
+spec fn is_linked(branches: [Branch], index: Int) -> Bool {
+  decreases max(index, 0)
+
+  may_be_game(branches, index)
+    and (branches[index].path.first() == root or any earlier in 0..index {
+      continues(branches, earlier, index) and is_linked(branches, earlier)
+    })
+}
+
+// No earlier diagram of any chain has the branch's last move. What a variation shows doesn't count.
 spec fn is_new(branches: [Branch], index: Int) -> Bool {
   branches.get(index) is some(branch)
     and branch.path.last() is some(end)
-    and every earlier in 0..index { not branches[earlier].path.has(end) }
+    and every earlier in 0..index {
+      not (branches[earlier].path.has(end) and is_linked(branches, earlier))
+    }
 }
 
 pub fn find(record: Record) -> MainLine {
