@@ -30,6 +30,7 @@
 - Only the immediate recapture of a ko is forbidden, and not longer cycles.
 - Diagrams that overlap share their moves in the record.
 - The main line is a chain of diagrams, each going on from the last move of the one before. A Variation is never part of it, nor is a Diagram that's printed after a Figure with moves (even one that's left out, or can't be read), nor anything but a Figure that counts afresh from 1.
+- A diagram whose last move is already in some such chain is a repeat, and no chain goes through it. For a Figure, only other Figures count.
 - Where the chain forks, a Figure wins, then the diagram with the longest chain after it, and then the one printed first. A diagram that lost only by that last test is reported, and so is a Figure off the main line.
 - If a variation starts from the game's last move, the main line ends with a comment, so that a viewer doesn't run on into it.
 - A grid with no heading is named by its place among the diagrams, as "Grid 3", and a second "Diagram 1" is "Diagram 1#2". A heading can choose by those names, and by ones such as "Diagram 2.1".

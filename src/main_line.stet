@@ -96,6 +96,7 @@ spec fn is_linked(branches: [Branch], index: Int) -> Bool {
 
 // No earlier diagram of any chain has the branch's last move. What a variation shows doesn't count.
 spec fn is_new(branches: [Branch], index: Int) -> Bool {
+  opaque
   branches.get(index) is some(branch)
     and branch.path.last() is some(end)
     and every earlier in 0..index {
@@ -128,8 +129,7 @@ pub fn find(record: Record) -> MainLine {
     }
   }
 
-  eligible = eligible_branches(record.branches)
-  sequels = sequels_of(record, eligible)
+  (eligible, sequels) = chains_of(record)
 
   // How many diagrams are in the longest chain that starts with each one.
   var reach = List.filled(record.branches.size, 0)
@@ -145,6 +145,7 @@ pub fn find(record: Record) -> MainLine {
       is some(chosen) {
     invariant is_one_line(record.nodes, line.nodes) and ends_at(line.nodes, tip)
     invariant is_chain(record.branches, line.branches)
+    invariant every index in line.branches { eligible.has(index) }
     invariant are_nodes_of(record.branches, line.branches, line.nodes)
     invariant every index, branch in record.branches {
       if is_figure_with_moves(branch) { claimants.has(index) }
@@ -188,49 +189,28 @@ fn is_figure(branch: Branch) -> Bool { branch.diagram.heading.kind is :figure }
 // The lowest rank wins: a figure, and then the diagram that's carried on furthest.
 fn rank(branch: Branch, reach: Int) -> (Bool, Int) { (not is_figure(branch), -reach) }
 
-// Leaves out declared variations, and diagrams that only repeat moves. A repeat that stops short
-// would otherwise lead the game into a variation that starts where it stops.
-fn eligible_branches(branches: [Branch]) -> List<Size> {
-  proved require every branch in branches { branch.path.size > 0 }
-  claim is_rising(result) and every index in result { may_be_game(branches, index) }
-  claim every index in 0..branches.size {
-    if may_be_game(branches, index) and is_new(branches, index) { result.has(index) }
-  }
+// Leaves out the diagrams that have no moves, and those whose headings mark them as variations.
+fn contenders(branches: [Branch]) -> Set<Size> {
+  claim every index: Size { result.has(index) == may_be_game(branches, index) }
 
-  var eligible = List<Size>(), shown = Set<Size>(), shown_in_figures = Set<Size>()
+  var found = Set<Size>(), has_figure = false
   for index, branch in branches {
-    invariant is_rising(eligible)
-      and every done in eligible { done < index and may_be_game(branches, done) }
-    invariant every done in 0..index {
-      if may_be_game(branches, done) and is_new(branches, done) { eligible.has(done) }
+    invariant every done: Size {
+      found.has(done) == (done < index and may_be_game(branches, done))
     }
 
-    invariant every node in shown {
-      any done in 0..index { branches[done].path.has(node) }
-    }
+    invariant has_figure == any done in 0..index { is_figure_with_moves(branches[done]) }
 
-    invariant every node in shown_in_figures { shown.has(node) }
-    invariant shown_in_figures.is_empty()
-      == every done in 0..index { not is_figure_with_moves(branches[done]) }
-
-    if branch.diagram.heading.kind is :variation or branch.diagram.moves.is_empty() { continue }
-    is_repeat = if is_figure(branch) {
-      shown_in_figures.has(branch.end())
-    } else {
-      shown.has(branch.end())
-    }
-
-    if is_repeat { continue }
+    kind = branch.diagram.heading.kind
+    if kind is :variation or branch.diagram.moves.is_empty() { continue }
 
     // By custom, figures show the game, and diagrams printed after one show what might have been.
-    is_aside = branch.diagram.heading.kind is :diagram
-      and (branch.follows_lost_figure or not shown_in_figures.is_empty())
-    if not is_aside { eligible.push(index) }
-    shown.extend(branch.path)
-    if is_figure(branch) { shown_in_figures.extend(branch.path) }
+    is_aside = kind is :diagram and (has_figure or branch.follows_lost_figure)
+    if not is_aside { found.add(index) }
+    if kind is :figure { has_figure = true }
   }
 
-  eligible
+  found
 }
 
 // The game opens with the first diagram that has moves, or else with a figure.
@@ -241,18 +221,21 @@ fn openings(branches: [Branch], eligible: [Size]) -> List<Size> {
   from_root.filter(index => index == from_root[0] or is_figure(branches[index]))
 }
 
-// For each branch, the later ones that could carry the game on from it.
-fn sequels_of(record: Record, eligible: [Size]) -> List<List<Size>> {
-  proved require is_rising(eligible)
-    and every index in eligible { may_be_game(record.branches, index) }
-  claim result.size == record.branches.size
-  claim every earlier in eligible {
-    are_sequels(record.branches, eligible, earlier, result[earlier])
+// Returns the branches that some chain leads to, and for each, the later ones that could carry the
+// game on from it. A branch that only repeats moves of those is left out, since one that stops
+// short would lead the game into a variation that starts where it stops.
+fn chains_of(record: Record) -> (List<Size>, List<List<Size>>) {
+  claim are_eligible(record.branches, result.0, record.branches.size)
+  claim result.1.size == record.branches.size
+  claim every earlier in result.0 {
+    are_sequels(record.branches, result.0, earlier, result.1[earlier])
   }
 
-  var sequels = List.filled(record.branches.size, List<Size>())
-  var ending_at = Map<Size, List<Size>>()
-  for at, index in eligible {
+  contending = contenders(record.branches)
+  var eligible = List<Size>(), sequels = List.filled(record.branches.size, List<Size>())
+  var ending_at = Map<Size, List<Size>>(), shown = Set<Size>(), shown_in_figures = Set<Size>()
+  for index, branch in record.branches {
+    invariant are_eligible(record.branches, eligible, index)
     invariant sequels.size == record.branches.size
     invariant every earlier, later in sequels {
       every sequel in later {
@@ -261,19 +244,33 @@ fn sequels_of(record: Record, eligible: [Size]) -> List<List<Size>> {
     }
 
     invariant every earlier in eligible {
-      every sequel in eligible[..at] {
+      every sequel in eligible {
         if continues(record.branches, earlier, sequel) { sequels[earlier].has(sequel) }
       }
     }
 
-    invariant indexes_ends(record.branches, eligible[..at], ending_at)
+    invariant indexes_ends(record.branches, eligible, ending_at)
+    invariant every node in shown_in_figures { shown.has(node) }
+    invariant every node in shown {
+      any done in eligible { record.branches[done].path.has(node) }
+    }
 
-    before = continued_by(record, index, ending_at, proof_only(eligible[..at]))
+    end = branch.end()
+    is_repeat = if is_figure(branch) { shown_in_figures.has(end) } else { shown.has(end) }
+    if is_repeat or not contending.has(index) { continue }
+
+    before = continued_by(record, index, ending_at, proof_only(eligible))
+    if before.is_empty() and branch.path[0] != root { continue }
+
+    prove is_linked(record.branches, index)
+    eligible.push(index)
     add_sequel(edit sequels, before, index)
-    ending_at.get_or_insert(record.branches[index].end(), []).push(index)
+    ending_at.get_or_insert(end, []).push(index)
+    shown.extend(branch.path)
+    if is_figure(branch) { shown_in_figures.extend(branch.path) }
   }
 
-  sequels
+  (eligible, sequels)
 }
 
 fn add_sequel(edit sequels: List<List<Size>>, branches: [Size], sequel: Size) {

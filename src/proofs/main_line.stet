@@ -7,6 +7,22 @@ spec fn is_rising(indexes: [Size]) -> Bool {
   }
 }
 
+// Of the first `count` branches, the list has only linked ones, and each with a new move that opens
+// the game or goes on from one in the list.
+spec fn are_eligible(branches: [Branch], eligible: [Size], count: Int) -> Bool {
+  (every index in eligible {
+    index < count and may_be_game(branches, index) and is_linked(branches, index)
+  })
+    and every index in 0..count {
+      if may_be_game(branches, index)
+          and is_new(branches, index)
+          and (starts_at_root(branches, index)
+            or any earlier in eligible { continues(branches, earlier, index) }) {
+        eligible.has(index)
+      }
+    }
+}
+
 spec fn are_openings(branches: [Branch], eligible: [Size], options: [Size]) -> Bool {
   (every index in options { eligible.has(index) and starts_at_root(branches, index) })
     and every index in eligible { options.size > 0 or not starts_at_root(branches, index) }
