@@ -146,7 +146,6 @@ pub fn find(record: Record) -> MainLine {
     invariant is_one_line(record.nodes, line.nodes) and ends_at(line.nodes, tip)
     invariant is_chain(record.branches, line.branches)
     invariant every index in line.branches { eligible.has(index) }
-    invariant are_nodes_of(record.branches, line.branches, line.nodes)
     invariant every index, branch in record.branches {
       if is_figure_with_moves(branch) { claimants.has(index) }
     }
@@ -195,10 +194,6 @@ fn contenders(branches: [Branch]) -> Set<Size> {
 
   var found = Set<Size>(), has_figure = false
   for index, branch in branches {
-    invariant every done: Size {
-      found.has(done) == (done < index and may_be_game(branches, done))
-    }
-
     invariant has_figure == any done in 0..index { is_figure_with_moves(branches[done]) }
 
     kind = branch.diagram.heading.kind

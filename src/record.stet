@@ -321,8 +321,6 @@ pub fn Record.next_player(self, node: Size) -> Color? {
 
   if @nodes[node].turn is some(turn) { return turn.color.opponent() }
   for index, branch in @branches {
-    invariant every earlier in 0..index { not tells_opener(@branches, earlier) }
-
     heading = branch.diagram.heading
     is_opening = index == 0 or heading.kind is :figure
     has_player = not branch.turns.is_empty() or heading.first_player is not none

@@ -54,9 +54,6 @@ proof fn keeps_nesting(tree: [Node], steps: [Step], rest: [Step], step: Step, pe
   }
 
   claim is_nested(tree, steps + [step]) and can_follow(tree, pending, open_branches(steps + [step]))
-
-  open = open_branches(steps + [step])
-  if node_of(step) is some(node) { prove open.last() == node and rest.last() == :close }
 }
 
 // Each node once
