@@ -97,6 +97,7 @@ spec fn is_linked(branches: [Branch], index: Int) -> Bool {
 // No earlier diagram of any chain has the branch's last move. What a variation shows doesn't count.
 spec fn is_new(branches: [Branch], index: Int) -> Bool {
   opaque
+
   branches.get(index) is some(branch)
     and branch.path.last() is some(end)
     and every earlier in 0..index {
@@ -252,6 +253,9 @@ fn chains_of(record: Record) -> (List<Size>, List<List<Size>>) {
 
     end = branch.end()
     is_repeat = if is_figure(branch) { shown_in_figures.has(end) } else { shown.has(end) }
+
+    // A repeat's last move is in a linked branch, so skipping it can't cut the game short.
+    prove if is_repeat { not is_new(record.branches, index) }
     if is_repeat or not contending.has(index) { continue }
 
     before = continued_by(record, index, ending_at, proof_only(eligible))
