@@ -7,9 +7,16 @@
 - **Is an impossible move played?** Here it keeps its place in its branch as a comment, and the board stays as it was.
 - **Is a footnote in brackets played when commentary surrounds it?** In a heading it is, so "If White 4 at a (5 at b), she lives" plays a move 5. Under a grid it isn't.
 - **Is "After White 4, Black 5 at b" in a heading a footnote?** Here it's commentary. After "after move 4", a footnote counts.
-- **Should a lone name that's set apart win, even in mid-sentence?** Here it does, as README.md says. So a variation whose own name isn't set apart can still pass for a figure, in spite of rule 6.
+- **Should a lone name that's set apart win, even in mid-sentence?** Here it does, as README.md says. So a variation whose own name isn't set apart can still pass for a figure, in spite of rule 6. So can one where no name is set apart, as in "Variation 1 shows the end of / Figure 1 as it might have gone". Both could be reported instead, as two names that are set apart are.
 - **Under "(198-202)", is "1 at 96" at move 96 or 196?** Here it's move 96, the one that it names.
 - **Is a Diagram the game if the only Figure before it has no moves?** Here it is, since it's the first diagram that has any. Add "(variation)" to its heading if it isn't.
+- **Under "(51-150)", are stones 51 to 100 and 1 to 50 moves 51 to 150 in that order?** Here 1 to 100 count from the figure's first move, so a figure that drops its hundreds is recorded with its halves swapped, and with no warning, in spite of rule 3. It could be reported instead.
+- **Is "After move 3, Black lives" in a heading a choice of position?** Here it is, since that's the clause's wording, even if the remark is about the diagram's own move 3. The diagram is then left out, or attached there if its stones match, in spite of rules 2 and 7. It could be made to need a sentence with no commentary, as "After White 3" does.
+- **Should the end of a line close a range or an "after" clause?** Here it doesn't, since a sentence may only wrap there. So "Figure 1, moves 52-53 / White attacks." has no range, and stones that count from 1 get the wrong colors, with no warning.
+- **Is "Figure 2 (Variation A)" a variation?** Here it's the game, since the words may point to another diagram.
+- **Is a diagram that shows the first few moves of an earlier one a repeat?** Here it is. So with no Figures, if a variation keeps the game's numbers and begins with all the moves of the game's next diagram, the variation is taken for the game, with no warning.
+- **Should a fit be listed if it puts a number over a stone, or has a player move twice?** Here it's passed over if a plainer one exists, though SPEC.md lists every position that fits.
+- **Should a table above the first diagram be skipped?** Here a table of results with an X in it, or a list with dot leaders, is a diagram that can't be read, so there's no record until it's removed.
 
 ## Rules that must always hold
 1. A diagram is never attached to a position that differs from its unnumbered stones.
@@ -28,13 +35,13 @@
 - In the first diagram Black has the odd numbers, unless move 1 follows two or more black stones and no white ones, which is a handicap. A color in a footnote is ignored, and "elsewhere" is recorded as a pass.
 - If the first diagram has no moves, its heading may say whose turn it is. If it doesn't, the first Figure from that position does, for the diagrams below it.
 - Only the immediate recapture of a ko is forbidden, and not longer cycles.
-- Diagrams that overlap share their moves in the record.
+- Diagrams that overlap share their moves in the record. One whose moves are all the game's is reported as "main line", whatever its heading says.
 - The main line is a chain of diagrams, each going on from the last move of the one before. A Variation is never part of it, nor is a Diagram that's printed after a Figure with moves (even one that's left out, or can't be read), nor anything but a Figure that counts afresh from 1.
 - A diagram whose last move is already in some such chain is a repeat, and no chain goes through it. For a Figure, only other Figures count.
 - Where the chain forks, a Figure wins, then the diagram with the longest chain after it, and then the one printed first. A diagram that lost only by that last test is reported, and so is a Figure off the main line.
 - If a variation starts from the game's last move, the main line ends with a comment, so that a viewer doesn't run on into it.
 - A grid with no heading is named by its place among the diagrams, as "Grid 3", and a second "Diagram 1" is "Diagram 1#2". A heading can choose by those names, and by ones such as "Diagram 2.1".
-- Such a grid counts as a Variation or a Diagram if a line of the paragraph above it begins with that word, with a capital, as "Variation II" and "**Diagram 1**" do. No clause of that line is read.
+- A grid with no heading counts as a Variation or a Diagram if a line of the paragraph above it begins with that word, with a capital, as "Variation II" and "**Diagram 1**" do. No clause of that line is read.
 - Any punctuation mark or symbol sets a name apart, but the apostrophe in "Figure 1's" doesn't.
 - A diagram that can't be read, or a heading with no grid, is reported and left out. If it's the first, there's no record.
 - Commentary that looks like a footnote for the move after a diagram's last is reported, in the heading or under the grid, unless the heading has a range.

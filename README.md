@@ -89,15 +89,15 @@ The proofs begin with grids, headings and footnotes that have been read from the
 - Its moves are those of its numbered stones and footnotes, in order, with none lost, repeated or invented. A number is marked as missing, or as given twice, only if it is.
 - With no range, numbers are read as printed. With one, they all fall in it, and each is as printed, shifted by hundreds or counted from the first move. Choosing among those readings is only tested. But where numbers are read one by one, the move that's found is the only one that the number could stand for, and it's refused as ambiguous only if it has two.
 - Its branch is an unbroken line whose nth node is its nth move, at the point that the grid or the footnote gives. Finding a move that a footnote names in an earlier diagram is only tested.
-- Colors alternate by number, from the player that the heading names, or else whose turn it is. Who opens the game when no heading says is only tested.
+- Colors alternate by number, from the player that the heading names, or else whose turn it is. At the start, that's the player who opens the first diagram or the first Figure. Who that is when no heading says is only tested.
 
 **The rules of Go**
 - A move removes exactly the opposing groups whose last liberty it takes, and every board in the record is the result of its move.
 - A move is refused exactly when it's off the board, on an occupied point, suicide or an immediate ko recapture, and for the right reason. An impossible move leaves the board as it was, and counts as a problem in the report.
 
 **The main line**
-- It's one line from the start, with no gap or fork. Its moves all come from a chain of diagrams that has no Variation, and no Diagram that's printed after a Figure with moves.
-- It doesn't stop while a diagram that may be the game carries it on to a new move. A Figure whose moves are off it counts as a problem. Which diagram wins at a fork is only tested.
+- It's one line from the start, with no gap or fork. Its moves all come from a chain of diagrams that has no Variation, and no Diagram that's printed after a Figure with moves, even a Figure that's left out.
+- It doesn't stop while a diagram that may be the game carries it on, unless an earlier one that may be the game already has that diagram's last move. A Figure in the record whose moves are off it counts as a problem. Which diagram wins at a fork is only tested.
 - The record's first branch has the whole main line and no other move. Every move is put in the record once, after the move that it follows.
 
 **Only tested,** besides the jobs named above: all reading of the text, including telling commentary from footnotes and a variation's heading from a figure's; the board's size; why a diagram fits nowhere; the text of the SGF and the report; and the exit code.
