@@ -208,3 +208,16 @@ test "a diagram doesn't become the game because the figure above it has a mispri
     expect run.stderr.lines().last() == "Diagram 1 (line 9): variation, move 1, from the start"
   })
 }
+
+test "a range or a position may end a heading's first line" with scenarios {
+  with_tool(() => {
+    first = "+--------------/| . . . . . . ./| . . 1 . . . 3/| . . 2 . . . ./| . . . . . . ."
+    second = "+----------/| . . . . ./| . . O 1 ./| . . X 2 ./| . . . . ."
+    title = "Variation 1, after move 53/White could extend."
+    run = run_on("Figure 1, moves 52-54/White attacks./{first}//{title}/{second}/")
+    opening = "W[cb]MN[52]C[Figure 1, moves 52-54 White attacks.]/B[cc]"
+    expect run.stdout
+      == game("{opening}\n(;W[gb])\n(;W[db]MN[1]C[{title.replace("/", " ")}]/B[dc])")
+    expect run.exit_code == 0
+  })
+}
