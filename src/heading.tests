@@ -145,3 +145,27 @@ test "a heading chooses the diagram that it names, and no other" {
 test "commentary on a diagram's own move doesn't choose its position" {
   expect heading_of("Dia. 1: Black extends. After Black 3, she is safe.").choice is none
 }
+
+test "any clause that ends the first line means what it does in brackets" {
+  clause = each(
+    "variation",
+    "White first",
+    "21-25",
+    "moves 21 to 25",
+    "from the start",
+    "after Dia. 2",
+    "after move 4 of Fig. 1",
+    "after move 4",
+    "after White 4",
+  )
+  name = each("Figure 2 ", "Figure 2, ", "Fig. 2 - ", "Figure 2: ")
+  prose = each("White attacks.", "Black, though, lives.", "4 is bad", "In Dia. 3, she lives.")
+  text = "{name}{clause}\n{prose}"
+  expect (text, meaning(text)) == (text, meaning("Figure 2 ({clause})"))
+}
+
+test "no range or position is closed by a later line's end, or before a small letter" {
+  clause = each("21-25", "from the start", "after Dia. 2", "after White 4")
+  text = each("Figure 2, {clause}\nor so, she lives.", "Figure 2\nKo, {clause}\nWhite attacks.")
+  expect (text, meaning(text)) == (text, meaning("Figure 2"))
+}

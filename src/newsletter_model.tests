@@ -100,7 +100,8 @@ fn Model.add_diagram(edit self, kind: Str, remark: Str, start: Stage, first_numb
   var name = "{kind} {@printed.size + 1}"
   fits = @fits(window, start.state, first_number)
   end = states[states.size - 1].history
-  range = if @rng.chance(0.3) { " ({first_number}-{first_number + states.size - 1})" } else { "" }
+  span = "{first_number}-{first_number + states.size - 1}"
+  range = ["", "", "", " ({span})", ", moves {span}"][@rng.below(5)]
   @print("{name}{range}{remark}", @picture(window, start.state.board, numbers), footnotes)
   @printed.push(Printed { name, fits, end, faults })
 
