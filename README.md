@@ -38,7 +38,7 @@ A cropped grid is placed by its edges, by column letters (with no I) and row num
 
 **A footnote** is a sentence or a line of its own, such as `7 at 1`, `8, 14 at 2`, `9 at a`, `9 at C3`, `9 left of 4` (or right of, above, below) or `9 passes`. It may name a move from an earlier diagram of its branch, by a number that can't be one of this diagram's. A question or a sentence that has any commentary gives no footnote, and neither a comma nor a semicolon ends a sentence.
 
-**A heading** begins with Figure, Diagram or Variation (or Fig., Dia., Var.) and a number or a letter. Each of these clauses counts if it's set apart by brackets, a dash or one of `, ; : . ! ?`:
+**A heading** begins with Figure, Diagram or Variation (or Fig., Dia., Var.) and a number or a letter. Each of these clauses counts if it's set apart by brackets, a dash or one of `, ; : . ! ?`. The end of the first line closes a clause too, unless the next begins with a small letter.
 
 | Clause | Meaning |
 |-|-|

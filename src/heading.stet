@@ -65,16 +65,15 @@ fn opening_kind(line: Str) -> Kind? {
 
 // Returns none unless the text begins with a name such as "Figure 2". It may have several lines.
 pub fn parse(text: Str) -> Heading? {
-  clauses = clauses_of(text)
-  [kind_word, label, ..] = try clauses.first() else return none
+  [kind_word, label, ..] = try clauses_of(text).first() else return none
   (kind, name) = try parse_name(kind_word, label)
   body = after_name(text)
   (notes, beside_notes) = notes_in(body)
-  punctuated = [copy clauses[0][2..]] + clauses[1..]
-  stated = punctuated.filter(words => not is_remark(words))
-    + chosen_by_remarks(body)
+  closed_line = closed_first_line(text)
+  stated = stated_clauses(text, closed_line).filter(words => not is_remark(words))
+    + chosen_by_remarks(body, closed_line)
     + beside_notes
-    + closed_by_line_ends(text.lines())
+    + closed_by_later_lines(text.lines())
 
   var heading = Heading { name, caption: text.trim().replace("\n", " "), kind, notes }
   heading.add_clauses(
@@ -107,10 +106,12 @@ fn is_remark(words: [Text]) -> Bool {
   parse_clause(words) is some(:choice(:after_move(_, none))) and not words.has("move")
 }
 
-// So it counts only in a sentence or a pair of brackets that has nothing but clauses.
-fn chosen_by_remarks(text: Str) -> List<List<Text>> {
+// So it counts only in a sentence, a pair of brackets or a closed first line that has nothing but
+// clauses.
+fn chosen_by_remarks(body: Str, closed_line: Str?) -> List<List<Text>> {
+  first_line = after_name(closed_line else "")
   var remarks = List<List<Text>>()
-  for part in footnotes.sentences_of(text) + bracketed(text) {
+  for part in footnotes.sentences_of(body) + bracketed(body) + [first_line[..]] {
     clauses = clauses_of(part)
     if clauses.all(words => words.is_empty() or parse_clause(words) is not none) {
       remarks.append(clauses.filter(words => is_remark(words)))
@@ -120,21 +121,47 @@ fn chosen_by_remarks(text: Str) -> List<List<Text>> {
   remarks
 }
 
-// Commentary on the next line mustn't turn a variation into the game, or swap the colors. Other
-// clauses need punctuation, since "After move 12 / Black is ahead" is only a sentence that wraps.
-fn closed_by_line_ends(lines: [Str]) -> List<List<Text>> {
-  var closed = List<List<Text>>()
-  for index in 1..lines.size {
-    (line, next) = (lines[index - 1].trim(), lines[index].trim())
-    label = next.split_in(clause_ends).first()?.words().first() else continue
-    is_name = line.ends_with("Variation") and parse_name("variation", label) is not none
-    if is_name or label[0] is 'a'..='z' { continue }
+// Returns the first line, unless its sentence plainly goes on.
+fn closed_first_line(text: Str) -> Str? {
+  [first, next, ..] = text.lines() else return none
+  ending = plain_dashes(first).trim().lower_ascii()
+  breaks_off = [",", ";", ":", "-", "black", "white"].any(end => ending.ends_with(end))
+  if breaks_off or wraps(first, next) { none } else { first }
+}
 
+// Whether the next line begins with a small letter, or finishes a name, as in "Variation / A".
+fn wraps(line: Str, next: Str) -> Bool {
+  label = next.split_in(clause_ends).first()?.words().first() else return false
+  is_name = line.trim().ends_with("Variation") and parse_name("variation", label) is not none
+  is_name or label[0] is 'a'..='z'
+}
+
+// The clauses after the name. One that ends a closed first line doesn't run on into the next.
+fn stated_clauses(text: Str, closed_line: Str?) -> List<List<Text>> {
+  var clauses = clauses_after_name(text)
+  on_line = clauses_after_name(closed_line else return clauses)
+  last = on_line.size - 1
+  if parse_clause(on_line[last]) is not none { clauses[last] = on_line[last] }
+  clauses
+}
+
+fn clauses_after_name(text: Str) -> List<List<Text>> {
+  clauses = clauses_of(text)
+  [copy clauses[0][min(2, clauses[0].size)..]] + clauses[1..]
+}
+
+// Commentary on the next line mustn't turn a variation into the game, or swap the colors. Below
+// the first line, other clauses need punctuation, since "After move 12 / Black is ahead" is only a
+// sentence that wraps.
+fn closed_by_later_lines(lines: [Str]) -> List<List<Text>> {
+  var closed = List<List<Text>>()
+  for index in 2..lines.size {
     // A line's first clause may have begun on the line above.
-    clauses = clauses_of(line)
-    if clauses.size == 1 and index > 1 { continue }
-    words = if clauses is [only] { only[min(2, only.size)..] } else { clauses[clauses.size - 1] }
-    if parse_clause(words) is some(:variation | :first_player(_)) { closed.push(words) }
+    [_, .., words] = clauses_of(lines[index - 1]) else continue
+    if parse_clause(words) is some(:variation | :first_player(_))
+        and not wraps(lines[index - 1], lines[index]) {
+      closed.push(words)
+    }
   }
 
   closed

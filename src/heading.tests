@@ -169,3 +169,8 @@ test "no range or position is closed by a later line's end, or before a small le
   text = each("Figure 2, {clause}\nor so, she lives.", "Figure 2\nKo, {clause}\nWhite attacks.")
   expect (text, meaning(text)) == (text, meaning("Figure 2"))
 }
+
+test "a first line that breaks off isn't closed" {
+  text = "Dia. 1: After White 4{each(",", ";", ":", " -", "—", " Black")}\n5 is forced."
+  expect (text, heading_of(text).choice) == (text, none)
+}
