@@ -221,3 +221,16 @@ test "a range or a position may end a heading's first line" with scenarios {
     expect run.exit_code == 0
   })
 }
+
+// Moves 4 and 5, which follow `three_moves`.
+const two_more = "+----------/| . . . . ./| . . X . ./| . X O 4 ./| . . 5 . ."
+
+test "a remark that begins \"After move 4\" doesn't cost the game a figure" with scenarios {
+  with_tool(() => {
+    title = "Figure 2 (4-5)/After move 4, Black lives."
+    run = run_on("Figure 1/{three_moves}//{title}/{two_more}/")
+    expect run.stdout
+      == game("B[cb]C[Figure 1]/W[cc]/B[bc]/W[dc]C[{title.replace("/", " ")}]/B[cd]")
+    expect run.exit_code == 0
+  })
+}
