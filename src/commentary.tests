@@ -25,7 +25,8 @@ pub fn remark(edit rng: Rng) -> Text {
     opening = pick(edit rng, ["If", "Better:", "After White~4,", "As in~Dia.~2,", "Play, e.g."])
     "{opening} {clauses[at]}"
   } else {
-    "{clauses[at]} would be better"
+    opening = if at == 0 and rng.chance(0.5) { "After move~4, " } else { "" }
+    "{opening}{clauses[at]} would be better"
   }
 
   var sentence = copy clauses[0]

@@ -174,3 +174,41 @@ test "a first line that breaks off isn't closed" {
   text = "Dia. 1: After White 4{each(",", ";", ":", " -", "—", " Black")}\n5 is forced."
   expect (text, heading_of(text).choice) == (text, none)
 }
+
+test "a move with no diagram's name chooses a position only away from commentary" {
+  clause = each("after move 4", "after White 4", "after 4", "after Black move 4")
+  (pattern, chooses) = each(
+    ("Dia. 1, %", true),
+    ("Dia. 1 (5-6): White first, %", true),
+    ("Dia. 1: Ko. %. Black lives.", true),
+    ("Dia. 1: Black lives (%), just", true),
+    ("Dia. 1: Ko\nBlack lives [variation, %].", true),
+    ("Dia. 1, %, White first\nBlack lives.", true),
+    ("Dia. 1, % (5-6)\nBlack lives.", true),
+    ("Dia. 1, %, Black lives", false),
+    ("Dia. 1: Ko, %", false),
+    ("Dia. 1 (%, Black lives)", false),
+    ("Dia. 1, % (Black lives)", false),
+    ("Dia. 1 (5-6)\n%, Black lives.", false),
+    ("Dia. 1: Black lives, %\nWhite resigns.", false),
+    ("Dia. 1, %, Black lives\nWhite resigns.", false),
+    ("Dia. 1, %,\nBlack lives.", false),
+    ("Dia. 1, %, White first\nplays safe.", false),
+  )
+  text = pattern.replace("%", clause)
+  expected: Choice? = if chooses { :after_move(4, none) } else { none }
+  expect (text, heading_of(text).choice) == (text, expected)
+
+  // One that names its diagram only has to be set apart.
+  named = pattern.replace("%", "{clause} of Fig. 1")
+  expect (named, heading_of(named).choice) == (named, :after_move(4, "Figure 1"))
+}
+
+test "footnotes beside \"after move 4\" aren't commentary" {
+  text = each(
+    "Dia. 1, after move 4: 5 at 2",
+    "Dia. 1: Black lives (after move 4, 5 at 2)",
+    "Dia. 1, after move 4 (5 at 2)\nBlack lives.",
+  )
+  expect (text, heading_of(text).choice) == (text, :after_move(4, none))
+}
