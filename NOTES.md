@@ -11,7 +11,6 @@
 - **Under "(198-202)", is "1 at 96" at move 96 or 196?** Here it's move 96, the one that it names.
 - **Is a Diagram the game if the only Figure before it has no moves?** Here it is, since it's the first diagram that has any. Add "(variation)" to its heading if it isn't.
 - **Under "(51-150)", are stones 51 to 100 and 1 to 50 moves 51 to 150 in that order?** Here 1 to 100 count from the figure's first move, so a figure that drops its hundreds is recorded with its halves swapped, and with no warning, in spite of rule 3. It could be reported instead.
-- **Is "After move 3, Black lives" in a heading a choice of position?** Here it is, since that's the clause's wording, even if the remark is about the diagram's own move 3. The diagram is then left out, or attached there if its stones match, in spite of rules 2 and 7. It could be made to need a sentence with no commentary, as "After White 3" does.
 - **Is "Figure 2 (Variation A)" a variation?** Here it's the game, since the words may point to another diagram.
 - **Is a diagram that shows the first few moves of an earlier one a repeat?** Here it is. So with no Figures, if a variation keeps the game's numbers and begins with all the moves of the game's next diagram, the variation is taken for the game, with no warning.
 - **Should a fit be listed if it puts a number over a stone, or has a player move twice?** Here it's passed over if a plainer one exists, though SPEC.md lists every position that fits.
@@ -48,7 +47,7 @@
 - A sentence ends at ".", "!", "?" or a blank line, but not at a stop that a comma or a semicolon follows, at a decimal point, or at Fig., Dia., Diag., Var., e.g., i.e. or cf.
 - Under a grid, a line of footnotes ends its sentence too, unless it breaks off (as at a comma, a semicolon, "and" or "Black") or the next line begins with a small letter. In a heading, no line break ends a sentence.
 - The end of a heading's first line closes any clause, and the end of a later line closes "variation" or "White first". Neither does if the next line begins with a small letter or makes a name of it, as in "Variation / A". A first line that breaks off at a comma, a colon, a semicolon, a dash, "Black" or "White" isn't closed.
-- "After White 4" or "after 4" chooses a position only if its sentence, its pair of brackets or a closed first line has nothing but clauses.
+- "After White 4" or "after 4" chooses a position as "after move 4" does, but not beside a footnote: "After White 4, Black 5 at b" is all commentary.
 - In a heading's sentence of footnotes, a line break or a dash sets a clause apart. Brackets that footnotes fill may be round or square.
 - The board's size is the first that a diagram's edges and coordinates show. Failing that, a grid of 9 by 9 or 13 by 13 with no edges is the whole board, if the other diagrams fit on it. A size that can't place the first diagram is passed over.
 - A board is square, with at most 52 lines, which is SGF's limit.

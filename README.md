@@ -47,6 +47,8 @@ A cropped grid is placed by its edges, by column letters (with no I) and row num
 | `variation` | It isn't the game |
 | `after move 12 of Figure 1`, `after move 12`, `after Figure 1`, `from the start` | The position that it continues. Its stones still have to match |
 
+An `after move 12` that names no diagram counts only if there's no commentary in its sentence, or in its pair of brackets, or on a first line that's closed. So `After move 12, Black lives` chooses nothing.
+
 If two clauses disagree, one in brackets wins. If that doesn't settle it, the diagram is reported and left out.
 
 A heading may wrap onto more lines. Footnotes in it count if they fill a pair of brackets, as in `Figure 1: The ko (5 at 2)`, or if their sentence has nothing else but the name and those clauses, as with `5 at 2` on the line under `Figure 1`.

@@ -100,25 +100,31 @@ fn Heading.add_clauses(edit self, clauses: [Clause], in_brackets: [Clause]) {
   }
 }
 
-// "After White 4" may choose a position, but it's also how commentary on a diagram's own moves
+// "After move 4" may choose a position, but it's also how commentary on a diagram's own moves
 // begins.
-fn is_remark(words: [Text]) -> Bool {
-  parse_clause(words) is some(:choice(:after_move(_, none))) and not words.has("move")
-}
+fn is_remark(words: [Text]) -> Bool { parse_clause(words) is some(:choice(:after_move(_, none))) }
 
-// So it counts only in a sentence, a pair of brackets or a closed first line that has nothing but
-// clauses.
+// So it counts only in a sentence, a pair of brackets or a closed first line that has no
+// commentary.
 fn chosen_by_remarks(body: Str, closed_line: Str?) -> List<List<Text>> {
   first_line = after_name(closed_line else "")
-  var remarks = List<List<Text>>()
-  for part in footnotes.sentences_of(body) + bracketed(body) + [first_line[..]] {
-    clauses = clauses_of(part)
-    if clauses.all(words => words.is_empty() or parse_clause(words) is not none) {
-      remarks.append(clauses.filter(words => is_remark(words)))
-    }
-  }
+  parts = footnotes.sentences_of(body) + bracketed(body) + [first_line[..]]
+  parts
+    .filter(part => not has_commentary(part))
+    .flat_map(part => clauses_of(part))
+    .filter(words => is_remark(words))
+}
 
-  remarks
+// Words that a footnote may have, such as "Ko", are commentary if there's no footnote.
+fn has_commentary(text: Str) -> Bool {
+  not clauses_of(text).all(words => words.is_empty() or parse_clause(words) is not none)
+    and footnotes_among_clauses(text) is not some([_, ..])
+}
+
+// Returns none if the text has anything else.
+fn footnotes_among_clauses(text: Str) -> List<Footnote>? {
+  rest = footnotes.sentences_of(text).map(sentence => take_out_clauses(sentence).1).join("")
+  footnotes.parse_all(rest.split_in(list_ends))
 }
 
 // Returns the first line, unless its sentence plainly goes on.
@@ -350,8 +356,10 @@ fn take_out_clauses(sentence: Str) -> (List<List<Text>>, Text) {
   (clauses, rest)
 }
 
-// Returns the words of a clause that README.md lists.
+// Returns the words of a clause that README.md lists. "After White 4" isn't one, so the
+// "Black 5 at b" that follows it is commentary.
 fn listed_clause(text: Str) -> List<Text>? {
   [words] = clauses_of(text.trim_chars(padding)) else return none
-  if parse_clause(words) is none or is_remark(words) { none } else { words }
+  is_listed = parse_clause(words) is not none and (words.has("move") or not is_remark(words))
+  if is_listed { words } else { none }
 }
