@@ -234,3 +234,20 @@ test "a remark that begins \"After move 4\" doesn't cost the game a figure" with
     expect run.exit_code == 0
   })
 }
+
+test "a figure whose halves could be either way round can't be read" with scenarios {
+  with_tool(() => {
+    stones = List.filled_by(100, index => "{(index + 50) % 100 + 1}")
+    grid = "+--------/" + stones.chunks(10).map(row => "| {row.join(" ")}/").join("")
+    run = run_on("Figure 1 (51-150)/{grid}")
+    expect run.exit_code == 2 and run.stdout.is_empty()
+    expect run.stderr.starts_with("kifu: Figure 1 (line 2): ")
+    expect run.stderr.ends_with(
+      "write the last move's number in full if hundreds were dropped, or else take the range out\n"
+    )
+
+    expect run_on("Figure 1 (51-150)/{grid.replace(" 50/", " 150/")}").stdout
+      .contains("\n;B[aa]MN[51]")
+    expect run_on("Figure 1/{grid}").stdout.contains("\n;B[af]C[Figure 1]")
+  })
+}
