@@ -109,3 +109,49 @@ test "stones that can all count from the figure's first move do" {
 test "a move that's early in a list of unread footnotes is doubted too" {
   expect diagram_of("Figure 1", "1 2 3 4", "Recaptures: 5, 7 at 2, 6 at 1").doubt?.number == 5
 }
+
+// Prints the moves from `first` on under these numbers. Some are passes, in footnotes.
+// Returns the row of stones, the footnotes and the moves that are meant.
+fn printed_as(numbers: [Int], first: Int, in_footnote: [Bool]) -> (Text, Text, List<Move>) {
+  var stones = List<Text>(), notes = List<Text>(), meant = List<Move>()
+  for index, number in numbers {
+    if in_footnote[index] {
+      notes.push("{number} passes")
+      meant.push(Move { number: first + index, place: :footnote(:pass) })
+    } else {
+      meant.push(drawn(first + index, stones.size))
+      stones.push("{number}")
+    }
+  }
+
+  ((stones + ["."]).join(" "), notes.join(", "), meant)
+}
+
+test "a whole figure is read in order, or refused if two orders look the same" (seed: u64) {
+  var rng = random.new(seed)
+  first = [1, 2, 51, 100, 101, 151, rng.between(1, 400)][rng.below(7)]
+  count = [100, 100, 99, rng.between(1, 100)][rng.below(4)]
+  last = first + count - 1
+  title = "Figure 1 ({first}-{last})"
+
+  // The footnotes may be none of the moves, a few of them, or all that are past the hundred.
+  share = [0.0, 0.1][rng.below(2)]
+  from = [count, 100 - (first - 1) % 100][rng.below(2)]
+  in_footnote = List.filled_by(count, index => index >= from or rng.chance(share))
+
+  counted = List.filled_by(count, index => index + 1)
+  dropped = List.filled_by(count, index => (first + index - 1) % 100 + 1)
+  look_alike = counted != dropped and counted == dropped.sorted()
+  for numbers in [counted, dropped] {
+    (row, below, meant) = printed_as(numbers, first, in_footnote)
+    if look_alike {
+      expect refusal(title, row, below)?.contains("in full if hundreds were dropped") == true
+    } else {
+      expect diagram_of(title, row, below).moves == meant
+    }
+  }
+
+  // The report's advice settles it.
+  (row, below, meant) = printed_as(dropped[..count - 1] + [last], first, in_footnote)
+  if look_alike { expect diagram_of(title, row, below).moves == meant }
+}
