@@ -10,7 +10,6 @@
 - **Should a lone name that's set apart win, even in mid-sentence?** Here it does, as README.md says. So a variation whose own name isn't set apart can still pass for a figure, in spite of rule 6. So can one where no name is set apart, as in "Variation 1 shows the end of / Figure 1 as it might have gone". Both could be reported instead, as two names that are set apart are.
 - **Under "(198-202)", is "1 at 96" at move 96 or 196?** Here it's move 96, the one that it names.
 - **Is a Diagram the game if the only Figure before it has no moves?** Here it is, since it's the first diagram that has any. Add "(variation)" to its heading if it isn't.
-- **Under "(51-150)", are stones 51 to 100 and 1 to 50 moves 51 to 150 in that order?** Here 1 to 100 count from the figure's first move, so a figure that drops its hundreds is recorded with its halves swapped, and with no warning, in spite of rule 3. It could be reported instead.
 - **Is "Figure 2 (Variation A)" a variation?** Here it's the game, since the words may point to another diagram.
 - **Is a diagram that shows the first few moves of an earlier one a repeat?** Here it is. So with no Figures, if a variation keeps the game's numbers and begins with all the moves of the game's next diagram, the variation is taken for the game, with no warning.
 - **Should a fit be listed if it puts a number over a stone, or has a player move twice?** Here it's passed over if a plainer one exists, though SPEC.md lists every position that fits.

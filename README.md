@@ -60,7 +60,9 @@ Several lines in the paragraph above a grid may begin with a diagram's name. A n
 
 So set a heading's own name apart. If `Variation 1 shows the end of` wraps onto `Figure 1, as it might have gone`, the grid is taken for a figure.
 
-**Dropped hundreds** need a range. The stones are first tried all as printed, then all with the first move's hundreds added, and then all counted from the first move, so 1 to 100 under `(51-150)` are moves 51 to 150. If that leaves a move outside the range, each number on the grid and on both sides of a footnote is read by itself:
+**Dropped hundreds** need a range. Under `(51-150)`, 1 to 100 could count from move 51, or 1 to 50 could be moves 101 to 150. If both readings give every move of the range once, and they disagree, the diagram can't be read. Write the last move's number in full if hundreds were dropped, or else take the range out.
+
+Otherwise the stones are first tried all as printed, then all with the first move's hundreds added, and then all counted from the first move. If that leaves a move outside the range, each number on the grid and on both sides of a footnote is read by itself:
 - A number in the range stands for itself. Any other stands for the move in the range that's a whole number of hundreds greater, so `98 99 100 1 2` under `(98-102)` are moves 98 to 102.
 - A footnote's target with no such move is an earlier move, and needs its full number: under `(198-202)`, write `1 at 196` and not `1 at 96`.
 - The diagram can't be read if a move's own number has no such move, or if any number has several, as 1 does under `(99-201)`.

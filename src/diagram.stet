@@ -121,6 +121,12 @@ fn moves_within(range: Range, grid: Grid, footnotes: [Footnote]) -> List<Move> {
 
   claim if succeeds { are_readings(result, grid, footnotes, range) }
 
+  if has_two_orders(range, grid, footnotes) {
+    advice = "write the last move's number in full if hundreds were dropped,"
+      + " or else take the range out"
+    fail Unreadable { line: 0, reason: "its numbers fit the range in two orders, so {advice}" }
+  }
+
   shift = shift_into(range, grid.numbered.map(stone => stone.number))
   shifted = given_moves(grid, footnotes, shift, range.last)
   if shifted.all(move => range.has(move.number)) { return shifted }
@@ -142,6 +148,27 @@ fn moves_within(range: Range, grid: Grid, footnotes: [Footnote]) -> List<Move> {
   }
 
   moves
+}
+
+// Under "(51-150)", 1 to 100 may count from move 51, or 1 to 50 may have dropped their hundreds.
+fn has_two_orders(range: Range, grid: Grid, footnotes: [Footnote]) -> Bool {
+  counted = given_moves(grid, footnotes, range.first - 1, range.last)
+  if not gives_each_once(range, counted) { return false }
+
+  restored = given_moves(grid, footnotes).map(move => with_hundreds(move, range)) catch _ {
+    return false
+  }
+
+  gives_each_once(range, restored)
+    and counted.map(move => move.number) != restored.map(move => move.number)
+}
+
+// A footnote that's printed twice is still one move.
+fn gives_each_once(range: Range, moves: [Move]) -> Bool {
+  count = range.last - range.first + 1
+  moves.all(move => range.has(move.number))
+    and Set.of(moves.map(move => move.number)).size == count
+    and Set.of(moves).size == count
 }
 
 spec fn regains_hundreds(printed: Move, move: Move) -> Bool {

@@ -127,6 +127,14 @@ fn printed_as(numbers: [Int], first: Int, in_footnote: [Bool]) -> (Text, Text, L
   ((stones + ["."]).join(" "), notes.join(", "), meant)
 }
 
+// Stones count from the first move only if they fit neither as printed nor with its hundreds.
+fn fits_uncounted(row: Str, first: Int, last: Int) -> Bool {
+  stones = row.words().filter_map(word => word.to_int())
+  [0, (first - 1) / 100 * 100].any(shift => stones.all(stone => first <= stone + shift <= last))
+}
+
+expect refusal("Figure 1 (2-4)", "2 3", "1 passes") == "move 1 is outside the heading's range"
+
 test "a whole figure is read in order, or refused if two orders look the same" (seed: u64) {
   var rng = random.new(seed)
   first = [1, 2, 51, 100, 101, 151, rng.between(1, 400)][rng.below(7)]
@@ -146,6 +154,8 @@ test "a whole figure is read in order, or refused if two orders look the same" (
     (row, below, meant) = printed_as(numbers, first, in_footnote)
     if look_alike {
       expect refusal(title, row, below)?.contains("in full if hundreds were dropped") == true
+    } else if numbers != dropped and fits_uncounted(row, first, last) {
+      expect refusal(title, row, below)?.ends_with("is outside the heading's range") == true
     } else {
       expect diagram_of(title, row, below).moves == meant
     }
@@ -154,4 +164,11 @@ test "a whole figure is read in order, or refused if two orders look the same" (
   // The report's advice settles it.
   (row, below, meant) = printed_as(dropped[..count - 1] + [last], first, in_footnote)
   if look_alike { expect diagram_of(title, row, below).moves == meant }
+}
+
+test "two orders are refused only if each gives every move once" {
+  row = List.filled_by(99, index => "{index + 1}").join(" ")
+  expect refusal("Figure 1 (51-150)", row, each("100 at 7", "100 at 7. 100 at 7")) is not none
+  expect refusal("Figure 1 (51-150)", row, each("", "100 at 7, 100 at 8", "150 at 57")) is none
+  expect refusal("Figure 1 (51-250)", List.filled_by(200, index => "{index + 1}").join(" ")) is none
 }
