@@ -251,3 +251,16 @@ test "a figure whose halves could be either way round can't be read" with scenar
     expect run_on("Figure 1/{grid}").stdout.contains("\n;B[af]C[Figure 1]")
   })
 }
+
+test "a variation is left out even if only the figure's name is set apart" with scenarios {
+  with_tool(() => {
+    title = "Variation 1 shows the end of/Figure 1, as it might have gone."
+    run = run_on("Figure 1/{three_moves}//{title}/{two_more}/")
+    expect run.stdout == game("B[cb]C[Figure 1]/W[cc]/B[bc]")
+    expect run.exit_code == 1
+    expect run.stderr.lines()[1..] == [
+      "Variation 1 (line 8): left out",
+      "  ! It can't be read: its heading could begin at line 8 or line 9.",
+    ]
+  })
+}
