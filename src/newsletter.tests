@@ -46,17 +46,19 @@ test "a heading with no grid is reported, but prose that names a diagram isn't" 
 }
 
 // What a line above a grid may be. Its "N" is replaced by the line's number.
-table Line   | text: Str                  | has_name: Bool | is_set_apart: Bool {
-  alone      | "Figure N"                 | true           | true
-  colon      | "Variation N: as in"       | true           | true
-  comma      | "Fig. N, had she seen it." | true           | true
-  bracket    | "Dia. N (White first)"     | true           | true
-  dash       | "Diagram N – the ko"       | true           | true
-  question   | "Figure N? Hardly."        | true           | true
-  quote      | "Var. N “The ko”"          | true           | true
-  subject    | "Diagram N shows it."      | true           | false
-  possessive | "Figure N's ko, unlike"    | true           | false
-  prose      | "Compare Figure N, and"    | false          | false
+table Line   | text: Str                   | has_name: Bool | is_set_apart: Bool | has_stop: Bool {
+  alone      | "Figure N"                  | true           | true               | false
+  colon      | "Variation N: as in"        | true           | true               | false
+  comma      | "Fig. N, had she seen it."  | true           | true               | true
+  bracket    | "Dia. N (White first)"      | true           | true               | false
+  dash       | "Diagram N – the ko"        | true           | true               | false
+  question   | "Figure N? Hardly."         | true           | true               | true
+  quote      | "Var. N “The ko”"           | true           | true               | false
+  subject    | "Diagram N shows it."       | true           | false              | true
+  wrapped    | "Variation N is the end of" | true           | false              | false
+  possessive | "Figure N's ko, unlike"     | true           | false              | false
+  prose      | "Compare Figure N, and"     | false          | false              | false
+  sentence   | "Black lives!"              | false          | false              | true
 }
 
 type Paragraph = List<Line> where it.size <= 4
@@ -72,20 +74,31 @@ test "a grid has one heading, which is never a guess between two names" (paragra
   items = read("{lines.join("\n")}\n{each("", "\n")}1 .\n. .")
   expect items.size == 1
 
-  start = set_apart.first() else named.last() else {
+  likeliest = set_apart.first() else named.last() else {
     expect items[0].name == "Grid 1"
     return
   }
 
+  // In mid-sentence, any name above it could be the heading's.
+  is_mid_sentence = likeliest > 1 and not paragraph[likeliest - 2].has_stop
+  starts: List<Int> = if set_apart.size >= 2 {
+    set_apart
+  } else if is_mid_sentence {
+    named.filter(line => line <= likeliest)
+  } else {
+    [likeliest]
+  }
+
+  start = starts[0]
   expect items[0].line == start and items[0].name.contains("{start}")
   match items[0].content {
     :diagram(diagram) => {
-      expect set_apart.size <= 1
+      expect starts.size == 1
       expect diagram.heading.caption == lines[start - 1..].join(" ")
     }
     :unreadable(reason) => {
-      expect set_apart.size >= 2
-      expect reason.words().filter_map(word => word.trim_suffix(",").to_int()) == set_apart
+      expect starts.size >= 2
+      expect reason.words().filter_map(word => word.trim_suffix(",").to_int()) == starts
     }
   }
 }
@@ -167,4 +180,26 @@ test "a title that isn't a proper name still says what kind of diagram it is" {
   title = each("%", "%: White resists", "% II", "**% 1**", "## % 2", "(%)").replace("%", word)
   text = each("{title}/", "{title}//", "Black lives./{title}/It fails./")
   expect sample("{text}1 ./. .").heading.kind == kind
+}
+
+test "a heading is in doubt only if the line above it leaves a sentence open" {
+  (ending, is_open) = each(
+    ("it.", false),
+    ("it?", false),
+    ("it (or so.)", false),
+    ("“the ko.”", false),
+    ("it./5 at 2", false),
+    ("it/", false),
+    ("it:", true),
+    ("it, cf.", true),
+    ("Dia.", true),
+    ("it. Compare", true),
+    ("it. Ko of", true),
+    ("it./5 at 2,", true),
+    ("Black/5 at 2", true),
+  )
+  text = "Variation 1 shows {ending}/Figure 2{each("", ", in short.", " again.")}/1 ./. ."
+  [item] = outline(text) else panic("there's one grid")
+  expect (text, item.starts_with("1 Variation 1: its heading could begin")) == (text, is_open)
+  expect (text, item.ends_with("Figure 2: 1 moves")) == (text, not is_open)
 }
