@@ -7,7 +7,6 @@
 - **Is an impossible move played?** Here it keeps its place in its branch as a comment, and the board stays as it was.
 - **Is a footnote in brackets played when commentary surrounds it?** In a heading it is, so "If White 4 at a (5 at b), she lives" plays a move 5. Under a grid it isn't.
 - **Is "After White 4, Black 5 at b" in a heading a footnote?** Here it's commentary. After "after move 4", a footnote counts.
-- **Should a lone name that's set apart win, even in mid-sentence?** Here it does, as README.md says. So a variation whose own name isn't set apart can still pass for a figure, in spite of rule 6. So can one where no name is set apart, as in "Variation 1 shows the end of / Figure 1 as it might have gone". Both could be reported instead, as two names that are set apart are.
 - **Under "(198-202)", is "1 at 96" at move 96 or 196?** Here it's move 96, the one that it names.
 - **Is a Diagram the game if the only Figure before it has no moves?** Here it is, since it's the first diagram that has any. Add "(variation)" to its heading if it isn't.
 - **Is "Figure 2 (Variation A)" a variation?** Here it's the game, since the words may point to another diagram.
@@ -39,12 +38,13 @@
 - If a variation starts from the game's last move, the main line ends with a comment, so that a viewer doesn't run on into it.
 - A grid with no heading is named by its place among the diagrams, as "Grid 3", and a second "Diagram 1" is "Diagram 1#2". A heading can choose by those names, and by ones such as "Diagram 2.1".
 - A grid with no heading counts as a Variation or a Diagram if a line of the paragraph above it begins with that word, with a capital, as "Variation II" and "**Diagram 1**" do. No clause of that line is read.
+- A grid whose heading would begin in mid-sentence is left out under the first name that begins a line of its paragraph. A quote or a bracket after a stop doesn't open a new sentence there.
 - Any punctuation mark or symbol sets a name apart, but the apostrophe in "Figure 1's" doesn't.
 - A diagram that can't be read, or a heading with no grid, is reported and left out. If it's the first, there's no record.
 - Commentary that looks like a footnote for the move after a diagram's last is reported, in the heading or under the grid, unless the heading has a range.
 - A footnote may write Black 7 as "B7". Then "at B3" or "at W3" could be a move or a point, so the sentence is taken for commentary.
 - A sentence ends at ".", "!", "?" or a blank line, but not at a stop that a comma or a semicolon follows, at a decimal point, or at Fig., Dia., Diag., Var., e.g., i.e. or cf.
-- Under a grid, a line of footnotes ends its sentence too, unless it breaks off (as at a comma, a semicolon, "and" or "Black") or the next line begins with a small letter. In a heading, no line break ends a sentence.
+- Under a grid or above a heading, a line of footnotes ends its sentence too, unless it breaks off (as at a comma, a semicolon, "and" or "Black") or the next line begins with a small letter. In a heading, no line break ends a sentence.
 - The end of a heading's first line closes any clause, and the end of a later line closes "variation" or "White first". Neither does if the next line begins with a small letter or makes a name of it, as in "Variation / A". A first line that breaks off at a comma, a colon, a semicolon, a dash, "Black" or "White" isn't closed.
 - "After White 4" or "after 4" chooses a position as "after move 4" does, but not beside a footnote: "After White 4, Black 5 at b" is all commentary.
 - In a heading's sentence of footnotes, a line break or a dash sets a clause apart. Brackets that footnotes fill may be round or square.

@@ -58,7 +58,7 @@ Several lines in the paragraph above a grid may begin with a diagram's name. A n
 - If two or more are, the text can't settle it. The grid is left out under the first of those names, and the report gives their lines. Rewrap the text, or put a blank line above the real heading.
 - If none is, the heading begins at the last of them.
 
-So set a heading's own name apart. If `Variation 1 shows the end of` wraps onto `Figure 1, as it might have gone`, the grid is taken for a figure.
+The grid is also left out and reported if the heading would begin in mid-sentence, and an earlier line of its paragraph begins with a name, as when `Variation 1 shows the end of` wraps onto `Figure 1, as it might have gone`.
 
 **Dropped hundreds** need a range. Under `(51-150)`, 1 to 100 could count from move 51, or 1 to 50 could be moves 101 to 150. If both readings give every move of the range once, and they disagree, the diagram can't be read. Write the last move's number in full if hundreds were dropped, or else take the range out.
 

@@ -1,4 +1,5 @@
 // Finds footnotes such as "7 at 1" among a diagram's commentary.
+import unicode
 import ./board { Point }
 import ./coordinates { Coordinate }
 import ./grid { mark_symbols, parse_move_number }
@@ -175,6 +176,18 @@ fn wrapped_sentences(lines: [Str]) -> List<List<Str>> {
   }
 
   sentences
+}
+
+// Whether `next` would begin in the middle of the lines' last sentence. A stop may have a quote or
+// a bracket after it.
+pub fn is_mid_sentence(lines: [Str], next: Str) -> Bool {
+  sentence = wrapped_sentences(lines).last() else return false
+  if parse_all(sentence) is some([_, ..]) { return runs_on(sentence[sentence.size - 1], next) }
+  sentence.any(
+    line => line.chars.any(
+      char => not char.is_space() and not unicode.is_punctuation_or_symbol(char)
+    )
+  )
 }
 
 // Whether the sentence goes on after a line of footnotes, as in "5 at b / would be better".

@@ -102,7 +102,15 @@ fn heading_starts(lines: [Str], from: Size, end: Size) -> List<Size> {
   }
 
   set_apart = named.filter(start => heading.is_set_apart(lines[start]))
-  if set_apart.is_empty() { named.last_items(1) } else { set_apart }
+  if set_apart.size >= 2 { return set_apart }
+  start = set_apart.first() else named.last() else return []
+
+  // In mid-sentence, it may only be mentioned by a heading that began above it.
+  if footnotes.is_mid_sentence(lines[from..start], lines[start]) {
+    named.filter(line => line <= start)
+  } else {
+    [start]
+  }
 }
 
 fn read_block(block: Block, name: Text, lines: [Str]) -> Item {
