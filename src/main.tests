@@ -264,3 +264,15 @@ test "a variation is left out even if only the figure's name is set apart" with 
     ]
   })
 }
+
+test "a figure that's called a Variation in brackets isn't the game" with scenarios {
+  with_tool(() => {
+    (side, sequel) = ("Figure 2 (Variation A)", "Figure 3 (see Variation A)")
+    grid = "+----------/| . . . . ./| . . X . ./| . X O 5 ./| . . 4 . ."
+    run = run_on("Figure 1/{three_moves}//{side}/{two_more}//{sequel}/{grid}/")
+    opening = "B[cb]C[Figure 1]/W[cc]/B[bc]"
+    expect run.stdout == game("{opening}\n(;W[cd]C[{sequel}]/B[dc])\n(;W[dc]C[{side}]/B[cd])")
+    expect run.exit_code == 0
+    expect run.stderr.lines()[1].starts_with("Figure 2 (line 8): variation")
+  })
+}
