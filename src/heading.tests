@@ -212,3 +212,37 @@ test "footnotes beside \"after move 4\" aren't commentary" {
   )
   expect (text, heading_of(text).choice) == (text, :after_move(4, none))
 }
+
+test "a Variation's name in brackets does all that \"(variation)\" does" {
+  label = each("(Variation A)", "[Variation 2]", "(Var. b)", "( VARIATION 2.1 )", "(Var.1.)")
+  pattern = each(
+    "Figure 2 %",
+    "Fig.2%: White resists",
+    "Dia. 2 (4-5), White first %\nwhich fails.",
+    "Figure 2, after move 3 % (Variation C)",
+    "Figure 2 %, after White 3\nWhite resists.",
+    "Figure 2 (5 at 2) %\n6 at 1",
+    "Figure 2 %\nWhite resists. 6 at 1",
+  )
+  (text, plain) = (pattern.replace("%", label), pattern.replace("%", "(variation)"))
+  expect (text, heading_of(text).kind) == (text, :variation)
+  expect heading_of(text).caption == text.replace("\n", " ")
+  expect (text, meaning(text), footnoted(text)) == (text, meaning(plain), footnoted(plain))
+}
+
+test "a name that only points to a Variation marks nothing" {
+  text = each(
+    "Figure 2 (see Variation A)",
+    "Figure 2 (Variation A is better)",
+    "Figure 2 (Variation A, Variation B)",
+    "Figure 2 (Diagram A)",
+    "Figure 2 (variation of)",
+    "Figure 2, Variation A",
+    "Figure 2: Ko (Variation A)",
+    "Figure 2: White could resist. (Variation A)",
+    "Figure 2 (see (Variation A))",
+    "Figure 2\n(Variation A)",
+    "Figure 2 (4-5)\nWhite could resist (Variation A).",
+  )
+  expect (text, heading_of(text).kind) == (text, :figure)
+}

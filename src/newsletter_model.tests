@@ -74,7 +74,12 @@ fn Model.add_variation(edit self) {
     stage => stage.state.history == wanted.state.history and stage.number == wanted.number
   ) else panic("it's known")
   first_number = if @rng.chance(0.5) { 1 } else { start.number + 1 }
-  (kind, remark) = [("Diagram", ""), ("Variation", ""), ("Figure", ", variation")][@rng.below(3)]
+  (kind, remark) = [
+    ("Diagram", ""),
+    ("Variation", ""),
+    ("Figure", ", variation"),
+    ("Figure", " (Variation A)"),
+  ][@rng.below(4)]
   _ = @add_diagram(kind, remark, start, first_number)
 }
 
