@@ -9,7 +9,6 @@
 - **Is "After White 4, Black 5 at b" in a heading a footnote?** Here it's commentary. After "after move 4", a footnote counts.
 - **Under "(198-202)", is "1 at 96" at move 96 or 196?** Here it's move 96, the one that it names.
 - **Is a Diagram the game if the only Figure before it has no moves?** Here it is, since it's the first diagram that has any. Add "(variation)" to its heading if it isn't.
-- **Is "Figure 2 (Variation A)" a variation?** Here it's the game, since the words may point to another diagram.
 - **Is a diagram that shows the first few moves of an earlier one a repeat?** Here it is. So with no Figures, if a variation keeps the game's numbers and begins with all the moves of the game's next diagram, the variation is taken for the game, with no warning.
 - **Should a fit be listed if it puts a number over a stone, or has a player move twice?** Here it's passed over if a plainer one exists, though SPEC.md lists every position that fits.
 - **Should a table above the first diagram be skipped?** Here a table of results with an X in it, or a list with dot leaders, is a diagram that can't be read, so there's no record until it's removed.

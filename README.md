@@ -47,6 +47,8 @@ A cropped grid is placed by its edges, by column letters (with no I) and row num
 | `variation` | It isn't the game |
 | `after move 12 of Figure 1`, `after move 12`, `after Figure 1`, `from the start` | The position that it continues. Its stones still have to match |
 
+A Variation's name that fills a pair of brackets on the first line, with no commentary before it, counts as `variation`. So `Figure 2 (Variation A)` isn't the game, though it's still named Figure 2. `(see Variation A)` marks nothing, and nor does `Figure 2: Ko (Variation A)`.
+
 An `after move 12` that names no diagram counts only if there's no commentary in its sentence, or in its pair of brackets, or on a first line that's closed. So `After move 12, Black lives` chooses nothing.
 
 If two clauses disagree, one in brackets wins. If that doesn't settle it, the diagram is reported and left out.

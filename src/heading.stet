@@ -64,9 +64,10 @@ fn opening_kind(line: Str) -> Kind? {
 }
 
 // Returns none unless the text begins with a name such as "Figure 2". It may have several lines.
-pub fn parse(text: Str) -> Heading? {
-  [kind_word, label, ..] = try clauses_of(text).first() else return none
+pub fn parse(printed: Str) -> Heading? {
+  [kind_word, label, ..] = try clauses_of(printed).first() else return none
   (kind, name) = try parse_name(kind_word, label)
+  text = with_unnamed_variations(printed)
   body = after_name(text)
   (notes, beside_notes) = notes_in(body)
   closed_line = closed_first_line(text)
@@ -75,12 +76,33 @@ pub fn parse(text: Str) -> Heading? {
     + beside_notes
     + closed_by_later_lines(text.lines())
 
-  var heading = Heading { name, caption: text.trim().replace("\n", " "), kind, notes }
+  var heading = Heading { name, caption: printed.trim().replace("\n", " "), kind, notes }
   heading.add_clauses(
     stated.filter_map(words => parse_clause(words)),
     bracketed(body).flat_map(part => clauses_of(part)).filter_map(words => parse_clause(words)),
   )
   heading
+}
+
+// Turns "(Variation A)" on the first line into "(variation)". After commentary, it only points to
+// another diagram.
+fn with_unnamed_variations(text: Str) -> Text {
+  line_end = text.find_or_end('\n')
+  var reworded = "", done = 0
+  for (start, end) in bracket_spans(text) {
+    if start > line_end or not is_variation_name(text[start..end]) { continue }
+    before = reworded + text[done..start]
+    if has_commentary(after_name(before)) { break }
+    reworded = before + "variation"
+    done = end
+  }
+
+  reworded + text[done..]
+}
+
+fn is_variation_name(text: Str) -> Bool {
+  clauses_of(text.trim().trim_suffix(".")) is [[kind_word, label]]
+    and parse_name(kind_word, label) is some((:variation, _))
 }
 
 // A clause in brackets overrules one outside them, which may be commentary.
@@ -319,11 +341,14 @@ fn bracketed_footnotes(text: Str) -> List<Footnote> {
 }
 
 // Returns what's inside each pair of brackets.
-fn bracketed(text: Str) -> List<Str> {
-  var found = List<Str>(), starts = List<Int>()
+fn bracketed(text: Str) -> List<Str> { bracket_spans(text).map(((start, end)) => text[start..end]) }
+
+// Returns where each of those starts and ends.
+fn bracket_spans(text: Str) -> List<(Size, Size)> {
+  var found = List<(Size, Size)>(), starts = List<Size>()
   for at, byte in text.bytes {
     if byte is '(' | '[' { starts.push(at + 1) }
-    if byte is ')' | ']' and starts.pop() is some(start) { found.push(text[start..at]) }
+    if byte is ')' | ']' and starts.pop() is some(start) { found.push((start, at)) }
   }
 
   found
