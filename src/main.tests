@@ -276,3 +276,13 @@ test "a figure that's called a Variation in brackets isn't the game" with scenar
     expect run.stderr.lines()[1].starts_with("Figure 2 (line 8): variation")
   })
 }
+
+test "a move that's suggested in brackets is reported, and isn't played" with scenarios {
+  with_tool(() => {
+    remark = "If White 4 at a (5 at b), she lives"
+    run = run_on("Figure 1/{remark}./{four_moves}/")
+    expect run.stdout == game("B[cb]C[Figure 1 {remark}.]/W[cc]/B[bc]/W[db]")
+    expect run.exit_code == 1
+    expect run.stderr.contains("! \"{remark}\" wasn't read as a footnote.")
+  })
+}
