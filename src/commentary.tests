@@ -67,3 +67,46 @@ test "commentary never adds a move to a figure, or takes one away" (seed: u64) {
     }
   }
 }
+
+test "brackets beside commentary on a later line give no move, and are reported" (seed: u64) {
+  var rng = random.new(seed)
+  for _ in 0..20 {
+    notes = pick(edit rng, ["5 at b", "5 at/b", "5, 7 at 2; 6 at a", "6 at a. 5 at b. 7 at 2"])
+    aside = pick(edit rng, ["(%)", "[%]", "(%) (8 at 1)"]).replace("%", notes)
+    prose = pick(edit rng, [
+      "If White 4 at a %, she lives.",
+      "If/White 4 at a %,/she lives.",
+      "If White 4 at a/%, she lives.",
+      "After White 4 %.",
+      "White 4 at a %?",
+      "Black lives. The ko %",
+      "% is too slow. Black lives.",
+      "Black lives (or else %).",
+    ]).replace("%", aside)
+    name = pick(edit rng, ["Figure 1", "Fig. 1:", "Figure 1 - Black first", "Figure 1: Ko."])
+    text = "{name}/{prose}/{grid}"
+    expect (text, sample(text).moves) == (text, sample("Figure 1/{grid}").moves)
+    expect (text, sample(text).doubt?.number) == (text, 5)
+
+    // Nor do they take away a footnote for the same move.
+    beside = "{name}/{prose}/{grid}/5 at 2"
+    expect (beside, sample(beside).moves) == (beside, sample("Figure 1/{grid}/5 at 2").moves)
+  }
+}
+
+test "brackets count on the first line, or with no commentary on their line of the sentence" {
+  aside = each("(5 at 2, 6 at a)", "[5 at 2; 6 at/a]", "(5 at 2. 6 at a)", "(5 at 2) (6 at a)")
+  pattern = each(
+    "Figure 1: The ko %",
+    "Figure 1: The ko %/begins here.",
+    "Figure 1: The ko/%",
+    "Figure 1/%/White attacks.",
+    "Figure 1/White attacks. %. Black lives.",
+    "Figure 1/Black first, 1-6 %/White attacks.",
+    "Figure 1/Ko: %/White attacks.",
+  )
+  text = "{pattern.replace("%", aside)}/{grid}"
+  expect (text, sample(text).moves) == (text, sample("Figure 1/{grid}/5 at 2, 6 at a").moves)
+}
+
+expect sample("Figure 1/White attacks. (5 at 2.) Black lives./{grid}").moves.size == 5
