@@ -5,7 +5,6 @@
 - **Must empty points match too?** SPEC.md speaks only of unnumbered stones. Here a point that's drawn empty has to be empty, or else nearly every later position would fit as well.
 - **Is a diagram that fits several positions recorded?** Here it's left out until the editor chooses, so the record holds no guesses.
 - **Is an impossible move played?** Here it keeps its place in its branch as a comment, and the board stays as it was.
-- **Is a footnote in brackets played when commentary surrounds it?** In a heading it is, so "If White 4 at a (5 at b), she lives" plays a move 5. Under a grid it isn't.
 - **Is "After White 4, Black 5 at b" in a heading a footnote?** Here it's commentary. After "after move 4", a footnote counts.
 - **Under "(198-202)", is "1 at 96" at move 96 or 196?** Here it's move 96, the one that it names.
 - **Is a Diagram the game if the only Figure before it has no moves?** Here it is, since it's the first diagram that has any. Add "(variation)" to its heading if it isn't.
@@ -46,6 +45,7 @@
 - Under a grid or above a heading, a line of footnotes ends its sentence too, unless it breaks off (as at a comma, a semicolon, "and" or "Black") or the next line begins with a small letter. In a heading, no line break ends a sentence.
 - The end of a heading's first line closes any clause, and the end of a later line closes "variation" or "White first". Neither does if the next line begins with a small letter or makes a name of it, as in "Variation / A". A first line that breaks off at a comma, a colon, a semicolon, a dash, "Black" or "White" isn't closed.
 - "After White 4" or "after 4" chooses a position as "after move 4" does, but not beside a footnote: "After White 4, Black 5 at b" is all commentary.
-- In a heading's sentence of footnotes, a line break or a dash sets a clause apart. Brackets that footnotes fill may be round or square.
+- In a heading's sentence of footnotes, a line break or a dash sets a clause apart. Brackets that footnotes fill may be round or square, and are on the first line if they open there. Under a grid, brackets in a sentence of commentary give no footnote.
+- In a sentence of commentary, words such as "White 4 at a" are commentary too, so brackets on their line give no footnote.
 - The board's size is the first that a diagram's edges and coordinates show. Failing that, a grid of 9 by 9 or 13 by 13 with no edges is the whole board, if the other diagrams fit on it. A size that can't place the first diagram is passed over.
 - A board is square, with at most 52 lines, which is SGF's limit.

@@ -53,7 +53,7 @@ An `after move 12` that names no diagram counts only if there's no commentary in
 
 If two clauses disagree, one in brackets wins. If that doesn't settle it, the diagram is reported and left out.
 
-A heading may wrap onto more lines. Footnotes in it count if they fill a pair of brackets, as in `Figure 1: The ko (5 at 2)`, or if their sentence has nothing else but the name and those clauses, as with `5 at 2` on the line under `Figure 1`.
+A heading may wrap onto more lines. Footnotes in it count if they fill a pair of brackets, as in `Figure 1: The ko (5 at 2)`, or if their sentence has nothing else but the name and those clauses, as with `5 at 2` on the line under `Figure 1`. But below the first line, brackets are commentary too if commentary shares both their sentence and their line, as in `If White 4 at a (5 at b), she lives`.
 
 Several lines in the paragraph above a grid may begin with a diagram's name. A name is *set apart* if it's alone on its line, or followed by punctuation.
 - If just one is set apart, the heading begins there and runs on to the grid.

@@ -69,7 +69,7 @@ pub fn parse(printed: Str) -> Heading? {
   (kind, name) = try parse_name(kind_word, label)
   text = with_unnamed_variations(printed)
   body = after_name(text)
-  (notes, beside_notes) = notes_in(body)
+  (notes, beside_notes) = notes_in(body, after_name(text.trim().cut('\n').0).size)
   closed_line = closed_first_line(text)
   stated = stated_clauses(text, closed_line).filter(words => not is_remark(words))
     + chosen_by_remarks(body, closed_line)
@@ -317,27 +317,80 @@ fn after_name(text: Str) -> Text {
   plain[at..]
 }
 
-// Footnotes count if they fill a pair of brackets, or if their sentence has no commentary. Also
-// returns the clauses of those sentences, since a line of footnotes sets one apart.
-fn notes_in(text: Str) -> (Notes, List<List<Text>>) {
-  var found = Set.of(bracketed_footnotes(text)), mentions = List<Mention>()
-  var beside = List<List<Text>>()
-  for sentence in footnotes.sentences_of(text) {
-    (clauses, rest) = take_out_clauses(sentence)
-    if footnotes.parse_all(rest.split_in(list_ends)) is not some(in_sentence) {
+// Footnotes count if their sentence has no commentary, or if they fill a pair of brackets that's on
+// the first line or isn't amid commentary. Also returns the clauses of those sentences, since a
+// line of footnotes sets one apart.
+fn notes_in(text: Str, first_line_end: Size) -> (Notes, List<List<Text>>) {
+  asides = asides_in(text)
+  outside = blanked(text, asides)
+  var found = Set<Footnote>(), suggested = List<Aside>()
+  for aside in asides {
+    if aside.start > first_line_end and is_amid_commentary(outside, aside) {
+      suggested.push(aside)
+    } else {
+      found.extend(aside.footnotes)
+    }
+  }
+
+  var mentions = List<Mention>(), beside = List<List<Text>>()
+  for sentence in footnotes.sentences_of(as_commentary(text, suggested)) {
+    in_sentence = footnotes_among_clauses(sentence) else {
       mentions.append(footnotes.mentions_in(sentence))
       continue
     }
 
     found.extend(in_sentence)
-    if not in_sentence.is_empty() { beside.append(clauses) }
+    if not in_sentence.is_empty() { beside.append(take_out_clauses(sentence).0) }
   }
 
   (Notes { footnotes: found.keys(), mentions }, beside)
 }
 
-fn bracketed_footnotes(text: Str) -> List<Footnote> {
-  bracketed(text).flat_map(part => footnotes.parse_all(footnotes.sentences_of(part)) else [])
+// Footnotes that fill a pair of brackets. A stop at their end is left out, since it ends the
+// sentence around them too.
+data Aside { start: Size, end: Size, footnotes: List<Footnote> }
+
+fn asides_in(text: Str) -> List<Aside> {
+  bracket_spans(text).filter_map(((start, end)) => {
+    inside = text[start..end].trim_end().trim_suffix(".").trim_suffix("!")
+    found = try footnotes.parse_all(footnotes.sentences_of(inside))
+    if found.is_empty() {
+      none
+    } else {
+      Aside { start, end: start + inside.size, footnotes: found }
+    }
+  })
+}
+
+// The text with spaces in place of the asides.
+fn blanked(text: Str, asides: [Aside]) -> Text {
+  var bytes = copy text.bytes
+  for aside in asides { bytes[aside.start..aside.end].fill(' ') }
+  bytes.into_text() else panic("only whole words are replaced")
+}
+
+// Whether its sentence has more than clauses on its line. Footnotes outside brackets count as more,
+// since they're commentary if the sentence has any.
+fn is_amid_commentary(outside: Str, aside: Aside) -> Bool {
+  (before, after) = (outside[..aside.start], outside[aside.end..])
+  line_start = before.find_last('\n').map(at => at + 1) else 0
+  leading = footnotes.sentences_of(before[line_start..])
+  trailing = footnotes.sentences_of(after.cut('\n').0)
+  footnotes_among_clauses("{leading[leading.size - 1]}{trailing[0]}") is not some([])
+}
+
+// Makes each aside part of the sentence around it, in the round brackets that a mention may have.
+fn as_commentary(text: Str, asides: [Aside]) -> Text {
+  var bytes = copy text.bytes
+  for aside in asides {
+    bytes[aside.start - 1] = '('
+    if bytes[aside.end] == ']' { bytes[aside.end] = ')' }
+    for edit byte in bytes[aside.start..aside.end] {
+      if byte is '.' | '!' { byte = ';' }
+    }
+  }
+
+  bytes.into_text() else panic("only punctuation is replaced")
 }
 
 // Returns what's inside each pair of brackets.
