@@ -286,3 +286,19 @@ test "a move that's suggested in brackets is reported, and isn't played" with sc
     expect run.stderr.contains("! \"{remark}\" wasn't read as a footnote.")
   })
 }
+
+test "tables above the first figure are reported, and the record begins at it" with scenarios {
+  with_tool(() => {
+    tables = "Contents/News . . . . 2/Games . . . . 4//Results/X 1 0/0 X 1/1 0 X"
+    run = run_on("{tables}//Figure 1/{three_moves}/")
+    expect run.stdout == game("B[cb]C[Figure 1]/W[cc]/B[bc]")
+    expect run.exit_code == 1
+    expect run.stderr.lines() == [
+      "Grid 1 (line 2): left out",
+      "  ! It can't be read: \"News\" isn't a stone or a point.",
+      "Grid 2 (line 6): left out",
+      "  ! It can't begin the record: the first diagram needs edges or coordinates to place it.",
+      "Figure 1 (line 10): main line, moves 1-3, from the start",
+    ]
+  })
+}
