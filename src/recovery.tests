@@ -64,3 +64,49 @@ test "a diagram after a figure with moves isn't the game, whatever became of the
   :attached(index) = recovery.entries[2].outcome else panic("it fits")
   expect not main_line.find(recovery.record).branches.has(index)
 }
+
+// What may be printed above a newsletter's diagrams.
+table Clutter | text: Str {
+  leaders     | "News . . . . 2/Games . . . . 4"
+  crosstable  | "X 1 0/0 X 1"
+  boxed       | "| X 1 |/| 0 X |/| 1 0 |"
+  too_wide    | "| WIDE |/| WIDE |"
+  titled      | "Variation II/X ? ./. . ."
+}
+
+type Clutters = List<Clutter> where it.size <= 4
+
+test "grids that can't begin a record change nothing below the first figure" (clutter: Clutters) {
+  game = each("Fig. 1/{opening}", "Fig. 1/{bare(9)}", "Fig. 1/--/| X O .//Dia. 1/--/| X O 1//")
+    + "Fig. 2/--/| X 3//Dia. 2/--/| X ?"
+  size: BoardSize? = each(none, 9)
+  above = clutter.map(kind => kind.text.replace("WIDE", ". ".repeat(53)) + "//").join("")
+  (found, alone) = (recovered(above + game, size), recovered(game, size))
+
+  expect found.record == alone.record
+  expect found.entries.size == clutter.size + alone.entries.size
+  for index, entry in found.entries {
+    if index < clutter.size {
+      expect entry.name == "Grid {index + 1}" and entry.outcome is not :attached(_)
+    } else {
+      expect entry.outcome == alone.entries[index - clutter.size].outcome
+    }
+  }
+}
+
+test "nothing else is skipped, since it may be where the game begins" {
+  table_above = "X 1 0/0 X 1//"
+  text = each(
+    "{table_above}Dia. 1/{opening}",
+    "{table_above}Dia. 1/{opening}Fig. 1/{opening}",
+    "{table_above}{opening}Fig. 1/{opening}",
+    "{table_above}Fig. 1 (variation)/{opening}",
+    "{table_above}Fig. 1/--/| X ?//Fig. 2/{opening}",
+    "{table_above}Fig. 1/X 1/. .//Fig. 2/{opening}",
+    "{table_above}Dia. 1/X ? ./. . .//Fig. 1/{opening}",
+    "Grid 1/{table_above}Fig. 1/{opening}",
+    table_above,
+  )
+  expect recovered(text) fails NoRecord { .. }
+  expect recovered("{opening}{table_above}Fig. 1/--/| X 3").entries[0].outcome == :attached(0)
+}
