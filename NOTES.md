@@ -10,7 +10,6 @@
 - **Is a Diagram the game if the only Figure before it has no moves?** Here it is, since it's the first diagram that has any. Add "(variation)" to its heading if it isn't.
 - **Is a diagram that shows the first few moves of an earlier one a repeat?** Here it is. So with no Figures, if a variation keeps the game's numbers and begins with all the moves of the game's next diagram, the variation is taken for the game, with no warning.
 - **Should a fit be listed if it puts a number over a stone, or has a player move twice?** Here it's passed over if a plainer one exists, though SPEC.md lists every position that fits.
-- **Should a table above the first diagram be skipped?** Here a table of results with an X in it, or a list with dot leaders, is a diagram that can't be read, so there's no record until it's removed.
 
 ## Rules that must always hold
 1. A diagram is never attached to a position that differs from its unnumbered stones.
@@ -38,7 +37,8 @@
 - A grid with no heading counts as a Variation or a Diagram if a line of the paragraph above it begins with that word, with a capital, as "Variation II" and "**Diagram 1**" do. No clause of that line is read.
 - A grid whose heading would begin in mid-sentence is left out under the first name that begins a line of its paragraph. A quote or a bracket after a stop doesn't open a new sentence there.
 - Any punctuation mark or symbol sets a name apart, but the apostrophe in "Figure 1's" doesn't.
-- A diagram that can't be read, or a heading with no grid, is reported and left out. If it's the first, there's no record.
+- A diagram that can't be read, or a heading with no grid, is reported and left out. If the record would begin with it, there's no record.
+- A grid that's skipped above the first Figure keeps its number, and says nothing of the board's size.
 - Commentary that looks like a footnote for the move after a diagram's last is reported, in the heading or under the grid, unless the heading has a range.
 - A footnote may write Black 7 as "B7". Then "at B3" or "at W3" could be a move or a point, so the sentence is taken for commentary.
 - A sentence ends at ".", "!", "?" or a blank line, but not at a stop that a comma or a semicolon follows, at a decimal point, or at Fig., Dia., Diag., Var., e.g., i.e. or cf.

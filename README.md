@@ -36,6 +36,8 @@ A diagram is a grid, with an optional heading above it and footnotes below. Diag
 
 A cropped grid is placed by its edges, by column letters (with no I) and row numbers, or else by its stones. The first diagram's unnumbered stones are the opening position, so it needs edges or coordinates unless it's the whole board.
 
+A table of results, or a contents list with dot leaders, can look like a grid. If all that comes before the first Figure is grids with no heading that can't be read or placed, each is reported as left out, and the record begins at that Figure.
+
 **A footnote** is a sentence or a line of its own, such as `7 at 1`, `8, 14 at 2`, `9 at a`, `9 at C3`, `9 left of 4` (or right of, above, below) or `9 passes`. It may name a move from an earlier diagram of its branch, by a number that can't be one of this diagram's. A question or a sentence that has any commentary gives no footnote, and neither a comma nor a semicolon ends a sentence.
 
 **A heading** begins with Figure, Diagram or Variation (or Fig., Dia., Var.) and a number or a letter. Each of these clauses counts if it's set apart by brackets, a dash or one of `, ; : . ! ?`. The end of the first line closes a clause too, unless the next begins with a small letter.

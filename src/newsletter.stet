@@ -8,7 +8,7 @@ import ./heading { Heading, Kind }
 pub type Content = diagram(Diagram) | unreadable(Text)
 
 // `line` is where the diagram starts, or where it can't be read, counted from 1.
-pub data Item { name: Text, kind: Kind, line: Int, content: Content }
+pub data Item { name: Text, kind: Kind, has_heading: Bool, line: Int, content: Content }
 
 // The heading is on the lines from `start` to `grid_start`, and the grid from there to `grid_end`.
 data Block {
@@ -16,6 +16,7 @@ data Block {
   start: Size,
   grid_start: Size,
   grid_end: Size,
+  has_heading: Bool = true,
 
   // Later lines where the heading could just as well begin.
   rival_starts: List<Size> = [],
@@ -50,7 +51,13 @@ fn find_blocks(lines: [Str]) -> List<Block> {
       blocks.push(Block { heading: title, start, grid_start, grid_end, rival_starts: starts[1..] })
     } else if grid.has_points(run) {
       title = heading.untitled(blocks.size + 1, lines[from..end])
-      blocks.push(Block { heading: title, start: grid_start, grid_start, grid_end })
+      blocks.push(Block {
+        heading: title,
+        start: grid_start,
+        grid_start,
+        grid_end,
+        has_heading: false,
+      })
     }
   }
 
@@ -114,16 +121,16 @@ fn heading_starts(lines: [Str], from: Size, end: Size) -> List<Size> {
 }
 
 fn read_block(block: Block, name: Text, lines: [Str]) -> Item {
-  kind = block.heading.kind
+  (kind, has_heading) = (block.heading.kind, block.has_heading)
   if not block.rival_starts.is_empty() {
     rivals = block.rival_starts.map(start => " or line {start + 1}").join("")
     reason = "its heading could begin at line {block.start + 1}{rivals}"
-    return Item { name, kind, line: block.start + 1, content: :unreadable(reason) }
+    return Item { name, kind, has_heading, line: block.start + 1, content: :unreadable(reason) }
   }
 
   if block.heading.dispute is some(topic) {
     reason = "its heading gives more than one {topic}"
-    return Item { name, kind, line: block.start + 1, content: :unreadable(reason) }
+    return Item { name, kind, has_heading, line: block.start + 1, content: :unreadable(reason) }
   }
 
   notes = footnotes.read(lines[block.grid_end..])
@@ -132,8 +139,14 @@ fn read_block(block: Block, name: Text, lines: [Str]) -> Item {
     grid.parse(lines[block.grid_start..block.grid_end]),
     notes,
   ) catch e {
-    return Item { name, kind, line: block.grid_start + e.line + 1, content: :unreadable(e.reason) }
+    return Item {
+      name,
+      kind,
+      has_heading,
+      line: block.grid_start + e.line + 1,
+      content: :unreadable(e.reason),
+    }
   }
 
-  Item { name, kind, line: block.start + 1, content: :diagram(diagram) }
+  Item { name, kind, has_heading, line: block.start + 1, content: :diagram(diagram) }
 }

@@ -1,6 +1,7 @@
 // Builds one record from a newsletter's diagrams, and keeps what became of each.
-import ./board { Board, BoardSize, max_size }
+import ./board { Board, BoardSize, Point, max_size }
 import ./diagram { Diagram }
+import ./grid { Frame }
 import ./matching { NearMiss, are_all_fits }
 import ./newsletter { Item }
 import ./placement
@@ -11,6 +12,7 @@ const usual_size = 19
 pub type Outcome =
   | attached(branch: Size)
   | unreadable(Text)
+  | unplaced(Text)  // It's above the first figure, and has no one place on a board.
   | off_board
   | several_fits(List<Fit>)
   | out_of_sequence(List<Fit>)  // Its stones match only where its numbers or heading rule it out.
@@ -19,19 +21,28 @@ pub type Outcome =
 pub data Entry { name: Text, line: Int, outcome: Outcome }
 pub data Recovery { record: Record, entries: List<Entry> }
 pub data NoRecord { reason: Text }
+data Unplaced { reason: Text }
 
 pub fn recover(items: [Item], size: BoardSize?) -> Recovery {
   // Every item gets an entry, and the record has just the diagrams that are said to be attached.
   claim if succeeds { accounts_for(items, result.entries, result.record) }
   claim if succeeds { knows_lost_figures(items, result.entries, result.record) }
 
-  first = items.first() else fail NoRecord { reason: "no diagrams were found" }
-  var record = start_record(first, size else board_size(items))
-  var entries: List<Entry> = [Entry { name: first.name, line: first.line, outcome: :attached(0) }]
+  // The record begins at the first item, or else at a figure with no heading above it.
+  claim if succeeds {
+    any start, entry in result.entries { entry.outcome == :attached(0) and may_begin(items, start) }
+  }
+
+  var entries = leading_tables(items, size)
+  start = entries.size
+  first = items.get(start) else fail NoRecord { reason: "no diagrams were found" }
+  var record = start_record(first, size, likely_sizes(items[start..]))
+  entries.push(Entry { name: first.name, line: first.line, outcome: :attached(0) })
   var has_lost_figure = false
-  for index, item in items[1..] {
-    invariant accounts_for(items[..index + 1], entries, record)
-    invariant has_lost_figure == loses_figure(items, entries, index + 1)
+  for index, item in items[start + 1..] {
+    invariant entries.get(start)?.outcome == :attached(0)
+    invariant accounts_for(items[..start + index + 1], entries, record)
+    invariant has_lost_figure == loses_figure(items, entries, start + index + 1)
     invariant knows_lost_figures(items, entries, record)
 
     outcome: Outcome = match item.content {
@@ -48,6 +59,13 @@ pub fn recover(items: [Item], size: BoardSize?) -> Recovery {
   }
 
   Recovery { record, entries }
+}
+
+spec fn may_begin(items: [Item], start: Int) -> Bool {
+  start == 0
+    or (items.get(start)?.kind == :figure and every index in 0..start {
+      not items[index].has_heading and items[index].kind != :figure
+    })
 }
 
 spec fn accounts_for(items: [Item], entries: [Entry], record: Record) -> Bool {
@@ -91,15 +109,41 @@ fn no_record(item: Item, reason: Str) -> NoRecord {
   NoRecord { reason: "{item.name} (line {item.line}): {reason}" }
 }
 
-// Takes the likeliest size that gives the first diagram one place, since there's no record without
-// it.
-fn board_size(items: [Item]) -> BoardSize {
-  :diagram(first) = items[0].content else return usual_size
-  if placement.size_shown(first.grid.frame) is some(size) {
-    return BoardSize.of(size)
-      else fail no_record(items[0], "a board has from 1 to {max_size} lines")
+// Returns an entry for each item above the first figure, if they're all grids with no heading that
+// can't be read or placed. Otherwise none is skipped, since the game may begin with one of them.
+fn leading_tables(items: [Item], size: BoardSize?) -> List<Entry> {
+  claim may_begin(items, result.size)
+  claim every index, entry in result {
+    entry.name == items[index].name
+      and entry.line == items[index].line
+      and entry.outcome is not :attached(_)
   }
 
+  figure = items.find_where(item => item.kind is :figure) else return []
+  likely = likely_sizes(items)
+  var entries = List<Entry>()
+  for item in items[..figure] {
+    if item.has_heading { return [] }
+    outcome = obstacle(item, size, likely) else return []
+    entries.push(Entry { name: item.name, line: item.line, outcome })
+  }
+
+  entries
+}
+
+// Returns why the item couldn't be the first diagram.
+fn obstacle(item: Item, size: BoardSize?, likely: [BoardSize]) -> Outcome? {
+  match item.content {
+    :unreadable(reason) => :unreadable(reason)
+    :diagram(diagram) => {
+      _ = place_first(diagram.grid.frame, size, likely) catch e { return :unplaced(e.reason) }
+      none
+    }
+  }
+}
+
+// The sizes that the board may have, with the likeliest first.
+fn likely_sizes(items: [Item]) -> List<BoardSize> {
   frames = items.filter_map(item => if item.content is :diagram(diagram) {
     diagram.grid.frame
   } else {
@@ -110,22 +154,42 @@ fn board_size(items: [Item]) -> BoardSize {
   suggested = Set.of(frames.filter_map(frame => placement.size_suggested(frame))).keys()
   suits_all =
     suggested.filter(size => frames.all(frame => not placement.origins(frame, size).is_empty()))
-  sizes = shown + suits_all + [BoardSize(usual_size)] + suggested
-  sizes.first_where(size => placement.origins(first.grid.frame, size).size == 1) else usual_size
+  Set.of(shown + suits_all + [BoardSize(usual_size)] + suggested).keys()
+}
+
+// Takes the likeliest size that gives the first diagram one place, since there's no record without
+// it.
+fn board_size(first: Frame, likely: [BoardSize]) -> BoardSize {
+  if placement.size_shown(first) is some(size) {
+    return BoardSize.of(size)
+      else fail Unplaced { reason: "a board has from 1 to {max_size} lines" }
+  }
+
+  likely.first_where(size => placement.origins(first, size).size == 1) else usual_size
+}
+
+// Returns the board's size, and the point at the first diagram's top left.
+fn place_first(frame: Frame, given: BoardSize?, likely: [BoardSize]) -> (BoardSize, Point) {
+  size = given else board_size(frame, likely)
+  match placement.origins(frame, size) {
+    [origin] => (size, origin)
+    [] => fail Unplaced { reason: "it doesn't fit a {size}x{size} board" }
+    else => fail Unplaced { reason: "the first diagram needs edges or coordinates to place it" }
+  }
 }
 
 // The first diagram can't be left out, or the next one would pass for the opening position.
-fn start_record(item: Item, size: BoardSize) -> Record {
+fn start_record(item: Item, given: BoardSize?, likely: [BoardSize]) -> Record {
   diagram = match item.content {
     :diagram(readable) => readable
     :unreadable(reason) => fail no_record(item, reason)
   }
 
-  match placement.origins(diagram.grid.frame, size) {
-    [origin] => Record(Board(size), diagram, origin)
-    [] => fail no_record(item, "it doesn't fit a {size}x{size} board")
-    else => fail no_record(item, "the first diagram needs edges or coordinates to place it")
+  (size, origin) = place_first(diagram.grid.frame, given, likely) catch e {
+    fail no_record(item, e.reason)
   }
+
+  Record(Board(size), diagram, origin)
 }
 
 fn add_diagram(edit record: Record, diagram: Diagram, follows_lost_figure: Bool) -> Outcome {

@@ -72,6 +72,7 @@ fn problems_of(record: Record, line: MainLine, outcome: Outcome) -> List<Problem
     :attached(branch) =>
       return branch_problems(record, line, branch).map(message => Problem { message })
     :unreadable(reason) => Problem { message: "It can't be read: {reason}." }
+    :unplaced(reason) => Problem { message: "It can't begin the record: {reason}." }
     :off_board => Problem { message: "It doesn't fit a {size}x{size} board." }
     :several_fits(fits) => choice_problem(record, fits, "Several positions fit.")
     :out_of_sequence(fits) =>
