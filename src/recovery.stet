@@ -39,6 +39,8 @@ pub fn recover(items: [Item], size: BoardSize?) -> Recovery {
   var record = start_record(first, size, likely_sizes(items[start..]))
   entries.push(Entry { name: first.name, line: first.line, outcome: :attached(0) })
   var has_lost_figure = false
+  prove not loses_figure(items, entries, start)
+  prove every index, entry in entries { (entry.outcome is :attached(_)) == (index == start) }
   for index, item in items[start + 1..] {
     invariant entries.get(start)?.outcome == :attached(0)
     invariant accounts_for(items[..start + index + 1], entries, record)
@@ -180,6 +182,12 @@ fn place_first(frame: Frame, given: BoardSize?, likely: [BoardSize]) -> (BoardSi
 
 // The first diagram can't be left out, or the next one would pass for the opening position.
 fn start_record(item: Item, given: BoardSize?, likely: [BoardSize]) -> Record {
+  claim if succeeds {
+    result.branches is [only]
+      and item.content == :diagram(only.diagram)
+      and not only.follows_lost_figure
+  }
+
   diagram = match item.content {
     :diagram(readable) => readable
     :unreadable(reason) => fail no_record(item, reason)
