@@ -96,7 +96,8 @@ The proofs begin with grids, headings and footnotes that have been read from the
 **Its moves**
 - Its moves are those of its numbered stones and footnotes, in order, with none lost, repeated or invented. A number is marked as missing, or as given twice, only if it is.
 - With no range, numbers are read as printed. With one, they all fall in it, and each is as printed, shifted by hundreds or counted from the first move. Choosing among those readings is only tested. But where numbers are read one by one, the move that's found is the only one that the number could stand for, and it's refused as ambiguous only if it has two.
-- Its branch is an unbroken line whose nth node is its nth move, at the point that the grid or the footnote gives. Finding a move that a footnote names in an earlier diagram is only tested.
+- Its branch is an unbroken line whose nth node is its nth move, at the point that the grid or the footnote gives.
+- A footnote that names a number past its diagram's last, or before its first, is played by the latest move with that number that leads to the diagram, as the diagrams that it continues number them. If there's none, or that move has no point, it counts as a problem and isn't played.
 - Colors alternate by number, from the player that the heading names, or else whose turn it is. At the start, that's the player who opens the first diagram or the first Figure. Who that is when no heading says is only tested.
 
 **The rules of Go**

@@ -302,3 +302,17 @@ test "tables above the first figure are reported, and the record begins at it" w
     ]
   })
 }
+
+test "a footnote can't name a move that's played only after its diagram forks" with scenarios {
+  with_tool(() => {
+    first = "+---------------/|  .  .  .  .  ./|  .  . 95 98  ./|  . 97 96  .  ./|  .  .  .  .  ."
+    title = "Variation 1 (after move 97 of Figure 1)"
+    second = "+----------/| . . . . ./| . . X . ./| . X O 1 ./| . . . . ./2 below 96, 3 below 98"
+    run = run_on("Figure 1 (95-98)/{first}//{title}/{second}/")
+    fault = "White 3 refers to move 98, whose point isn't known."
+    opening = "B[cb]MN[95]C[Figure 1 (95-98)]/W[cc]/B[bc]"
+    expect run.stdout
+      == game("{opening}\n(;W[db])\n(;W[dc]MN[1]C[{title}]/B[cd]/C[Not played: {fault}])")
+    expect run.exit_code == 1 and run.stderr.contains("! {fault}")
+  })
+}

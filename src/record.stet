@@ -58,9 +58,17 @@ pub type Record { pub readonly nodes: List<Node>, pub readonly branches: List<Br
 
   claim every index in 1..@branches.size { @branches[index].parent is not none }
 
+  // Each starts at its parent position, which is in an earlier branch.
+  claim every index, branch in @branches {
+    if branch.parent is some(parent) {
+      parent.branch < index and @branches[parent.branch].path.get(parent.played) == branch.path[0]
+    }
+  }
+
   // A branch's nth node is its diagram's nth move, with its color and at its point.
-  claim every branch in @branches {
-    has_turns(@nodes, branch.path, branch.turns) and reads_diagram(branch, @nodes[root].board.size)
+  claim every index, branch in @branches {
+    has_turns(@nodes, branch.path, branch.turns)
+      and reads_diagram(branch, @branches[..index], @nodes[root].board.size)
   }
 
 pub spec fn is_tree(nodes: [Node]) -> Bool {
@@ -127,46 +135,49 @@ spec fn has_turns(nodes: [Node], path: [Size], turns: [Turn]) -> Bool {
 }
 
 // The first player has every other number, and each move goes where the diagram puts it.
-spec fn reads_diagram(branch: Branch, size: Int) -> Bool {
+spec fn reads_diagram(branch: Branch, earlier: [Branch], size: Int) -> Bool {
   opaque
 
   diagram = branch.diagram
+  setting = Setting { diagram, origin: branch.origin, size, earlier, parent: branch.parent }
   branch.turns.size == diagram.moves.size
-    and are_placed(branch.turns.map(turn => turn.action), diagram, branch.origin, size)
+    and are_placed(branch.turns.map(turn => turn.action), setting)
     and every index, move in diagram.moves {
       (branch.turns[index].color == branch.first_player)
         == ((move.number - diagram.first_number) % 2 == 0)
     }
 }
 
-spec fn are_placed(actions: [Action], diagram: Diagram, origin: Point, size: Int) -> Bool {
-  every index, action in actions {
-    diagram.moves.get(index) is some(move)
-      and is_placed(action, move.place, actions[..index], diagram, origin, size)
-  }
-}
-
-// `done` has the actions of the diagram's earlier moves. This doesn't say where a footnote goes if
-// it names a move of an earlier diagram.
-spec fn is_placed(
-  action: Action,
-  place: Place,
-  done: [Action],
+// Where a diagram lies on the board, and the position among the earlier branches that it continues.
+spec data Setting {
   diagram: Diagram,
   origin: Point,
   size: Int,
-) -> Bool {
+  earlier: [Branch],
+  parent: Position?,
+}
+
+spec fn are_placed(actions: [Action], setting: Setting) -> Bool {
+  every index, action in actions {
+    setting.diagram.moves.get(index) is some(move)
+      and is_placed(action, move.place, actions[..index], setting)
+  }
+}
+
+// `done` has the actions of the diagram's earlier moves.
+spec fn is_placed(action: Action, place: Place, done: [Action], setting: Setting) -> Bool {
   opaque
 
+  (diagram, origin, size) = (setting.diagram, setting.origin, setting.size)
   match place {
     :drawn(drawn) => action is :play(point) and is_sum(point, drawn, origin)
     :footnote(:at_move(number, offset)) => if action is :play(point) {
-      is_foreign(number, diagram) or any target: Point {
-        was_at(number, target, done, diagram, origin) and is_sum(point, target, offset)
+      any target: Point {
+        names(number, target, done, setting) and is_sum(point, target, offset)
       }
     } else {
       action == :impossible(:unknown_move(number))
-        and every target: Point { not was_at(number, target, done, diagram, origin) }
+        and every target: Point { not names(number, target, done, setting) }
     }
     :footnote(:at_mark(symbol)) => if diagram.grid.marks.count(mark => mark.symbol == symbol) == 1 {
       action is :play(point) and any mark in diagram.grid.marks {
@@ -180,6 +191,15 @@ spec fn is_placed(
     :footnote(:pass) => action is :pass
     :conflicting => action == :impossible(:conflicting)
     :missing(from) => action == :impossible(:missing(from))
+  }
+}
+
+// In one of the diagram's footnotes, the number names a move at this point.
+spec fn names(number: Int, point: Point, done: [Action], setting: Setting) -> Bool {
+  if is_foreign(number, setting.diagram) {
+    was_last_at(number, point, setting.earlier, setting.parent)
+  } else {
+    was_at(number, point, done, setting.diagram, setting.origin)
   }
 }
 
@@ -198,6 +218,39 @@ spec fn was_at(number: Int, point: Point, done: [Action], diagram: Diagram, orig
         index < done.size and done[index] == :play(point)
       }
   }
+}
+
+// Of the moves with this number that lead to the position, the latest was meant for the point. A
+// move is named here by the position just after it.
+spec fn was_last_at(number: Int, point: Point, branches: [Branch], position: Position?) -> Bool {
+  opaque
+
+  position is some(end) and any move: Position {
+    has_number(branches, move, number)
+      and leads_to(branches, move, end)
+      and branches[move.branch].turns.get(move.played - 1)?.action == :play(point)
+      and every other: Position {
+        if has_number(branches, other, number) and leads_to(branches, other, end) {
+          other == move or other.branch < move.branch
+        }
+      }
+  }
+}
+
+// A missing move has its number too, and so hides an earlier move that has the same one.
+spec fn has_number(branches: [Branch], move: Position, number: Int) -> Bool {
+  branches.get(move.branch)?.diagram.moves.get(move.played - 1) is some(given)
+    and given.first_number() <= number <= given.number
+}
+
+// `from` is on the way to `to`, in its own branch or in one that it continues.
+spec fn leads_to(branches: [Branch], from: Position, to: Position) -> Bool {
+  decreases to.branch
+
+  if from.branch >= to.branch { return from.branch == to.branch and from.played <= to.played }
+  branches.get(to.branch)?.parent is some(parent)
+    and parent.branch < to.branch
+    and leads_to(branches, from, parent)
 }
 
 // Nodes may be added, and may gain children, but nothing else changes.
@@ -356,7 +409,7 @@ fn Record.add_branch(
 
   path = replay(edit @nodes, start, turns)
   branch = Branch { diagram, parent, origin, first_player, turns, path, follows_lost_figure }
-  prove reads_diagram(branch, @nodes[root].board.size)
+  prove reads_diagram(branch, @branches, @nodes[root].board.size)
   @branches.push(branch)
 }
 
@@ -374,12 +427,13 @@ fn Record.intended_actions(
   parent: Position?,
   origin: Point,
 ) -> List<Action> {
+  spec setting = Setting { diagram, origin, size: @opening().size, earlier: @branches, parent }
   claim every action in result { not is_refused(action) }
-  claim result.size == diagram.moves.size and are_placed(result, diagram, origin, @opening().size)
+  claim result.size == diagram.moves.size and are_placed(result, setting)
 
   var points = drawn_points(diagram, origin), actions = List<Action>()
   for index, move in diagram.moves {
-    invariant actions.size == index and are_placed(actions, diagram, origin, @opening().size)
+    invariant actions.size == index and are_placed(actions, setting)
     invariant knows_points(points, actions, diagram, origin)
     invariant every action in actions { not is_refused(action) }
 
@@ -387,7 +441,7 @@ fn Record.intended_actions(
       if diagram.spans(number) { points.get(number) } else { @earlier_point(parent, number) }
     })
 
-    prove is_placed(action, move.place, actions, diagram, origin, @opening().size)
+    prove is_placed(action, move.place, actions, setting)
     if action is :play(point) { points[move.number] = point }
     actions.push(action)
   }
@@ -447,11 +501,28 @@ fn Record.action_at(
 
 // Finds the latest move with this number among those that lead to a position.
 fn Record.earlier_point(self, from: Position?, number: Int) -> Point? {
+  claim every point: Point {
+    (result == point) == was_last_at(number, point, @branches, from)
+  }
+
   var next = from
   while next is some(position) {
+    invariant every move: Position {
+      if has_number(@branches, move, number) {
+        (from is some(end) and leads_to(@branches, move, end))
+          == (next is some(end) and leads_to(@branches, move, end))
+      }
+    }
+
     branch = @branches[position.branch]
     played = branch.diagram.moves[..position.played]
     if played.find_where(move => move.first_number() <= number <= move.number) is some(index) {
+      spec found = Position { branch: position.branch, played: index + 1 }
+      prove has_number(@branches, found, number) and leads_to(@branches, found, position)
+      prove every other: Position {
+        if has_number(@branches, other, number) and other.branch == found.branch { other == found }
+      }
+
       return if branch.turns[index].action is :play(point) { point } else { none }
     }
 

@@ -101,3 +101,12 @@ test "a variation from a position with no moves starts as the game did" {
   record.attach(sample("Dia. 1/X O/. 1"), after(0, 0))
   expect last_turns(record) == ["white B4"]
 }
+
+test "of two earlier moves with a number past the diagram's last, the later is meant" {
+  var record = record_of("1 2 3 ./. . . .")
+  record.attach(sample("X O X ./1 2 3 ."), after(0, 3))
+  record.attach(sample("Dia. 1/X O X/O X O/1 below 3"), after(1, 3))
+  expect last_turns(record) == ["black C3"]
+  record.attach(sample("Dia. 2/X O X/O X ./1 below 3"), after(1, 2))
+  expect last_turns(record) == ["white C4"]
+}
