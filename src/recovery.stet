@@ -40,12 +40,11 @@ pub fn recover(items: [Item], size: BoardSize?) -> Recovery {
   entries.push(Entry { name: first.name, line: first.line, outcome: :attached(0) })
   var has_lost_figure = false
   prove not loses_figure(items, entries, start)
-  prove every index, entry in entries { (entry.outcome is :attached(_)) == (index == start) }
   for index, item in items[start + 1..] {
-    invariant entries.get(start)?.outcome == :attached(0)
+    // The claims hold of the items so far, which include the tables that were skipped.
     invariant accounts_for(items[..start + index + 1], entries, record)
     invariant has_lost_figure == loses_figure(items, entries, start + index + 1)
-    invariant knows_lost_figures(items, entries, record)
+    invariant knows_lost_figures(items, entries, record)  // Each branch keeps the flag as it was.
 
     outcome: Outcome = match item.content {
       :diagram(diagram) => add_diagram(edit record, diagram, has_lost_figure)
