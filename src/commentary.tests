@@ -78,6 +78,7 @@ test "brackets beside commentary on a later line give no move, and are reported"
       "If/White 4 at a %,/she lives.",
       "If White 4 at a/%, she lives.",
       "After White 4 %.",
+      "After move 4 %,/she lives.",
       "White 4 at a %?",
       "Black lives. The ko %",
       "% is too slow. Black lives.",
@@ -104,6 +105,7 @@ test "brackets count on the first line, or with no commentary on their line of t
     "Figure 1/White attacks. %. Black lives.",
     "Figure 1/Black first, 1-6 %/White attacks.",
     "Figure 1/Ko: %/White attacks.",
+    "Figure 1/(after move 4) %/White attacks.",
   )
   text = "{pattern.replace("%", aside)}/{grid}"
   expect (text, sample(text).moves) == (text, sample("Figure 1/{grid}/5 at 2, 6 at a").moves)
