@@ -46,6 +46,6 @@
 - The end of a heading's first line closes any clause, and the end of a later line closes "variation" or "White first". Neither does if the next line begins with a small letter or makes a name of it, as in "Variation / A". A first line that breaks off at a comma, a colon, a semicolon, a dash, "Black" or "White" isn't closed.
 - "After White 4" or "after 4" chooses a position as "after move 4" does, but not beside a footnote: "After White 4, Black 5 at b" is all commentary.
 - In a heading's sentence of footnotes, a line break or a dash sets a clause apart. Brackets that footnotes fill may be round or square, and are on the first line if they open there. Under a grid, brackets in a sentence of commentary give no footnote.
-- In a sentence of commentary, words such as "White 4 at a" are commentary too, so brackets on their line give no footnote.
+- In a sentence of commentary, words such as "White 4 at a" or "After move 4" are commentary too, so brackets on their line give no footnote.
 - The board's size is the first that a diagram's edges and coordinates show. Failing that, a grid of 9 by 9 or 13 by 13 with no edges is the whole board, if the other diagrams fit on it. A size that can't place the first diagram is passed over.
 - A board is square, with at most 52 lines, which is SGF's limit.

@@ -369,14 +369,17 @@ fn blanked(text: Str, asides: [Aside]) -> Text {
   bytes.into_text() else panic("only whole words are replaced")
 }
 
-// Whether its sentence has more than clauses on its line. Footnotes outside brackets count as more,
-// since they're commentary if the sentence has any.
+// Whether its sentence has more than clauses on its line. Outside brackets, footnotes and "after
+// move 4" count as more, since they're commentary if the sentence has any.
 fn is_amid_commentary(outside: Str, aside: Aside) -> Bool {
   (before, after) = (outside[..aside.start], outside[aside.end..])
   line_start = before.find_last('\n').map(at => at + 1) else 0
   leading = footnotes.sentences_of(before[line_start..])
   trailing = footnotes.sentences_of(after.cut('\n').0)
-  footnotes_among_clauses("{leading[leading.size - 1]}{trailing[0]}") is not some([])
+  line = "{leading[leading.size - 1]}{trailing[0]}"
+  in_brackets = bracketed(line).flat_map(part => clauses_of(part))
+  footnotes_among_clauses(line) is not some([])
+    or clauses_of(line).any(words => is_remark(words) and not in_brackets.has(words))
 }
 
 // Makes each aside part of the sentence around it, in the round brackets that a mention may have.
