@@ -1,15 +1,9 @@
 # Notes
 
 ## Open questions
-- **Which diagram format?** SPEC.md names none. The program reads plain grids under headings such as "Figure 2", as README.md shows, and writes SGF.
-- **Must empty points match too?** SPEC.md speaks only of unnumbered stones. Here a point that's drawn empty has to be empty, or else nearly every later position would fit as well.
-- **Is a diagram that fits several positions recorded?** Here it's left out until the editor chooses, so the record holds no guesses.
-- **Is an impossible move played?** Here it keeps its place in its branch as a comment, and the board stays as it was.
-- **Is "After White 4, Black 5 at b" in a heading a footnote?** Here it's commentary. After "after move 4", a footnote counts.
-- **Under "(198-202)", is "1 at 96" at move 96 or 196?** Here it's move 96, the one that it names.
-- **Is a Diagram the game if the only Figure before it has no moves?** Here it is, since it's the first diagram that has any. Add "(variation)" to its heading if it isn't.
-- **Is a diagram that shows the first few moves of an earlier one a repeat?** Here it is. So with no Figures, if a variation keeps the game's numbers and begins with all the moves of the game's next diagram, the variation is taken for the game, with no warning.
-- **Should a fit be listed if it puts a number over a stone, or has a player move twice?** Here it's passed over if a plainer one exists, though SPEC.md lists every position that fits.
+- **Does "Figure 2: Ko. After move 3 / Black is ahead." choose a position?** Here it doesn't, since there's commentary on its first line, though in another sentence.
+- **Does a closed first line also set apart the clause that opens the next?** Here it doesn't, so "Figure 2, moves 4-5 / Variation" has its range but is the game, in spite of rule 6. Otherwise "After Diagram 1, Black would be ahead" on that line would choose a position.
+- **Where two diagrams give one move different numbers, which does a later footnote use?** Here it's the number in the diagram that the report says it continues. The other is listed as unknown.
 
 ## Rules that must always hold
 1. A diagram is never attached to a position that differs from its unnumbered stones.
@@ -21,6 +15,7 @@
 7. A sentence of commentary never adds a move to the record, or takes one away.
 
 ## Other rules
+- A point that's drawn empty has to be empty in the position that a diagram continues.
 - A diagram continues only a position from a diagram above it, and is never rotated or mirrored.
 - A diagram that starts at 1 may follow any position. One that starts at N has to follow a move numbered N - 1, unless its heading chooses a position, or it follows an opening diagram with no moves.
 - A fit that puts a number over a stone counts only if no other fit avoids that. After that, the same goes for one where a player moves twice running.
@@ -44,7 +39,7 @@
 - A sentence ends at ".", "!", "?" or a blank line, but not at a stop that a comma or a semicolon follows, at a decimal point, or at Fig., Dia., Diag., Var., e.g., i.e. or cf.
 - Under a grid or above a heading, a line of footnotes ends its sentence too, unless it breaks off (as at a comma, a semicolon, "and" or "Black") or the next line begins with a small letter. In a heading, no line break ends a sentence.
 - The end of a heading's first line closes any clause, and the end of a later line closes "variation" or "White first". Neither does if the next line begins with a small letter or makes a name of it, as in "Variation / A". A first line that breaks off at a comma, a colon, a semicolon, a dash, "Black" or "White" isn't closed.
-- "After White 4" or "after 4" chooses a position as "after move 4" does, but not beside a footnote: "After White 4, Black 5 at b" is all commentary.
+- "After White 4" or "after 4" chooses a position as "after move 4" does, but not beside a footnote: "After White 4, Black 5 at b" is all commentary. After "after move 4", a footnote counts.
 - In a heading's sentence of footnotes, a line break or a dash sets a clause apart. Brackets that footnotes fill may be round or square, and are on the first line if they open there. Under a grid, brackets in a sentence of commentary give no footnote.
 - In a sentence of commentary, words such as "White 4 at a" or "After move 4" are commentary too, so brackets on their line give no footnote.
 - The board's size is the first that a diagram's edges and coordinates show. Failing that, a grid of 9 by 9 or 13 by 13 with no edges is the whole board, if the other diagrams fit on it. A size that can't place the first diagram is passed over.

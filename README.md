@@ -40,7 +40,7 @@ A table of results, or a contents list with dot leaders, can look like a grid. I
 
 **A footnote** is a sentence or a line of its own, such as `7 at 1`, `8, 14 at 2`, `9 at a`, `9 at C3`, `9 left of 4` (or right of, above, below) or `9 passes`. It may name a move from an earlier diagram of its branch, by a number that can't be one of this diagram's. A question or a sentence that has any commentary gives no footnote, and neither a comma nor a semicolon ends a sentence.
 
-**A heading** begins with Figure, Diagram or Variation (or Fig., Dia., Var.) and a number or a letter. Each of these clauses counts if it's set apart by brackets, a dash or one of `, ; : . ! ?`. The end of the first line closes a clause too, unless the next begins with a small letter.
+**A heading** begins with Figure, Diagram or Variation (or Fig., Dia., Var.) and a number or a letter. Each of these clauses counts if it's set apart by brackets, a dash or one of `, ; : . ! ?`. The end of the first line closes a clause too, unless the next line begins with a small letter.
 
 | Clause | Meaning |
 |-|-|
@@ -83,6 +83,19 @@ A diagram that fits several positions is left out until you copy one into its he
 
 One that fits none is compared with the nearest. Moves are listed if they're on an occupied point, off the board, suicide, an immediate ko recapture, missing or given twice. They stay in the record as comments. NOTES.md has the rules for fitting and for choosing the main line.
 
+## Limits
+
+These can give a wrong record with no warning.
+- In a newsletter with no Figures, a variation that keeps the game's numbers has to be marked, as with `(variation)`. If it begins with all the moves of the game's next diagram, it's taken for the game.
+- A Diagram is the game if no Figure above it has moves. Mark it if it isn't.
+- A fit that puts a number over a stone, or has a player move twice running, isn't listed if a plainer one exists.
+- Below the first line, a range or a position needs punctuation after it. And the first line's end doesn't set apart what opens the next, so `Figure 2, moves 4-5` needs a comma if `Variation` is under it.
+- Brackets that footnotes fill are played if they're on a heading's first line, or if a sentence wraps so that they have a line to themselves. So is the footnote in `After move 4, Black 5 at b`, which also chooses that position.
+
+These are reported.
+- A figure of 100 moves that drops its hundreds, and has a move missing or given twice, is counted from its first move. Only that move is listed, and its halves are swapped until it's mended.
+- A table that can be read and placed, such as a square of X's and numbers between `|` edges, is taken for a diagram. Other tables mean no record if they have a heading, or are above a first diagram that isn't a Figure.
+
 ## What's proved and what's tested
 
 The proofs begin with grids, headings and footnotes that have been read from the text. They end with the order of the record's moves and brackets, and the number of problems in the report. They don't rule out a crash.
@@ -91,11 +104,12 @@ The proofs begin with grids, headings and footnotes that have been read from the
 - A later diagram is attached only to a position that has all of its unnumbered stones and empty points. The first one's are the opening position.
 - Every position that its numbers or heading allow is considered, at every place that its edges and coordinates allow. A fit is passed over only for a plainer reading, as NOTES.md defines that.
 - If one fit remains, the diagram is attached there. If several do, the record doesn't change, and the report is given a line for each, once. The words of those lines are only tested.
+- The record begins with the first diagram, or with a Figure that has only grids with no heading above it. That those can't be read or placed is only tested.
 - Attaching a diagram changes no earlier move or board.
 
 **Its moves**
 - Its moves are those of its numbered stones and footnotes, in order, with none lost, repeated or invented. A number is marked as missing, or as given twice, only if it is.
-- With no range, numbers are read as printed. With one, they all fall in it, and each is as printed, shifted by hundreds or counted from the first move. Choosing among those readings is only tested. But where numbers are read one by one, the move that's found is the only one that the number could stand for, and it's refused as ambiguous only if it has two.
+- With no range, numbers are read as printed. With one, they all fall in it, and each is as printed, shifted by hundreds or counted from the first move. Choosing among those readings, or refusing two that disagree, is only tested. But where numbers are read one by one, the move that's found is the only one that the number could stand for, and it's refused as ambiguous only if it has two.
 - Its branch is an unbroken line whose nth node is its nth move, at the point that the grid or the footnote gives.
 - A footnote that names a number past its diagram's last, or before its first, is played by the latest move with that number that leads to the diagram, as the diagrams that it continues number them. If there's none, or that move has no point, it counts as a problem and isn't played.
 - Colors alternate by number, from the player that the heading names, or else whose turn it is. At the start, that's the player who opens the first diagram or the first Figure. Who that is when no heading says is only tested.
