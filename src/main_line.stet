@@ -170,6 +170,15 @@ pub fn find(record: Record) -> MainLine {
   }
 
   line.rivals = claimants.keys().filter(index => not line.includes(record.branches[index]))
+
+  // The claim on figures follows from this, which keeps its proof quick.
+  prove every index: Size {
+    line.rivals.has(index)
+      == (claimants.has(index)
+        and record.branches.get(index) is some(branch)
+        and not line.nodes.has(branch.path[branch.path.size - 1]))
+  }
+
   line
 }
 
