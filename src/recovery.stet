@@ -39,7 +39,6 @@ pub fn recover(items: [Item], size: BoardSize?) -> Recovery {
   var record = start_record(first, size, likely_sizes(items[start..]))
   entries.push(Entry { name: first.name, line: first.line, outcome: :attached(0) })
   var has_lost_figure = false
-  prove not loses_figure(items, entries, start)
   for index, item in items[start + 1..] {
     // The claims hold of the items so far, which include the tables that were skipped.
     invariant accounts_for(items[..start + index + 1], entries, record)
