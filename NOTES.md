@@ -1,9 +1,8 @@
 # Notes
 
 ## Open questions
-- **Does "Figure 2: Ko. After move 3 / Black is ahead." choose a position?** Here it doesn't, since there's commentary on its first line, though in another sentence.
-- **Does a closed first line also set apart the clause that opens the next?** Here it doesn't, so "Figure 2, moves 4-5 / Variation" has its range but is the game, in spite of rule 6. Otherwise "After Diagram 1, Black would be ahead" on that line would choose a position.
-- **Where two diagrams give one move different numbers, which does a later footnote use?** Here it's the number in the diagram that the report says it continues. The other is listed as unknown.
+- **In the whole game, does a move of the other color count against "just one move has that number"?** Here it's passed over first, so "Black 2" is found if the game has one Black 2 and one White 2.
+- **Under a variation of two moves, is "Black 3 in Figure 1" found?** Here it is, though 3 is the number after the variation's last, since the sentence says which diagram it means.
 
 ## Rules that must always hold
 1. A diagram is never attached to a position that differs from its unnumbered stones.
@@ -13,6 +12,8 @@
 5. An impossible move is listed, and never played.
 6. A side variation is never passed off as the game.
 7. A sentence of commentary never adds a move to the record, or takes one away.
+8. With `--commentary`, every sentence of commentary is in the record exactly once, word for word.
+9. `--commentary` changes no move or branch, nor the report or the exit code.
 
 ## Other rules
 - A point that's drawn empty has to be empty in the position that a diagram continues.
@@ -39,8 +40,19 @@
 - A sentence ends at ".", "!", "?" or a blank line, but not at a stop that a comma or a semicolon follows, at a decimal point, or at Fig., Dia., Diag., Var., e.g., i.e. or cf.
 - Under a grid or above a heading, a line of footnotes ends its sentence too, unless it breaks off (as at a comma, a semicolon, "and" or "Black") or the next line begins with a small letter. In a heading, no line break ends a sentence.
 - The end of a heading's first line closes any clause, and the end of a later line closes "variation" or "White first". Neither does if the next line begins with a small letter or makes a name of it, as in "Variation / A". A first line that breaks off at a comma, a colon, a semicolon, a dash, "Black" or "White" isn't closed.
+- "Variation" alone on the line under a closed first line marks a variation, even with punctuation, and whatever the line after it has. A closed first line sets apart no other clause that opens the next.
+- "Figure 2: Ko. After move 3 / Black is ahead." chooses no position, since there's commentary on its first line, though in another sentence.
+- Where two diagrams give one move different numbers, a later footnote uses the number in the diagram that the report says it continues. The other is listed as unknown.
 - "After White 4" or "after 4" chooses a position as "after move 4" does, but not beside a footnote: "After White 4, Black 5 at b" is all commentary. After "after move 4", a footnote counts.
 - In a heading's sentence of footnotes, a line break or a dash sets a clause apart. Brackets that footnotes fill may be round or square, and are on the first line if they open there. Under a grid, brackets in a sentence of commentary give no footnote.
 - In a sentence of commentary, words such as "White 4 at a" or "After move 4" are commentary too, so brackets on their line give no footnote.
 - The board's size is the first that a diagram's edges and coordinates show. Failing that, a grid of 9 by 9 or 13 by 13 with no edges is the whole board, if the other diagrams fit on it. A size that can't place the first diagram is passed over.
 - A board is square, with at most 52 lines, which is SGF's limit.
+- With `--commentary`, punctuation between a stop and the next space, such as a closing quote, stays with the sentence that the stop ends. Sentences that were printed with no space between them get none.
+- Words that a footnote may have, such as "Ko!", are commentary if their sentence gives no move. So is "5 at 2" above every grid. A heading with no grid is one line long.
+- Only spaces may come between the words of "Black 1 in Diagram 2". "Black 1 point", "White 6.5" and "Black 2nd" aren't moves, and "White 0" is White 10.
+- For commentary, a diagram is a variation or on the main line as the report says, so one with no moves is neither. The number after a variation's last isn't found either as the variation counts or in full.
+- A missing move takes commentary, by its full number or as its diagram counts.
+- In the whole game, a move has the full number, and the marks, of the first diagram of the main line's chain that has it.
+- A sentence that goes with the one before it brings no more marks.
+- Commentary uses the report's names, so "Black 1 in Diagram 1#2" is found, and a paragraph may begin "Grid 3 (left out): ".
