@@ -40,7 +40,7 @@ A table of results, or a contents list with dot leaders, can look like a grid. I
 
 **A footnote** is a sentence or a line of its own, such as `7 at 1`, `8, 14 at 2`, `9 at a`, `9 at C3`, `9 left of 4` (or right of, above, below) or `9 passes`. It may name a move from an earlier diagram of its branch, by a number that can't be one of this diagram's. A question or a sentence that has any commentary gives no footnote, and neither a comma nor a semicolon ends a sentence.
 
-**A heading** begins with Figure, Diagram or Variation (or Fig., Dia., Var.) and a number or a letter. Each of these clauses counts if it's set apart by brackets, a dash or one of `, ; : . ! ?`. The end of the first line closes a clause too, unless the next line begins with a small letter.
+**A heading** begins with Figure, Diagram or Variation (or Fig., Dia., Var.) and a number or a letter. Each of these clauses counts if it's set apart by brackets, a dash or one of `, ; : . ! ?`. The end of the first line closes a clause too, unless the next line begins with a small letter. `Variation` also counts if it's alone on the line under that one.
 
 | Clause | Meaning |
 |-|-|
@@ -89,7 +89,7 @@ These can give a wrong record with no warning.
 - In a newsletter with no Figures, a variation that keeps the game's numbers has to be marked, as with `(variation)`. If it begins with all the moves of the game's next diagram, it's taken for the game.
 - A Diagram is the game if no Figure above it has moves. Mark it if it isn't.
 - A fit that puts a number over a stone, or has a player move twice running, isn't listed if a plainer one exists.
-- Below the first line, a range or a position needs punctuation after it. And the first line's end doesn't set apart what opens the next, so `Figure 2, moves 4-5` needs a comma if `Variation` is under it.
+- Below the first line, a range or a position needs punctuation after it. And the first line's end doesn't set apart what opens the next, apart from a lone `Variation`, so `Figure 2, moves 4-5` needs a comma if `White first` is under it.
 - Brackets that footnotes fill are played if they're on a heading's first line, or if a sentence wraps so that they have a line to themselves. So is the footnote in `After move 4, Black 5 at b`, which also chooses that position.
 
 These are reported.

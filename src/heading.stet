@@ -75,6 +75,7 @@ pub fn parse(printed: Str) -> Heading? {
     + chosen_by_remarks(body, closed_line)
     + beside_notes
     + closed_by_later_lines(text.lines())
+    + lone_variation(text, closed_line)
 
   var heading = Heading { name, caption: printed.trim().replace("\n", " "), kind, notes }
   heading.add_clauses(
@@ -193,6 +194,14 @@ fn closed_by_later_lines(lines: [Str]) -> List<List<Text>> {
   }
 
   closed
+}
+
+// A closed first line sets apart no other clause on the next, where "After Diagram 1, Black would
+// be ahead" is only commentary.
+fn lone_variation(text: Str, closed_line: Str?) -> List<List<Text>> {
+  if closed_line is none { return [] }
+  clauses = clauses_of(text.lines()[1]).filter(words => not words.is_empty())
+  if clauses is [["variation"]] { clauses } else { [] }
 }
 
 // Tells a heading from prose that opens with a name, as in "Figure 2 shows the ko".

@@ -246,3 +246,25 @@ test "a name that only points to a Variation marks nothing" {
   )
   expect (text, heading_of(text).kind) == (text, :figure)
 }
+
+test "\"Variation\" alone under a closed first line marks a variation, and changes nothing else" {
+  first =
+    each("Figure 2", "Figure 2, moves 4-5", "Fig. 2: Ko", "Fig. 2, after move 3", "Dia. 2 (4-5)")
+  word = each("Variation", "VARIATION", "Variation.")
+  rest = each("", "\n", "\nWhite resists.", "\nA ko follows.")
+  text = "{first}\n{word}{rest}"
+  expect (text, meaning(text)) == (text, Heading { ..meaning(first), kind: :variation })
+}
+
+test "nothing else is set apart by the end of the line above it" {
+  text = each(
+    "Figure 2, moves 4-5\nWhite first",
+    "Figure 2, moves 4-5\nAfter Diagram 1",
+    "Figure 2, moves 4-5\nA variation",
+    "Figure 2, moves 4-5\nVariation play is rare.",
+    "Figure 2, moves 4-5\nVariation, she says, is good.",
+    "Figure 2, moves 4-5\nWhite attacks\nVariation",
+    "Figure 2, moves 4-5: Ann as White\nVariation",
+  )
+  expect (text, meaning(text)) == (text, meaning("Figure 2 (4-5)"))
+}

@@ -316,3 +316,22 @@ test "a footnote can't name a move that's played only after its diagram forks" w
     expect run.exit_code == 1 and run.stderr.contains("! {fault}")
   })
 }
+
+test "a figure with \"Variation\" on its second line isn't the game" with scenarios {
+  with_tool(() => {
+    first = "Figure 1/+----------/| . . 1 a ./| . . 2 . ./| . 3 . . .//White 2 should be at a."
+    second = "Figure 2, moves 4-5/Variation/+----------/| . . X 4 ./| . . O 5 ./| . X . . ."
+    run = run_on("A short game.//{first}//{second}//Black 5 cuts./")
+    expect run.stdout == """
+      (;FF[4]GM[1]CA[UTF-8]SZ[19]
+      ;B[ca]C[Figure 1]
+      ;W[cb]
+      ;B[bc]
+      (;C[The game's moves end here.])
+      (;W[da]C[Figure 2, moves 4-5 Variation]
+      ;B[db]))
+
+      """
+    expect run.exit_code == 0
+  })
+}
