@@ -178,6 +178,18 @@ fn wrapped_sentences(lines: [Str]) -> List<List<Str>> {
   sentences
 }
 
+// A sentence's size in bytes, with its stop and a line break after each of the text's lines.
+pub data Extent { size: Size, gives_moves: Bool }
+
+// Divides the text under a grid into the sentences that `read` finds.
+pub fn extents(lines: [Str]) -> List<Extent> {
+  wrapped_sentences(lines).map(sentence => Extent {
+    // Each part has lost a stop or a line break, unless it ends a question.
+    size: sentence.sum(part => part.size + if part.ends_with("?") { 0 } else { 1 }),
+    gives_moves: parse_all(sentence) is some([_, ..]),
+  })
+}
+
 // Whether `next` would begin in the middle of the lines' last sentence. A stop may have a quote or
 // a bracket after it.
 pub fn is_mid_sentence(lines: [Str], next: Str) -> Bool {

@@ -4,6 +4,7 @@ import ./diagram { Diagram }
 import ./footnotes
 import ./grid
 import ./heading { Heading, Kind }
+import ./prose
 
 pub type Content = diagram(Diagram) | unreadable(Text)
 
@@ -23,7 +24,7 @@ data Block {
 }
 
 pub fn read(text: Str) -> List<Item> {
-  plain = text.trim_prefix("\u{feff}").replace("\u{a0}", " ")
+  plain = plain_text(text)
   lines = plain.lines()
   blocks = with_stray_headings(find_blocks(lines), lines)
   var items = List<Item>(), name_counts = Map<Text, Int>()
@@ -35,6 +36,24 @@ pub fn read(text: Str) -> List<Item> {
 
   items
 }
+
+// Returns the text outside headings, grids and footnotes. Items are counted as `read` gives them.
+pub fn commentary(text: Str) -> List<prose.Paragraph> {
+  plain = plain_text(text)
+  lines = plain.lines()
+  blocks = with_stray_headings(find_blocks(lines), lines)
+  var paragraphs = prose.read(lines[..blocks.first()?.start else lines.size], none)
+  for index, block in blocks {
+    // The block of a heading with no grid is empty, though it takes a line.
+    start = max(block.grid_end, block.start + 1)
+    end = blocks.get(index + 1)?.start else lines.size
+    paragraphs.append(prose.read(lines[start..end], index))
+  }
+
+  paragraphs
+}
+
+fn plain_text(text: Str) -> Text { text.trim_prefix("\u{feff}").replace("\u{a0}", " ") }
 
 fn find_blocks(lines: [Str]) -> List<Block> {
   var blocks = List<Block>(), grid_end = 0

@@ -203,3 +203,11 @@ test "a heading is in doubt only if the line above it leaves a sentence open" {
   expect (text, item.starts_with("1 Variation 1: its heading could begin")) == (text, is_open)
   expect (text, item.ends_with("Figure 2: 1 moves")) == (text, not is_open)
 }
+
+test "commentary is the text outside headings, grids and footnotes" {
+  text = "\u{feff}News.//Ann won./Figure 1/The ko.//1 ./2 ./3 at 1/Low.//Slow./Dia. 2/X ./. 1//"
+    + "And\u{a0}then:/O ./. .//Fig. 2: Ko/It's lost./4 at 1"
+  found = commentary(text.replace("/", "\n"))
+    .map(paragraph => "{paragraph.under else -1} {paragraph.excerpt([0])}")
+  expect found == ["-1 News.", "-1 Ann won.", "0 Low.", "0 Slow.", "1 And then:", "3 It's lost."]
+}
