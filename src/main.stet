@@ -2,6 +2,7 @@
 import cli
 import io
 import system
+import ./annotation
 import ./board { BoardSize }
 import ./main_line
 import ./newsletter
@@ -13,6 +14,7 @@ import ./sgf
 data Options {
   file: cli.FileOrDash?,  // the text with the diagrams, or else standard input
   size: BoardSize?,       // the board's size, if the diagrams don't show it and it isn't 19
+  commentary: Bool,       // put each sentence of commentary on the move that it's about
 }
 
 Options is cli.Cli { file as "FILE" }
@@ -41,7 +43,9 @@ fn main() -> u8 {
   line = main_line.find(recovered.record)
   findings = report.write(recovered, line)
   io.print_error(findings.text.trim_end())
-  io.with_stdout(add => add(sgf.write(recovered.record, line))) catch e {
+  paragraphs = if options.commentary { newsletter.commentary(text) } else { [] }
+  annotations = annotation.annotate(paragraphs, recovered)
+  io.with_stdout(add => add(sgf.write(recovered.record, line, annotations))) catch e {
     return stop(:output_lost, "the record is incomplete: {e}")
   }
 

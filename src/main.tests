@@ -335,3 +335,11 @@ test "a figure with \"Variation\" on its second line isn't the game" with scenar
     expect run.exit_code == 0
   })
 }
+
+test "commentary is in the record only if it's asked for" with scenarios {
+  with_tool(() => {
+    (plain, run) = (run_command("club.txt"), run_command("club.txt --commentary"))
+    expect run.stdout.contains("C[Friday's game between") and not plain.stdout.contains("Friday")
+    expect (run.stderr, run.exit_code) == (plain.stderr, plain.exit_code)
+  })
+}

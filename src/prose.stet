@@ -59,6 +59,10 @@ fn past_punctuation(text: Str, stop: Size) -> Size {
   stop
 }
 
+pub fn Paragraph.text(self) -> Text {
+  @excerpt(List.filled_by(@sentences.size, index => Size(index)))
+}
+
 // Makes one line of the sentences at these indexes.
 pub fn Paragraph.excerpt(self, indexes: [Size]) -> Text {
   var line = ""

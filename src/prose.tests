@@ -44,8 +44,6 @@ table Scrap | text: Str {
 
 test "a text's sentences have all of its words, as they were printed" (scraps: List<Scrap>) {
   text = scraps.map(scrap => scrap.text).join("")
-  lines = read(text.lines(), none).map(
-    paragraph => paragraph.excerpt(List.filled_by(paragraph.sentences.size, index => Size(index)))
-  )
+  lines = read(text.lines(), none).map(paragraph => paragraph.text())
   expect lines.join(" ") == unicode.words(text).join(" ")
 }

@@ -2,6 +2,7 @@
 part proofs/sgf
 
 import printf
+import ./annotation { Annotation }
 import ./board { Board, Color, Point }
 import ./main_line { MainLine, is_one_line }
 import ./record { Node, Record, is_tree, root }
@@ -12,16 +13,16 @@ const letters = "abcdefghijklmnopqrstuvwxyzABCDEFGHIJKLMNOPQRSTUVWXYZ"
 // Without this, a variation from the game's last move would be its first child.
 const end_of_game = "\n(;C[The game's moves end here.])"
 
-// What the diagrams say of a node.
-data Label { number: Int = 0, captions: List<Text> = [] }
+// What the diagrams and the commentary say of a node.
+data Label { number: Int = 0, captions: List<Text> = [], annotation: Annotation = Annotation {} }
 
 // The record's outline. `end_game` is a branch of its own, with only a comment.
 type Step = write(Size) | open_variation(Size) | end_game | close
 
-pub fn write(record: Record, line: MainLine) -> Text {
+pub fn write(record: Record, line: MainLine, annotations: Map<Size, Annotation> = Map()) -> Text {
   proved require is_one_line(record.nodes, line.nodes)
 
-  labels = labels_of(record, line)
+  labels = labels_of(record, line, annotations)
   var text = ""
   for step in outline(record.nodes, line.nodes) {
     match step {
@@ -136,8 +137,9 @@ fn next_steps(tree: [Node], game: Set<Size>, node: Size) -> List<Step> {
   steps
 }
 
-fn labels_of(record: Record, line: MainLine) -> List<Label> {
+fn labels_of(record: Record, line: MainLine, annotations: Map<Size, Annotation>) -> List<Label> {
   var labels = List.filled(record.nodes.size, Label {})
+  for node, annotation in annotations { labels[node].annotation = annotation }
   for branch in record.branches {
     first_move = branch.path.get(1) else branch.path[0]
     labels[first_move].captions.push(branch.diagram.heading.caption)
@@ -158,9 +160,9 @@ fn labels_of(record: Record, line: MainLine) -> List<Label> {
 fn node_text(record: Record, labels: [Label], id: Size) -> Text {
   node = record.nodes[id]
   label = labels[id]
-  turn = node.turn else return ";{opening_text(node.board)}{comment(label.captions)}"
+  turn = node.turn else return ";{opening_text(node.board)}{label.text()}"
   if wording.fault(turn, label.number, node.board.size) is some(fault) {
-    return ";{comment(label.captions + ["Not played: {fault}."])}"
+    return ";{label.text(["Not played: {fault}."])}"
   }
 
   // A viewer counts the moves that are played, so it has to be told when the numbers jump.
@@ -168,7 +170,7 @@ fn node_text(record: Record, labels: [Label], id: Size) -> Text {
     and record.nodes[node.parent].turn?.action is not some(:impossible(_))
   number = if is_counted { "" } else { "MN[{label.number}]" }
   place = if turn.action is :play(point) { point_text(point) } else { "[]" }
-  ";{color_letter(turn.color)}{place}{number}{comment(label.captions)}"
+  ";{color_letter(turn.color)}{place}{number}{label.text()}"
 }
 
 fn opening_text(board: Board) -> Text {
@@ -187,6 +189,8 @@ table color_letter(color: Color) -> Str {
 }
 
 fn point_text(point: Point) -> Text { "[{Char(letters[point.x])}{Char(letters[point.y])}]" }
+
+fn Label.text(self, faults: [Text] = []) -> Text { comment(@captions + faults + @annotation.lines) }
 
 fn comment(lines: [Text]) -> Text {
   if lines.is_empty() { return "" }

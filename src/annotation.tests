@@ -1,0 +1,48 @@
+import ./main_line
+import ./newsletter
+import ./recovery
+import ./sgf
+
+// The nodes of the record that have a comment, without the root's usual properties. The text's
+// lines are separated by slashes, and a comment's by bars. A heading's caption is left in.
+fn comments(text: Str) -> List<Text> {
+  printed = text.replace("/", "\n")
+  recovered = recovery.recover(newsletter.read(printed), 5)
+  line = main_line.find(recovered.record)
+  written = sgf.write(recovered.record, line, annotate(newsletter.commentary(printed), recovered))
+  nodes = written.replace("FF[4]GM[1]CA[UTF-8]SZ[5]", "").split(';').list()
+  nodes
+    .filter(node => node.contains("C[") and not node.contains("The game's moves end here."))
+    .map(node => node.trim_chars(ascii_set("()\n")).replace("\n", "|"))
+}
+
+const opening = "Fig. 1/--/| 1 2 ./| . . 3"
+
+test "commentary that names no move goes on the last move above it, a line for each paragraph" {
+  expect comments("{opening}/Well/played. Yes.//Indeed.")
+    == ["B[aa]C[Fig. 1]", "B[cb]C[Well played. Yes.|Indeed.]"]
+}
+
+test "under a diagram with no moves, it goes on the position" {
+  expect comments("Fig. 1/--/| X ./| . ./Who wins?") == ["AB[aa]C[Fig. 1|Who wins?]"]
+  expect comments("{opening}//Dia. 1/--/| X O ./| . . ./Even.")
+    == ["B[aa]C[Fig. 1]", "W[ba]C[Dia. 1|Even.]"]
+}
+
+test "text above the first diagram goes on the root, even under a table" {
+  expect comments("Black 1 won.//X 1 0/0 X 1//White 2 lost.//{opening}")
+    == ["C[Black 1 won.|White 2 lost.]", "B[aa]C[Fig. 1]"]
+}
+
+test "text under a diagram that's left out goes on the root, with its name" {
+  lost = each("Fig. 1/--/| O O/| O 1", "Fig. 1/. XO ./. . .", "Fig. 1: Ko")
+  expect comments("News.//{opening}//{lost}/Black 1 is low.//2 at 1//So is White 2.") == [
+    "C[News.|Figure 1#2 (left out): Black 1 is low.|Figure 1#2 (left out): So is White 2.]",
+    "B[aa]C[Fig. 1]",
+  ]
+}
+
+test "commentary follows a move's fault, and can't end its comment" {
+  expect comments(opening + `/4 at 1. A slip [sic] \`)[1]
+    == `C[Not played: White 4 at A5 is on an occupied point.|A slip [sic\] \\]`
+}
