@@ -273,7 +273,7 @@ table parse_kind(word: Str) -> Kind? {
   else                         => none
 }
 
-fn parse_name(kind_word: Str, label: Str) -> (Kind, Text)? {
+pub fn parse_name(kind_word: Str, label: Str) -> (Kind, Text)? {
   kind = try parse_kind(kind_word)
   is_label = label[0].is_digit() or (label.cut('#').0.size == 1 and label[0].is_letter())
   if is_label { (kind, "{kind.title} {label.upper_ascii()}") } else { none }
