@@ -17,11 +17,15 @@ pub fn Move.first_number(self) -> Int {
   if @place is :missing(from) { from } else { @number }
 }
 
+// A stone's or a footnote's number, as it's printed and in full.
+pub data Numbering { printed: Int, full: Int }
+
 pub type Diagram {
   pub readonly heading: Heading,
   pub readonly grid: Grid,
   pub readonly first_number: Int,
   pub readonly moves: List<Move>,
+  pub readonly numberings: List<Numbering>,
 
   // Commentary that may be a footnote for one more move, whose loss would leave no gap to notice.
   pub readonly doubt: Mention?,
@@ -32,6 +36,17 @@ pub type Diagram {
 // Whether the number is one of the diagram's own, even if that move is missing.
 pub fn Diagram.spans(self, number: Int) -> Bool {
   @moves.last() is some(last) and @first_number <= number <= last.number
+}
+
+// Returns the full numbers that a number in commentary may stand for, in the order to try them. A
+// move that isn't printed, such as the one after the last, is taken to count as any other does.
+pub fn Diagram.meanings(self, number: Size) -> List<Int> {
+  as_printed = @numberings.filter(given => given.printed == number).map(given => given.full)
+  shifts = Set.of(@numberings.map(given => given.full - given.printed)).keys()
+  as_counted = shifts
+    .map(shift => number + shift)
+    .filter(full => full != number and not @numberings.any(given => given.full == full))
+  as_printed + as_counted + [number]
 }
 
 pub fn Diagram.new(heading: Heading, grid: Grid, notes: Notes) -> Diagram {
@@ -52,6 +67,7 @@ pub fn Diagram.new(heading: Heading, grid: Grid, notes: Notes) -> Diagram {
   numbers = given.map(move => move.number)
   first = heading.range?.first else numbers.min() else 1
   last = heading.range?.last else numbers.max() else 0
+  printed = given_moves(grid, heading.notes.footnotes + notes.footnotes)
   mentions = heading.notes.mentions + notes.mentions
   doubts = mentions.filter(mention => heading.range is none and mention.number == last + 1)
   Diagram {
@@ -59,6 +75,10 @@ pub fn Diagram.new(heading: Heading, grid: Grid, notes: Notes) -> Diagram {
     grid,
     first_number: first,
     moves: in_order(given, first, last),
+    numberings: List.filled_by(given.size, index => Numbering {
+      printed: printed[index].number,
+      full: numbers[index],
+    }),
     doubt: doubts.first(),
   }
 }

@@ -172,3 +172,16 @@ test "two orders are refused only if each gives every move once" {
   expect refusal("Figure 1 (51-150)", row, each("", "100 at 7, 100 at 8", "150 at 57")) is none
   expect refusal("Figure 1 (51-250)", List.filled_by(200, index => "{index + 1}").join(" ")) is none
 }
+
+test "a number means the move that's printed with it, and then itself" {
+  expect diagram_of("Figure 2 (101-103)", "1 2", "3 at 1").meanings(3) == [103, 3]
+  expect diagram_of("Figure 2 (101-103)", "1 2", "103 at 101").meanings(3) == [3]
+  expect diagram_of("Figure 2 (2-5)", "1 2 3 4").meanings(3) == [4, 3]
+  expect diagram_of("Figure 2 (199-201)", "99 100 1").meanings(1).first() == 201
+  expect diagram_of("Figure 2 (199-201)", "99 100 1").meanings(99).first() == 199
+}
+
+test "a move that isn't printed counts as the others do" {
+  diagram = diagram_of("Figure 2 (101-103)", "1 3")
+  expect diagram.meanings(2) == [102, 2] and diagram.meanings(4) == [104, 4]
+}
