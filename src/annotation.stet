@@ -1,29 +1,64 @@
 // Decides which node of the record gets each sentence of commentary.
+import ./lookup
+import ./main_line { MainLine }
 import ./prose { Paragraph }
-import ./record { root }
+import ./record { Position, root }
 import ./recovery { Recovery }
+import ./reference
 
 // A node's commentary has a line for each paragraph that gave it some.
 pub data Annotation { lines: List<Text> = [] }
 
 // Returns the nodes that get any commentary.
-pub fn annotate(paragraphs: [Paragraph], recovery: Recovery) -> Map<Size, Annotation> {
+pub fn annotate(
+  paragraphs: [Paragraph],
+  recovery: Recovery,
+  line: MainLine,
+) -> Map<Size, Annotation> {
+  record = recovery.record
+  game = lookup.game_moves(record.branches, line)
   first = recovery.entries.find_where(entry => entry.outcome is :attached(_))
     else panic("a record begins with a diagram")
   var annotations = Map<Size, Annotation>()
   for paragraph in paragraphs {
-    var node: Size = root, prefix = ""
-    if paragraph.under is some(item) and item >= first {
-      entry = recovery.entries[item]
-      if entry.outcome is :attached(branch) {
-        node = recovery.record.branches[branch].end()
-      } else {
-        prefix = "{entry.name} (left out): "
-      }
+    if paragraph.under is not some(item) or item < first {
+      add_line(edit annotations, root, paragraph.text())
+      continue
     }
 
-    annotations.get_or_insert(node, Annotation {}).lines.push(prefix + paragraph.text())
+    entry = recovery.entries[item]
+    :attached(above) = entry.outcome else {
+      add_line(edit annotations, root, "{entry.name} (left out): {paragraph.text()}")
+      continue
+    }
+
+    found = paragraph.sentences.map(
+      sentence => lookup.find(try reference.first_in(sentence.text), above, recovery, line, game)
+    )
+    last_move = Position { branch: above, played: record.branches[above].turns.size }
+    positions = with_fallbacks(found, last_move)
+    for node, indexes in shares(positions.map(position => record.node_at(position))) {
+      add_line(edit annotations, node, paragraph.excerpt(indexes))
+    }
   }
 
   annotations
+}
+
+fn add_line(edit annotations: Map<Size, Annotation>, node: Size, take text: Text) {
+  annotations.get_or_insert(node, Annotation {}).lines.push(text)
+}
+
+// A sentence with no move of its own goes with the one before it, or else on `last_move`.
+fn with_fallbacks(found: [Position?], last_move: Position) -> List<Position> {
+  var positions = List<Position>()
+  for move in found { positions.push(move else positions.last() else last_move) }
+  positions
+}
+
+// Given each sentence's node, returns each node's sentences.
+fn shares(nodes: [Size]) -> Map<Size, List<Size>> {
+  var indexes = Map<Size, List<Size>>()
+  for index, node in nodes { indexes.get_or_insert(node, []).push(index) }
+  indexes
 }

@@ -9,7 +9,8 @@ fn comments(text: Str) -> List<Text> {
   printed = text.replace("/", "\n")
   recovered = recovery.recover(newsletter.read(printed), 5)
   line = main_line.find(recovered.record)
-  written = sgf.write(recovered.record, line, annotate(newsletter.commentary(printed), recovered))
+  written =
+    sgf.write(recovered.record, line, annotate(newsletter.commentary(printed), recovered, line))
   nodes = written.replace("FF[4]GM[1]CA[UTF-8]SZ[5]", "").split(';').list()
   nodes
     .filter(node => node.contains("C[") and not node.contains("The game's moves end here."))
@@ -45,4 +46,9 @@ test "text under a diagram that's left out goes on the root, with its name" {
 test "commentary follows a move's fault, and can't end its comment" {
   expect comments(opening + `/4 at 1. A slip [sic] \`)[1]
     == `C[Not played: White 4 at A5 is on an occupied point.|A slip [sic\] \\]`
+}
+
+test "a sentence whose move isn't found goes with the one before it in its paragraph" {
+  expect comments("{opening}/So. White 2 is low. 4 passes. Black 9, like Black 1, too.//Yes.")
+    == ["B[aa]C[Fig. 1]", "W[ba]C[White 2 is low. Black 9, like Black 1, too.]", "W[]C[So.|Yes.]"]
 }

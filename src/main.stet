@@ -44,7 +44,7 @@ fn main() -> u8 {
   findings = report.write(recovered, line)
   io.print_error(findings.text.trim_end())
   paragraphs = if options.commentary { newsletter.commentary(text) } else { [] }
-  annotations = annotation.annotate(paragraphs, recovered)
+  annotations = annotation.annotate(paragraphs, recovered, line)
   io.with_stdout(add => add(sgf.write(recovered.record, line, annotations))) catch e {
     return stop(:output_lost, "the record is incomplete: {e}")
   }
