@@ -1,13 +1,16 @@
 // Decides which node of the record gets each sentence of commentary.
+import ./board { Point }
+import ./grid { Mark }
 import ./lookup
 import ./main_line { MainLine }
 import ./prose { Paragraph }
-import ./record { Position, root }
+import ./record { Branch, Position, root }
 import ./recovery { Recovery }
 import ./reference
 
-// A node's commentary has a line for each paragraph that gave it some.
-pub data Annotation { lines: List<Text> = [] }
+// A node's commentary has a line for each paragraph that gave it some. `through` has the branches
+// through which its sentences reached the node.
+pub data Annotation { lines: List<Text> = [], through: List<Size> = [] }
 
 // Returns the nodes that get any commentary.
 pub fn annotate(
@@ -39,6 +42,9 @@ pub fn annotate(
     positions = with_fallbacks(found, last_move)
     for node, indexes in shares(positions.map(position => record.node_at(position))) {
       add_line(edit annotations, node, paragraph.excerpt(indexes))
+      for index in indexes {
+        annotations[node].through.push_unique(positions[index].branch)
+      }
     }
   }
 
@@ -61,4 +67,19 @@ fn shares(nodes: [Size]) -> Map<Size, List<Size>> {
   var indexes = Map<Size, List<Size>>()
   for index, node in nodes { indexes.get_or_insert(node, []).push(index) }
   indexes
+}
+
+// Returns the marks that the node shows, at their points of the board and in reading order.
+pub fn Annotation.marks(self, branches: [Branch]) -> List<Mark> {
+  var marks = List<Mark>(), marked = Set<Point>()
+  for index in @through.sorted() {
+    branch = branches[index]
+    for mark in branch.diagram.grid.marks {
+      point = mark.point.plus(branch.origin)
+      if not marked.has(point) { marks.push(Mark { point, symbol: mark.symbol }) }
+      marked.add(point)
+    }
+  }
+
+  marks.sorted_by(mark => (mark.point.y, mark.point.x))
 }

@@ -52,3 +52,26 @@ test "a sentence whose move isn't found goes with the one before it in its parag
   expect comments("{opening}/So. White 2 is low. 4 passes. Black 9, like Black 1, too.//Yes.")
     == ["B[aa]C[Fig. 1]", "W[ba]C[White 2 is low. Black 9, like Black 1, too.]", "W[]C[So.|Yes.]"]
 }
+
+test "marks are placed on the board, even for the root or an impossible move" {
+  expect comments("Fig. 1/Z a |/. . |/--/Try a.") == ["AB[dd]LB[ed:a]MA[dd]C[Fig. 1|Try a.]"]
+  expect comments("Fig. 1/1 a |/. . |/--/2 at 1. Try a.")[1]
+    == "LB[ed:a]C[Not played: White 2 at D2 is on an occupied point.|Try a.]"
+}
+
+test "a diagram's marks go only where a sentence came through it" {
+  text = "News.//Fig. 1/--/| 1 2 a/| . . 3//Dia. 1/--/| X O b/| 1 c X/Black 3 was slow. Try c."
+  expect comments(text) == [
+    "C[News.]",
+    "B[aa]C[Fig. 1]",
+    "B[cb]LB[ca:a]C[Black 3 was slow. Try c.]",
+    "W[ab]MN[1]C[Dia. 1]",
+  ]
+}
+
+test "the diagram that's printed first wins a point, whichever sentence comes first" {
+  text = "Fig. 1/--/| 1 . ./| . . ./Black 1 in Dia. 2. Black 1 in Dia. 1."
+    + "//Dia. 1 (from the start)/--/| 1 . T/| . . ."
+    + "//Dia. 2 (from the start)/--/| 1 b a/| . . ."
+  expect comments(text)[0].starts_with("B[aa]LB[ba:b]TR[ca]C[")
+}

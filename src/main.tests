@@ -501,3 +501,97 @@ test "an impossible move takes commentary, which is escaped" with scenarios {
     """
   check_commentary(text, expected, exit_code: 1, problem: "occupied")
 }
+
+test "a move shows the marks of the figure that it was found in" with scenarios {
+  text = """
+    Figure 1 (98-100)
+    +---------------------
+    |   .   .   .   .   .
+    |   .   .  98   a   .
+    |   . 100  99   .   .
+    |   .   .   .   .   .
+
+    Figure 2 (101-103)
+    +----------
+    | . . . . .
+    | . . O 1 .
+    | . O X 2 .
+    | . . 3 . .
+
+    White 2 cuts. Black 99 should have been at a. White 102 punishes it.
+
+    Diagram 1
+    +----------
+    | . . . . .
+    | . . O X .
+    | . O X O .
+    | . . . 1 .
+
+    Black 1 fails. Black 3 was right.
+
+    White 100 is weak either way.
+    """
+  expected = """
+    (;FF[4]GM[1]CA[UTF-8]SZ[19]
+    ;W[cb]MN[98]C[Figure 1 (98-100)]
+    ;B[cc]LB[db:a]C[Black 99 should have been at a.]
+    ;W[bc]LB[db:a]C[White 100 is weak either way.]
+    ;B[db]C[Figure 2 (101-103)]
+    ;W[dc]C[White 2 cuts. White 102 punishes it.]
+    (;B[cd]C[Black 3 was right.])
+    (;B[dd]MN[1]C[Diagram 1
+    Black 1 fails.]))
+    """
+  check_commentary(text, expected)
+}
+
+test "marks are written by kind, in reading order" with scenarios {
+  text = """
+    Figure 1 (11-13)
+    +----------------
+    |  .  .  .  .  b .
+    |  .  Y 11  Q  . C
+    |  a  # 12 13  M .
+    |  T  W  .  .  . .
+
+    White 12 should be at a, or at b.
+    """
+  expected = """
+    (;FF[4]GM[1]CA[UTF-8]SZ[19]AB[bb][bc]AW[db][bd]
+    ;B[cb]MN[11]C[Figure 1 (11-13)]
+    ;W[cc]LB[ea:b][ac:a]CR[fb][bd]SQ[bc]TR[bb][db][ad]MA[ec]C[White 12 should be at a, or at b.]
+    ;B[dc])
+    """
+  check_commentary(text, expected)
+}
+
+test "where two diagrams mark one point, the first wins" with scenarios {
+  text = """
+    Figure 1 (1-3)
+    +----------
+    | . . . . .
+    | . . 1 a .
+    | . 3 2 . .
+    | . . b . .
+
+    Black 3 aims at a and b.
+
+    Diagram 1 (after move 3)
+    +----------
+    | . . . . .
+    | . . X c .
+    | . X Q d .
+    | . . . . .
+
+    The marked stone needs c or d.
+    """
+  expected = """
+    (;FF[4]GM[1]CA[UTF-8]SZ[19]
+    ;B[cb]C[Figure 1 (1-3)]
+    ;W[cc]
+    ;B[bc]LB[db:a][dc:d][cd:b]TR[cc]C[Diagram 1 (after move 3)
+    Black 3 aims at a and b.
+    The marked stone needs c or d.])
+    """
+  check_commentary(text, expected)
+}

@@ -4,6 +4,7 @@ part proofs/sgf
 import printf
 import ./annotation { Annotation }
 import ./board { Board, Color, Point }
+import ./grid { Mark }
 import ./main_line { MainLine, is_one_line }
 import ./record { Node, Record, is_tree, root }
 import ./wording
@@ -14,7 +15,12 @@ const letters = "abcdefghijklmnopqrstuvwxyzABCDEFGHIJKLMNOPQRSTUVWXYZ"
 const end_of_game = "\n(;C[The game's moves end here.])"
 
 // What the diagrams and the commentary say of a node.
-data Label { number: Int = 0, captions: List<Text> = [], annotation: Annotation = Annotation {} }
+data Label {
+  number: Int = 0,
+  captions: List<Text> = [],
+  commentary: List<Text> = [],
+  marks: List<Mark> = [],
+}
 
 // The record's outline. `end_game` is a branch of its own, with only a comment.
 type Step = write(Size) | open_variation(Size) | end_game | close
@@ -139,7 +145,10 @@ fn next_steps(tree: [Node], game: Set<Size>, node: Size) -> List<Step> {
 
 fn labels_of(record: Record, line: MainLine, annotations: Map<Size, Annotation>) -> List<Label> {
   var labels = List.filled(record.nodes.size, Label {})
-  for node, annotation in annotations { labels[node].annotation = annotation }
+  for node, annotation in annotations {
+    labels[node] = Label { commentary: annotation.lines, marks: annotation.marks(record.branches) }
+  }
+
   for branch in record.branches {
     first_move = branch.path.get(1) else branch.path[0]
     labels[first_move].captions.push(branch.diagram.heading.caption)
@@ -177,7 +186,7 @@ fn opening_text(board: Board) -> Text {
   var text = "FF[4]GM[1]CA[UTF-8]SZ[{board.size}]"
   for color in Color.all {
     stones = board.points().filter(point => board.stone(point) == color).map(point_text)
-    if not stones.is_empty() { text.add("A{color_letter(color)}{stones.join("")}") }
+    text.add(property("A{color_letter(color)}", stones))
   }
 
   text
@@ -188,9 +197,37 @@ table color_letter(color: Color) -> Str {
   :white => "W"
 }
 
-fn point_text(point: Point) -> Text { "[{Char(letters[point.x])}{Char(letters[point.y])}]" }
+fn point_text(point: Point) -> Text { "[{point_letters(point)}]" }
 
-fn Label.text(self, faults: [Text] = []) -> Text { comment(@captions + faults + @annotation.lines) }
+fn point_letters(point: Point) -> Text { "{Char(letters[point.x])}{Char(letters[point.y])}" }
+
+fn Label.text(self, faults: [Text] = []) -> Text {
+  marks_text(@marks) + comment(@captions + faults + @commentary)
+}
+
+table Shape | property: Str | symbols: Str {
+  circle    | "CR"          | "CBW"
+  square    | "SQ"          | "S#@"
+  triangle  | "TR"          | "TYQ"
+  cross     | "MA"          | "MZP"
+}
+
+fn marks_text(marks: [Mark]) -> Text {
+  labels = marks
+    .filter(mark => mark.symbol is 'a'..='z')
+    .map(mark => "[{point_letters(mark.point)}:{Char(mark.symbol)}]")
+  var text = property("LB", labels)
+  for shape in Shape.all {
+    shaped = marks.filter(mark => shape.symbols.has(mark.symbol))
+    text.add(property(shape.property, shaped.map(mark => point_text(mark.point))))
+  }
+
+  text
+}
+
+fn property(name: Str, values: [Text]) -> Text {
+  if values.is_empty() { "" } else { "{name}{values.join("")}" }
+}
 
 fn comment(lines: [Text]) -> Text {
   if lines.is_empty() { return "" }

@@ -1,3 +1,4 @@
+import ./grid
 import ./main_line
 import ./samples { after, record_of, sample }
 
@@ -31,4 +32,11 @@ test "an impossible move is a comment" {
 
 test "a caption can't end its comment" {
   expect written(record_of(`Fig. 1 [a\]/. ./. .`)) == `(;C[Fig. 1 [a\\\]])`
+}
+
+test "every symbol that marks a point is written as one mark" {
+  symbol = u8(each(33..127))
+  if grid.mark_symbols.has(symbol) {
+    expect marks_text([Mark { point: Point { x: 0, y: 1 }, symbol }]).count("[ab") == 1
+  }
 }
