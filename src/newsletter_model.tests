@@ -27,7 +27,13 @@ pub data Stage { state: State, number: Int, moves: List<Point?>, clause: Text }
 
 // A diagram, with the history and the top left corner of each of its fits, the history at its end,
 // and the report's lines for its impossible moves.
-pub data Printed { name: Text, fits: List<(Text, Text)>, end: Text, faults: List<Text> }
+pub data Printed {
+  name: Text,
+  fits: List<(Text, Text)>,
+  end: Text,
+  faults: List<Text>,
+  is_figure: Bool,
+}
 
 pub data Model {
   rng: Rng,
@@ -108,7 +114,7 @@ fn Model.add_diagram(edit self, kind: Str, remark: Str, start: Stage, first_numb
   span = "{first_number}-{first_number + states.size - 1}"
   range = ["", "", "", " ({span})", ", moves {span}"][@rng.below(5)]
   @print("{name}{range}{remark}", @picture(window, start.state.board, numbers), footnotes)
-  @printed.push(Printed { name, fits, end, faults })
+  @printed.push(Printed { name, fits, end, faults, is_figure: is_game })
 
   if fits.size > 1 {
     if not is_game and @rng.chance(0.5) { return none }
@@ -124,6 +130,7 @@ fn Model.add_diagram(edit self, kind: Str, remark: Str, start: Stage, first_numb
       fits: [(start.state.history, @name_of(window.corner))],
       end,
       faults,
+      is_figure: is_game,
     })
   }
 

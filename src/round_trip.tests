@@ -1,5 +1,7 @@
 // Recovers the model's random newsletters, and compares the SGF and the report with what was
 // played.
+import ./annotation
+import ./commentary_model
 import ./main_line
 import ./newsletter
 import ./newsletter_model { Model, Printed }
@@ -7,8 +9,9 @@ import ./recovery
 import ./report
 import ./sgf
 
-// The history at each move of an SGF text, and at the end of its first branch.
-data Histories { all: List<Text> = [], game: Text? = none }
+// The history at each move of an SGF text, at the end of its first branch, and at each line of its
+// comments.
+data Histories { all: List<Text> = [], game: Text? = none, comments: List<(Text, Text)> = [] }
 
 fn histories_in(text: Str) -> Histories {
   var histories = Histories {}, forks = List<Text>(), history = ""
@@ -30,9 +33,13 @@ fn histories_in(text: Str) -> Histories {
 
       if text[at..end].cut_text("Not played: ").1 is some(sentence) {
         expect text[at - 2..at] == ";C"
-        words = sentence.trim_suffix(".").words().list()
+        words = sentence.cut('\n').0.trim_suffix(".").words().list()
         history.add("({words[0]} {words[2..].join(" ")})")
         histories.all.push(history)
+      }
+
+      if text[at - 1] == 'C' {
+        for line in text[at + 1..end].lines() { histories.comments.push((history, line)) }
       }
 
       at = end
@@ -96,6 +103,20 @@ test "a random game and its variations are recovered from their diagrams" (seed:
   played = Set.of(model.known[1..].map(stage => stage.state.history))
   expect written.all.sorted() == played.keys().sorted()
   expect written.game == model.game.state.history
+}
+
+test "each sentence of random commentary is on its move, once, and changes no other" (seed: u64) {
+  (text, expected) = commentary_model.annotated(Model(seed))
+  recovered = recovery.recover(newsletter.read(text), Model(seed).size)
+  line = main_line.find(recovered.record)
+  annotations = annotation.annotate(newsletter.commentary(text), recovered, line)
+  written = histories_in(sgf.write(recovered.record, line, annotations))
+  found = written.comments.filter(((_, comment)) => comment.contains(commentary_model.tag))
+  expect found.sorted_by(((history, _)) => history) == expected.sorted_by(((history, _)) => history)
+
+  plain = histories_in(sgf.write(recovered.record, line))
+  expect (written.all, written.game) == (plain.all, plain.game)
+  expect written.comments.filter(comment => plain.comments.has(comment)) == plain.comments
 }
 
 test "the model's newsletters have every kind of trouble" {
