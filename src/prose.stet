@@ -48,15 +48,19 @@ fn sentences_in(lines: [Str], has_footnotes: Bool) -> List<Sentence> {
 
 fn opens_with_space(text: Str) -> Bool { text.chars.first() is some(char) and char.is_space() }
 
-// Punctuation between a stop and a space, such as a closing quote, belongs with the stop.
+// Punctuation between a stop and a space, such as a closing quote, belongs with the stop. With no
+// space, it does as far as its last stop, so that a long row of dots is only read once.
 fn past_punctuation(text: Str, stop: Size) -> Size {
   if text[stop - 1] == '\n' { return stop }
+
+  var end = stop
   for (offset, char) in unicode.char_indices(text[stop..]) {
     if char.is_space() { return stop + offset }
     if not unicode.is_punctuation_or_symbol(char) { break }
+    if char is '.' | '!' | '?' { end = stop + offset + 1 }
   }
 
-  stop
+  end
 }
 
 pub fn Paragraph.text(self) -> Text {

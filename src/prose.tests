@@ -15,6 +15,8 @@ test divided {
   "Ko! 5 at b? 5 at b/would be better"          => ["Ko!/5 at b?/5 at b would be better"]
 }
 
+expect divided("Well...“Bad”") == ["Well.../“Bad”"]
+
 test "above every grid, nothing is a footnote" {
   expect read(["5 at 2"], none).map(paragraph => paragraph.excerpt([0])) == ["5 at 2"]
 }

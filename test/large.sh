@@ -1,5 +1,6 @@
 #!/bin/sh
-# A game of 300 moves in 30 figures, with 1,000 variations: far more than a newsletter would print.
+# A game of 300 moves in 30 figures, with 1,000 variations and 20,600 sentences of commentary: far
+# more than a newsletter would print.
 set -eu
 
 # Black fills the board from the top and White from the bottom. Variations use the middle row.
@@ -12,6 +13,8 @@ function draw(heading, played, last, column,    point, move, cell) {
     if (column && point >= 170 + column && point < 180 + column) cell = point - 169 - column
     printf "%4s%s", cell, point % 19 == 18 ? "\n" : ""
   }
+  for (move = 1; move <= 300; move += 30) print "Then move " move " was slow. She knew it!"
+  print ""
 }
 BEGIN {
   for (n = 0; n < 30; n++) draw("Figure " (n + 1), 10 * n, 10 * n + 10, 0)
@@ -22,3 +25,16 @@ BEGIN {
 test "$(grep -c ': main line' report)" = 30
 test "$(grep -c ': variation' report)" = 1000
 test "$(grep -c ';[BW]\[' out)" = 10300
+
+"$PROGRAM" --commentary in > annotated 2> annotated_report
+cmp report annotated_report
+test "$(grep -c ';[BW]\[' annotated)" = 10300
+test "$(grep -o 'was slow. She knew it!' annotated | wc -l)" -eq 10300
+
+# Each of these dots ends a sentence, which mustn't take time for all the dots after it.
+awk 'BEGIN {
+  printf "Figure 1\n+---\n| 1 .\n\nWell"
+  for (n = 0; n < 200000; n++) printf "."
+  print "no"
+}' > dots
+test "$("$PROGRAM" --commentary dots 2> report | tr -cd . | wc -c)" -eq 200000
