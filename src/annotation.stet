@@ -57,6 +57,11 @@ fn add_line(edit annotations: Map<Size, Annotation>, node: Size, take text: Text
 
 // A sentence with no move of its own goes with the one before it, or else on `last_move`.
 fn with_fallbacks(found: [Position?], last_move: Position) -> List<Position> {
+  claim result.size == found.size
+  claim every index, move in found {
+    result[index] == (move else if index == 0 { last_move } else { result[index - 1] })
+  }
+
   var positions = List<Position>()
   for move in found { positions.push(move else positions.last() else last_move) }
   positions
@@ -64,6 +69,13 @@ fn with_fallbacks(found: [Position?], last_move: Position) -> List<Position> {
 
 // Given each sentence's node, returns each node's sentences.
 fn shares(nodes: [Size]) -> Map<Size, List<Size>> {
+  // Each sentence goes to its own node, once and in order, and to no other.
+  claim every index, node in nodes { result.get(node) is some(share) and share.has(index) }
+  claim every node, share in result {
+    (every index in share { nodes.get(index) == node })
+      and every at in 1..share.size { share[at - 1] < share[at] }
+  }
+
   var indexes = Map<Size, List<Size>>()
   for index, node in nodes { indexes.get_or_insert(node, []).push(index) }
   indexes

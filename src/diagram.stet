@@ -38,15 +38,31 @@ pub fn Diagram.spans(self, number: Int) -> Bool {
   @moves.last() is some(last) and @first_number <= number <= last.number
 }
 
+// The number is the move's in full, or as it's printed, or as it would be if it were printed.
+pub spec fn Diagram.may_name(self, number: Int, full: Int) -> Bool {
+  full == number or any given in @numberings {
+    full - number == given.full - given.printed
+      and (given.printed == number or every other in @numberings { other.full != full })
+  }
+}
+
 // Returns the full numbers that a number in commentary may stand for, in the order to try them. A
 // move that isn't printed, such as the one after the last, is taken to count as any other does.
 pub fn Diagram.meanings(self, number: Size) -> List<Int> {
+  claim every full: Int { result.has(full) == @may_name(number, full) }
+
   as_printed = @numberings.filter(given => given.printed == number).map(given => given.full)
   shifts = Set.of(@numberings.map(given => given.full - given.printed)).keys()
-  as_counted = shifts
-    .map(shift => number + shift)
-    .filter(full => full != number and not @numberings.any(given => given.full == full))
-  as_printed + as_counted + [number]
+  counted = shifts.map(shift => number + shift)
+  prove every full in counted {
+    any given in @numberings { full - number == given.full - given.printed }
+  }
+
+  unprinted =
+    counted.filter(full => full != number and not @numberings.any(given => given.full == full))
+  prove every full in as_printed { @may_name(number, full) }
+  prove every full in unprinted { @may_name(number, full) }
+  as_printed + unprinted + [number]
 }
 
 pub fn Diagram.new(heading: Heading, grid: Grid, notes: Notes) -> Diagram {
