@@ -11,6 +11,8 @@ Standard output gets one branching record in SGF, the usual format for Go progra
     Diagram 1 (line 20): variation, moves 1-3, after move 10 of Figure 1
     Figure 2 (line 29): main line, moves 13-18, after move 12 of Figure 1
 
+With `--commentary`, the record also has the text around the diagrams, with each sentence on its move.
+
 The text has to be UTF-8. With no file, it reads standard input. If no diagram shows the board's size, it's 19, or what `--size N` says. The exit code is 0 if all is well, 1 if the report lists problems (marked `!`), 2 if there's no record, and 3 if it couldn't be written.
 
 ## Diagrams
@@ -72,6 +74,29 @@ Otherwise the stones are first tried all as printed, then all with the first mov
 - The diagram can't be read if a move's own number has no such move, or if any number has several, as 1 does under `(99-201)`.
 - Move 200 may be printed as `100`, but not as `0` or `00`, which mean 10.
 
+## Commentary
+
+`--commentary` carries all the text outside headings, grids and footnotes into the record. It changes no move or branch, nor the report or the exit code.
+
+**A sentence goes by the first move that it names,** as `Black 11`, `White 12` or `move 12`, with or without a capital. `Black 15 points` isn't a move.
+- The move is looked for in the diagram above the sentence, then in the last main-line Figure above it, and last in the whole game, if just one move there has that number. A move of the other color is passed over. An impossible move is found like any other.
+- In a diagram, the number is tried as it's printed, and then in full. Under `(101-103)` with stones 1 to 3, `White 2` and `White 102` are one move.
+- Under a variation, the number after its last isn't found, since `Black 5 at b` just carries the variation on.
+- `Black 1 in Diagram 2`, or `of Dia. 2`, is looked for only in that diagram, above or below. It isn't found if the diagram is left out, or several share the name.
+- A sentence that names no move, or whose move isn't found, goes with the one before it in its paragraph. If there's none, it goes on the last move of the diagram above, or on the position of one that has no moves.
+
+Text above the record's first diagram goes on the root node. So does text under a later diagram that's left out, where each paragraph begins as in `Diagram 2 (left out): `.
+
+Commentary follows a node's captions and faults, in the order printed, with one line for each paragraph. The node also shows the marks of each diagram through which a sentence reached it. Where two mark one point, the one printed first wins.
+
+| Marks | In the record |
+|-|-|
+| small letters | labels, `LB` |
+| `C` `B` `W` | circles, `CR` |
+| `S` `#` `@` | squares, `SQ` |
+| `T` `Y` `Q` | triangles, `TR` |
+| `M` `Z` `P` | crosses, `MA` |
+
 ## What the editor is told
 
 A diagram that fits several positions is left out until you copy one into its heading:
@@ -91,6 +116,21 @@ These can give a wrong record with no warning.
 - A fit that puts a number over a stone, or has a player move twice running, isn't listed if a plainer one exists.
 - Below the first line, a range or a position needs punctuation after it. And the first line's end doesn't set apart what opens the next, apart from a lone `Variation`, so `Figure 2, moves 4-5` needs a comma if `White first` is under it.
 - Brackets that footnotes fill are played if they're on a heading's first line, or if a sentence wraps so that they have a line to themselves. So is the footnote in `After move 4, Black 5 at b`, which also chooses that position.
+
+With `--commentary`, these can put a sentence on the wrong move with no warning. Naming the diagram right after the first move, as in `Black 3 in Figure 1`, settles most of them.
+- Only the first move counts, so `Unlike Black 3, White 4 is calm` goes on Black 3.
+- The nearest diagram wins. Under a variation that has a Black 3, a remark on the game's Black 3 goes on the variation's.
+- Under a variation of four moves, the game's Black 5 isn't found. But a White 6 that's only imagined goes on the game's White 6, and so does any imagined move that the game has a number for.
+- A sentence that leads into the next diagram still goes by the one above it.
+- A diagram's name counts only right after the move, so not in `In Diagram 2, Black 1 lives` or `Black 1 and 3 in Diagram 2`.
+- `B11`, `moves 11-15` and a bare `11` name no move, and nor does `Black 11 points at the cut`. But `gives Black 15 more points` and `the Black 3-4 point` do.
+- A stop ends a sentence even in `Mr. Lee` or `go.org`, so the halves can go on different moves.
+
+Commentary can also be missed, or have too much.
+- A remark in a heading's paragraph, below the name, is part of the caption. It isn't in the record if that diagram is left out, even where it's unclear which line begins the heading.
+- A sentence such as `Black 5 at b.` is a footnote, and not commentary.
+- A table or a picture that isn't recognized as a grid is commentary, and is run into one line.
+- A letter shows only if it's in the diagram through which the move was found, and no earlier one marks its point on that node. So a remark on the game's move, under a variation, doesn't bring the variation's letters.
 
 These are reported.
 - A figure of 100 moves that drops its hundreds, and has a move missing or given twice, is counted from its first move. Only that move is listed, and its halves are swapped until it's mended.
@@ -123,6 +163,12 @@ The proofs begin with grids, headings and footnotes that have been read from the
 - It doesn't stop while a diagram that may be the game carries it on, unless an earlier one that may be the game already has that diagram's last move. A Figure in the record whose moves are off it counts as a problem. Which diagram wins at a fork is only tested.
 - The record's first branch has the whole main line and no other move. Every move is put in the record once, after the move that it follows.
 
+**Commentary,** once a sentence's move and each diagram's printed numbers have been read
+- A move that's found has the number that the sentence gives, in full or as its diagram counts, and isn't the other player's. If the sentence names a diagram, the move is in one of that name.
+- If it names none, and the diagram above has such a move, the move is found in that diagram. But the number after a variation's last isn't found.
+- Given the moves that were found, each sentence of a paragraph under an attached diagram is assigned to exactly one node, in order: its own move's, or else that of the sentence before it, or else a default.
+- The rest is only tested: that the default is the last move above, trying the printed number first, the search of a named diagram, the last Figure and the whole game, text on the root, the marks, and that each sentence is written once and word for word. So is that the option leaves the report and the exit code alone.
+
 **Only tested,** besides the jobs named above: all reading of the text, including telling commentary from footnotes and a variation's heading from a figure's; the board's size; why a diagram fits nowhere; the text of the SGF and the report; and the exit code.
 
-The tests include a slow model of capture, and random commentary around a figure. They also print random games on boards from 5x5 to 19x19, and compare the SGF and the report with a brute-force model. Those newsletters have crops placed by edges, coordinates or stones, impossible moves, commentary, and variations that count afresh or keep the game's numbers.
+The tests include a slow model of capture, and random commentary around a figure. They also print random games on boards from 5x5 to 19x19, and compare the SGF and the report with a brute-force model. Those newsletters have crops placed by edges, coordinates or stones, impossible moves, commentary, and variations that count afresh or keep the game's numbers. Another model says which node gets each sentence of random commentary in them.
