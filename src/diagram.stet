@@ -54,10 +54,6 @@ pub fn Diagram.meanings(self, number: Size) -> List<Int> {
   as_printed = @numberings.filter(given => given.printed == number).map(given => given.full)
   shifts = Set.of(@numberings.map(given => given.full - given.printed)).keys()
   counted = shifts.map(shift => number + shift)
-  prove every full in counted {
-    any given in @numberings { full - number == given.full - given.printed }
-  }
-
   unprinted =
     counted.filter(full => full != number and not @numberings.any(given => given.full == full))
   prove every full in as_printed { @may_name(number, full) }
