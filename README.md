@@ -127,7 +127,7 @@ With `--commentary`, these can put a sentence on the wrong move with no warning.
 - A stop ends a sentence even in `Mr. Lee` or `go.org`, so the halves can go on different moves.
 
 Commentary can also be missed, or have too much.
-- A remark in a heading's paragraph, below the name, is part of the caption. It isn't in the record if that diagram is left out, even where it's unclear which line begins the heading.
+- A remark in a heading's paragraph, below the name, is part of the caption. It isn't in the record if that diagram is left out, even where it's unclear which line begins the heading. Nor is the line of a heading with no grid, as when a paragraph opens with `Figure 1: Black 3 is slow`. Both are reported.
 - A sentence such as `Black 5 at b.` is a footnote, and not commentary.
 - A table or a picture that isn't recognized as a grid is commentary, and is run into one line.
 - A letter shows only if it's in the diagram through which the move was found, and no earlier one marks its point on that node. So a remark on the game's move, under a variation, doesn't bring the variation's letters.
@@ -164,8 +164,8 @@ The proofs begin with grids, headings and footnotes that have been read from the
 - The record's first branch has the whole main line and no other move. Every move is put in the record once, after the move that it follows.
 
 **Commentary,** once a sentence's move and each diagram's printed numbers have been read
-- A move that's found has the number that the sentence gives, in full or as its diagram counts, and isn't the other player's. If the sentence names a diagram, the move is in one of that name.
-- If it names none, and the diagram above has such a move, the move is found in that diagram. But the number after a variation's last isn't found.
+- A move that's found has the number that the sentence gives, in full or as its diagram counts, and isn't the other player's. If a diagram's name comes with it, the move is in one of that name.
+- If no name does, and the diagram above has such a move, the move is found in that diagram. But the number after a variation's last isn't found.
 - Given the moves that were found, each sentence of a paragraph under an attached diagram is assigned to exactly one node, in order: its own move's, or else that of the sentence before it, or else a default.
 - The rest is only tested: that the default is the last move above, trying the printed number first, the search of a named diagram, the last Figure and the whole game, text on the root, the marks, and that each sentence is written once and word for word. So is that the option leaves the report and the exit code alone.
 
