@@ -1,19 +1,20 @@
 # Notes
 
 ## Open questions
-- **In the whole game, does a move of the other color count against "just one move has that number"?** Here it's passed over first, so "Black 2" is found if the game has one Black 2 and one White 2.
-- **Under a variation of two moves, is "Black 3 in Figure 1" found?** Here it is, though 3 is the number after the variation's last, since the sentence says which diagram it means.
+- **With `--game-only` and `--commentary` together, what becomes of a sentence about a move that's dropped?** The ticket doesn't say, and rule 8 wants it in the record. Here it goes on the last move that its variation shares with the game, after the diagram's name, as in "Diagram 1 (variation): ". It could go on the root instead, or be dropped if rule 8 is eased.
 
 ## Rules that must always hold
 1. A diagram is never attached to a position that differs from its unnumbered stones.
 2. If several positions fit a diagram, I'm shown all of them, and none is chosen for me.
-3. Every numbered move appears once in its branch, in order, even if it's only in a footnote, and however its hundreds are printed.
+3. Every numbered move appears once in its branch, in order, even if it's only in a footnote, and however its hundreds are printed. With `--game-only`, the game's is the only branch.
 4. A move removes the opposing groups that it leaves with no empty point, and no other stones.
 5. An impossible move is listed, and never played.
 6. A side variation is never passed off as the game.
 7. A sentence of commentary never adds a move to the record, or takes one away.
 8. With `--commentary`, every sentence of commentary is in the record exactly once, word for word.
 9. `--commentary` changes no move or branch, nor the report or the exit code.
+10. With `--game-only`, the record has no branch, and its moves are exactly those of the full record's main line, in order.
+11. `--game-only` changes neither the report nor the exit code.
 
 ## Other rules
 - A point that's drawn empty has to be empty in the position that a diagram continues.
@@ -52,7 +53,10 @@
 - Words that a footnote may have, such as "Ko!", are commentary if their sentence gives no move. So is "5 at 2" above every grid. A heading with no grid is one line long.
 - Only spaces may come between the words of "Black 1 in Diagram 2". "Black 1 point", "White 6.5" and "Black 2nd" aren't moves, and "White 0" is White 10.
 - For commentary, a diagram is a variation or on the main line as the report says, so one with no moves is neither. The number after a variation's last isn't found either as the variation counts or in full.
+- A sentence that names its diagram is looked for there even with the number after a variation's last, so "Black 3 in Figure 1" is found under a variation of two moves.
+- In the whole game, moves of the other color are passed over first, so "Black 2" is found if the game has one Black 2 and one White 2.
 - A missing move takes commentary, by its full number or as its diagram counts.
 - In the whole game, a move has the full number, and the marks, of the first diagram of the main line's chain that has it.
 - A sentence that goes with the one before it brings no more marks.
 - Commentary uses the report's names, so "Black 1 in Diagram 1#2" is found, and a paragraph may begin "Grid 3 (left out): ".
+- With `--game-only`, a diagram with no moves keeps its caption if it's attached to the start or to a move of the game, whatever its heading calls it. One that's attached to a variation's move loses it, even if the game reaches the same stones.
