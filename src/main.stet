@@ -15,6 +15,7 @@ data Options {
   file: cli.FileOrDash?,  // the text with the diagrams, or else standard input
   size: BoardSize?,       // the board's size, if the diagrams don't show it and it isn't 19
   commentary: Bool,       // put each sentence of commentary on the move that it's about
+  game_only: Bool,        // leave the variations out of the record, so that it has no branches
 }
 
 Options is cli.Cli { file as "FILE" }
@@ -45,7 +46,8 @@ fn main() -> u8 {
   io.print_error(findings.text.trim_end())
   paragraphs = if options.commentary { newsletter.commentary(text) } else { [] }
   annotations = annotation.annotate(paragraphs, recovered, line)
-  io.with_stdout(add => add(sgf.write(recovered.record, line, annotations))) catch e {
+  written = sgf.write(recovered.record, line, annotations, options.game_only)
+  io.with_stdout(add => add(written)) catch e {
     return stop(:output_lost, "the record is incomplete: {e}")
   }
 

@@ -25,12 +25,23 @@ data Label {
 // The record's outline. `end_game` is a branch of its own, with only a comment.
 type Step = write(Size) | open_variation(Size) | end_game | close
 
-pub fn write(record: Record, line: MainLine, annotations: Map<Size, Annotation> = Map()) -> Text {
+pub fn write(
+  record: Record,
+  line: MainLine,
+  annotations: Map<Size, Annotation> = Map(),
+  is_game_only: Bool = false,
+) -> Text {
   proved require is_one_line(record.nodes, line.nodes)
 
-  labels = labels_of(record, line, annotations)
+  labels = labels_of(record, line, annotations, is_game_only)
+  steps = if is_game_only {
+    game_outline(record.nodes, line.nodes)
+  } else {
+    outline(record.nodes, line.nodes)
+  }
+
   var text = ""
-  for step in outline(record.nodes, line.nodes) {
+  for step in steps {
     match step {
       :write(node) if node == root => text.add("({node_text(record, labels, root)}")
       :write(node) => text.add("\n{node_text(record, labels, node)}")
@@ -143,13 +154,31 @@ fn next_steps(tree: [Node], game: Set<Size>, node: Size) -> List<Step> {
   steps
 }
 
-fn labels_of(record: Record, line: MainLine, annotations: Map<Size, Annotation>) -> List<Label> {
+// The outline with no variations. A node comes after its parent, so the tree has the game in order.
+fn game_outline(tree: [Node], game: Set<Size>) -> List<Step> {
+  var steps = List<Step>()
+  for id in 0..tree.size {
+    if game.has(id) { steps.push(:write(id)) }
+  }
+
+  steps.push(:close)
+  steps
+}
+
+fn labels_of(
+  record: Record,
+  line: MainLine,
+  annotations: Map<Size, Annotation>,
+  is_game_only: Bool,
+) -> List<Label> {
   var labels = List.filled(record.nodes.size, Label {})
   for node, annotation in annotations {
     labels[node] = Label { commentary: annotation.lines, marks: annotation.marks(record.branches) }
   }
 
   for branch in record.branches {
+    // A variation's first move may be the game's, but its caption goes with the rest of it.
+    if is_game_only and not line.includes(branch) { continue }
     first_move = branch.path.get(1) else branch.path[0]
     labels[first_move].captions.push(branch.diagram.heading.caption)
   }

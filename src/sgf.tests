@@ -3,8 +3,10 @@ import ./main_line
 import ./samples { after, record_of, sample }
 
 // The record on one line, without the properties that every sample has.
-fn written(record: Record) -> Text {
-  write(record, main_line.find(record)).replace("\n", "").replace("FF[4]GM[1]CA[UTF-8]SZ[5]", "")
+fn written(record: Record, is_game_only: Bool = false) -> Text {
+  write(record, main_line.find(record), is_game_only: is_game_only)
+    .replace("\n", "")
+    .replace("FF[4]GM[1]CA[UTF-8]SZ[5]", "")
 }
 
 test "the opening stones, the first number and a pass are written" {
@@ -23,6 +25,18 @@ test "a variation from the last move isn't written as the game" {
   record.attach(sample("Dia. 1/X 1/. ."), after(0, 1))
   expect written(record)
     == "(;;B[aa]C[Fig. 1](;C[The game's moves end here.])(;W[ba]MN[1]C[Dia. 1]))"
+}
+
+test "in the game alone, a diagram with no moves keeps its caption only at the game's positions" {
+  var record = record_of("Fig. 1/1 ./. .")
+  record.attach(sample("Dia. 1/X 1/. ."), after(0, 1))
+  record.attach(sample("Dia. 2/X O/. ."), after(1, 1))
+  record.attach(sample("Var. 3/X ./. ."), after(0, 1))
+  expect written(record, is_game_only: true) == "(;;B[aa]C[Fig. 1Var. 3])"
+}
+
+test "if the first diagram is a variation, the game alone is just its opening position" {
+  expect written(record_of("Var. 1/X 1/O ."), is_game_only: true) == "(;AB[aa]AW[ab])"
 }
 
 test "an impossible move is a comment" {
