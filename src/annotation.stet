@@ -4,7 +4,7 @@ import ./grid { Mark }
 import ./lookup
 import ./main_line { MainLine }
 import ./prose { Paragraph }
-import ./record { Branch, Position, root }
+import ./record { Branch, Position, Record, root }
 import ./recovery { Recovery }
 import ./reference
 
@@ -12,11 +12,16 @@ import ./reference
 // through which its sentences reached the node.
 pub data Annotation { lines: List<Text> = [], through: List<Size> = [] }
 
+// The node that a sentence goes on. If its own move is dropped from the record, `variation` is the
+// branch through which it reached that move.
+data Target { node: Size, variation: Size? = none }
+
 // Returns the nodes that get any commentary.
 pub fn annotate(
   paragraphs: [Paragraph],
   recovery: Recovery,
   line: MainLine,
+  is_game_only: Bool = false,
 ) -> Map<Size, Annotation> {
   record = recovery.record
   game = lookup.game_moves(record.branches, line)
@@ -40,10 +45,21 @@ pub fn annotate(
     )
     last_move = Position { branch: above, played: record.branches[above].turns.size }
     positions = with_fallbacks(found, last_move)
-    for node, indexes in shares(positions.map(position => record.node_at(position))) {
-      add_line(edit annotations, node, paragraph.excerpt(indexes))
-      for index in indexes {
-        annotations[node].through.push_unique(positions[index].branch)
+    targets = positions.map(position => target_of(position, record, line, is_game_only))
+    for node, indexes in shares(targets.map(target => target.node)) {
+      for run in indexes.chunks_by(index => targets[index].variation) {
+        text = paragraph.excerpt(run)
+        if targets[run[0]].variation is some(branch) {
+          // Its marks are for a position that the record doesn't have.
+          name = record.branches[branch].diagram.heading.name
+          add_line(edit annotations, node, "{name} (variation): {text}")
+          continue
+        }
+
+        add_line(edit annotations, node, text)
+        for index in run {
+          annotations[node].through.push_unique(positions[index].branch)
+        }
       }
     }
   }
@@ -65,6 +81,15 @@ fn with_fallbacks(found: [Position?], last_move: Position) -> List<Position> {
   var positions = List<Position>()
   for move in found { positions.push(move else positions.last() else last_move) }
   positions
+}
+
+// No sentence may be lost, so one whose move is dropped goes where its variation leaves the game.
+fn target_of(position: Position, record: Record, line: MainLine, is_game_only: Bool) -> Target {
+  var node = record.node_at(position)
+  if not is_game_only or line.nodes.has(node) { return Target { node } }
+
+  while not line.nodes.has(node) { node = record.nodes[node].parent }
+  Target { node, variation: position.branch }
 }
 
 // Given each sentence's node, returns each node's sentences.

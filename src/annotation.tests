@@ -5,12 +5,12 @@ import ./sgf
 
 // The nodes of the record that have a comment, without the root's usual properties. The text's
 // lines are separated by slashes, and a comment's by bars. A heading's caption is left in.
-fn comments(text: Str) -> List<Text> {
+fn comments(text: Str, is_game_only: Bool = false) -> List<Text> {
   printed = text.replace("/", "\n")
   recovered = recovery.recover(newsletter.read(printed), 5)
   line = main_line.find(recovered.record)
-  written =
-    sgf.write(recovered.record, line, annotate(newsletter.commentary(printed), recovered, line))
+  annotations = annotate(newsletter.commentary(printed), recovered, line, is_game_only)
+  written = sgf.write(recovered.record, line, annotations, is_game_only)
   nodes = written.replace("FF[4]GM[1]CA[UTF-8]SZ[5]", "").split(';').list()
   nodes
     .filter(node => node.contains("C[") and not node.contains("The game's moves end here."))
@@ -74,4 +74,38 @@ test "the diagram that's printed first wins a point, whichever sentence comes fi
     + "//Dia. 1 (from the start)/--/| 1 . T/| . . ."
     + "//Dia. 2 (from the start)/--/| 1 b a/| . . ."
   expect comments(text)[0].starts_with("B[aa]LB[ba:b]TR[ca]C[")
+}
+
+const aside = "Dia. 1 (after move 2)/--/| X O b/| 1 2 ."
+
+test "in the game alone, a dropped move's commentary goes where its variation left, with no marks" {
+  expect comments("{opening}//{aside}/Black 1 is low. Try b.//Yes.", is_game_only: true) == [
+    "B[aa]C[Fig. 1]",
+    "W[ba]C[Diagram 1 (variation): Black 1 is low. Try b.|Diagram 1 (variation): Yes.]",
+  ]
+}
+
+test "in the game alone, a variation of a variation goes back to the game, under its own name" {
+  inner = each("| X O 1/| X O .", "| X O ./| X O .")
+  expect comments("{opening}//{aside}//Dia. 1/--/{inner}/Worse.", is_game_only: true)
+    == ["B[aa]C[Fig. 1]", "W[ba]C[Diagram 1#2 (variation): Worse.]"]
+}
+
+test "in the game alone, a paragraph's sentences about the game and a variation stay in order" {
+  prose = "Black 1 in Dia. 1 fails. White 2 is calm. Very. So is White 2 in Dia. 1."
+  expect comments("{opening}/{prose}//{aside}", is_game_only: true)[1]
+    == "W[ba]C[Diagram 1 (variation): Black 1 in Dia. 1 fails.|White 2 is calm. Very."
+      + "|Diagram 1 (variation): So is White 2 in Dia. 1.]"
+}
+
+test "in the game alone, a move that a variation shares keeps its commentary and marks" {
+  text = "{opening}//Dia. 1 (after move 1)/--/| X 1 b/| 2 . ./White 1 is calm. Black 2 isn't."
+  expect comments(text, is_game_only: true)
+    == ["B[aa]C[Fig. 1]", "W[ba]LB[ca:b]C[White 1 is calm.|Diagram 1 (variation): Black 2 isn't.]"]
+}
+
+test "in the game alone, a problem's commentary is all on the root" {
+  text = "News.//Fig. 1/--/| X ./| . ./Who wins?//Var. 1/--/| X 1/| a ./Not at a."
+  expect comments(text, is_game_only: true)
+    == ["AB[aa]C[Fig. 1|News.|Who wins?|Variation 1 (variation): Not at a.]"]
 }

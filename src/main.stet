@@ -45,7 +45,7 @@ fn main() -> u8 {
   findings = report.write(recovered, line)
   io.print_error(findings.text.trim_end())
   paragraphs = if options.commentary { newsletter.commentary(text) } else { [] }
-  annotations = annotation.annotate(paragraphs, recovered, line)
+  annotations = annotation.annotate(paragraphs, recovered, line, options.game_only)
   written = sgf.write(recovered.record, line, annotations, options.game_only)
   io.with_stdout(add => add(written)) catch e {
     return stop(:output_lost, "the record is incomplete: {e}")

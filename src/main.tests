@@ -795,3 +795,31 @@ test "with --game-only, a problem with only variations is just the root" with sc
     """
   check_game_only(text, expected, report_has: "variation")
 }
+
+test "with --game-only and --commentary, no sentence is dropped with its move" with scenarios {
+  text = """
+    Figure 1 (1-4)
+    +----------
+    | . . . . .
+    | . . 1 4 .
+    | . 3 2 . .
+
+    Black 3 is slow.
+
+    Diagram 1: The hane
+    +----------
+    | . . . . .
+    | . . X a .
+    | . . O 1 .
+
+    Black 1 aims at a. White 4 took that point.
+    """
+  expected = """
+    (;FF[4]GM[1]CA[UTF-8]SZ[19]
+    ;B[cb]C[Figure 1 (1-4)]
+    ;W[cc]C[Diagram 1 (variation): Black 1 aims at a.]
+    ;B[bc]C[Black 3 is slow.]
+    ;W[db]C[White 4 took that point.])
+    """
+  check_game_only(text, expected, options: "--commentary")
+}
