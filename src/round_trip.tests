@@ -119,6 +119,41 @@ test "each sentence of random commentary is on its move, once, and changes no ot
   expect written.comments.filter(comment => plain.comments.has(comment)) == plain.comments
 }
 
+test "the game alone is the full record's main line, with no branch or variation's caption" (
+  seed: u64,
+) {
+  model = Model(seed)
+  record = recovery.recover(newsletter.read(model.text), model.size).record
+  line = main_line.find(record)
+  text = sgf.write(record, line, is_game_only: true)
+  (alone, full) = (histories_in(text), histories_in(sgf.write(record, line)))
+  expect text.lines()[1..].all(node => not node.starts_with("(")) and text.ends_with(")\n")
+  expect alone.game == model.game.state.history
+  expect alone.all == full.all.first_items(alone.all.size) and alone.all.last() == full.game
+
+  // Each of the model's captions is one line, which begins with its diagram's name.
+  variations = model.printed
+    .filter(diagram => not model.game.state.history.starts_with(diagram.end))
+    .map(diagram => "{diagram.name} ")
+  expect alone.comments == full.comments.filter(
+    ((history, comment)) => alone.all.has(history)
+      and comment != "The game's moves end here."
+      and not variations.any(name => "{comment.replace(",", "")} ".starts_with(name))
+  )
+}
+
+test "in the game alone, each sentence of random commentary is still there once" (seed: u64) {
+  (text, expected) = commentary_model.annotated(Model(seed), is_game_only: true)
+  recovered = recovery.recover(newsletter.read(text), Model(seed).size)
+  line = main_line.find(recovered.record)
+  annotations =
+    annotation.annotate(newsletter.commentary(text), recovered, line, is_game_only: true)
+  written = histories_in(sgf.write(recovered.record, line, annotations, is_game_only: true))
+  found = written.comments.filter(((_, comment)) => comment.contains(commentary_model.tag))
+  expect found.sorted_by(((history, _)) => history) == expected.sorted_by(((history, _)) => history)
+  expect written.all == histories_in(sgf.write(recovered.record, line, is_game_only: true)).all
+}
+
 test "the model's newsletters have every kind of trouble" {
   models = List.filled_by(150, seed => Model(u64(seed)))
   printed = models.flat_map(model => model.printed)
