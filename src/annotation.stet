@@ -23,12 +23,19 @@ pub fn annotate(
   line: MainLine,
   is_game_only: Bool = false,
 ) -> Map<Size, Annotation> {
+  proved require line.nodes.has(root)
+
+  // With the game alone, no commentary is put on a node that won't be written.
+  claim if is_game_only { stays_on(line, result) }
+
   record = recovery.record
   game = lookup.game_moves(record.branches, line)
   first = recovery.entries.find_where(entry => entry.outcome is :attached(_))
     else panic("a record begins with a diagram")
   var annotations = Map<Size, Annotation>()
   for paragraph in paragraphs {
+    invariant if is_game_only { stays_on(line, annotations) }
+
     if paragraph.under is not some(item) or item < first {
       add_line(edit annotations, root, paragraph.text())
       continue
@@ -47,7 +54,11 @@ pub fn annotate(
     positions = with_fallbacks(found, last_move)
     targets = positions.map(position => target_of(position, record, line, is_game_only))
     for node, indexes in shares(targets.map(target => target.node)) {
+      invariant if is_game_only { stays_on(line, annotations) }
+
       for run in indexes.chunks_by(index => targets[index].variation) {
+        invariant if is_game_only { stays_on(line, annotations) }
+
         text = paragraph.excerpt(run)
         if targets[run[0]].variation is some(branch) {
           // Its marks are for a position that the record doesn't have.
@@ -65,6 +76,10 @@ pub fn annotate(
   }
 
   annotations
+}
+
+spec fn stays_on(line: MainLine, annotations: Map<Size, Annotation>) -> Bool {
+  every node: Size { line.nodes.has(node) or not annotations.has(node) }
 }
 
 fn add_line(edit annotations: Map<Size, Annotation>, node: Size, take text: Text) {
@@ -85,6 +100,15 @@ fn with_fallbacks(found: [Position?], last_move: Position) -> List<Position> {
 
 // No sentence may be lost, so one whose move is dropped goes where its variation leaves the game.
 fn target_of(position: Position, record: Record, line: MainLine, is_game_only: Bool) -> Target {
+  spec own = record.node_at(position)
+
+  // A sentence leaves its move only if that's dropped, and then isn't passed off as the game's.
+  claim if is_game_only and not line.nodes.has(own) {
+    result.variation == position.branch and line.nodes.has(result.node)
+  } else {
+    result == Target { node: own }
+  }
+
   var node = record.node_at(position)
   if not is_game_only or line.nodes.has(node) { return Target { node } }
 

@@ -156,8 +156,21 @@ fn next_steps(tree: [Node], game: Set<Size>, node: Size) -> List<Step> {
 
 // The outline with no variations. A node comes after its parent, so the tree has the game in order.
 fn game_outline(tree: [Node], game: Set<Size>) -> List<Step> {
+  proved require is_tree(tree) and is_one_line(tree, game)
+
+  // There's no branch, and the one pair of brackets has the same nodes as `outline`'s first branch.
+  claim result.last() == :close and every step in but_last(result) { step is :write(_) }
+  claim opens_with(result, game, result.size - 1)
+
+  // Each of them is written once, as the move after its parent.
+  claim every id in game { times_written(result, id) == 1 }
+  claim is_nested(tree, result) and open_branches(result).is_empty()
+
   var steps = List<Step>()
   for id in 0..tree.size {
+    invariant lists_game(tree, game, steps, id)
+
+    proof keeps_listing(tree, game, steps, id)
     if game.has(id) { steps.push(:write(id)) }
   }
 

@@ -175,3 +175,26 @@ proof fn skips_none(tree: [Node], game: Set<Size>, a: Size, b: Size) {
     skips_none(tree, game, tree[a].parent, b)
   }
 }
+
+// The game alone
+
+// The steps write the game's nodes below `end` and no others, and the last of those is still open.
+spec fn lists_game(tree: [Node], game: Set<Size>, steps: [Step], end: Int) -> Bool {
+  (every step in steps { step is :write(id) and game.has(id) })
+    and (every id in game {
+      times_written(steps, id) == if id < end { 1 } else { 0 }
+    })
+    and is_nested(tree, steps)
+    and open_branches(steps) is [tip]
+    and game.has(tip)
+    and (tip < end or tip == root)
+    and every id in game { id <= tip or id >= end }
+}
+
+proof fn keeps_listing(tree: [Node], game: Set<Size>, steps: [Step], id: Size) {
+  require is_tree(tree) and is_one_line(tree, game) and lists_game(tree, game, steps, id)
+  claim lists_game(tree, game, if game.has(id) { steps + [:write(id)] } else { steps }, id + 1)
+
+  tip = open_branches(steps)[0]
+  if game.has(id) and tip < id { skips_none(tree, game, tip, id) }
+}
