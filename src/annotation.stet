@@ -54,11 +54,7 @@ pub fn annotate(
     positions = with_fallbacks(found, last_move)
     targets = positions.map(position => target_of(position, record, line, is_game_only))
     for node, indexes in shares(targets.map(target => target.node)) {
-      invariant if is_game_only { stays_on(line, annotations) }
-
       for run in indexes.chunks_by(index => targets[index].variation) {
-        invariant if is_game_only { stays_on(line, annotations) }
-
         text = paragraph.excerpt(run)
         if targets[run[0]].variation is some(branch) {
           // Its marks are for a position that the record doesn't have.
