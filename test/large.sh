@@ -31,6 +31,13 @@ cmp report annotated_report
 test "$(grep -c ';[BW]\[' annotated)" = 10300
 test "$(grep -o 'was slow. She knew it!' annotated | wc -l)" -eq 10300
 
+# The game alone has its 300 moves and no branch, but still every sentence.
+"$PROGRAM" --game-only --commentary in > game 2> game_report
+cmp report game_report
+test "$(grep -c ';[BW]\[' game)" = 300
+test "$(grep -c '^(' game)" = 1
+test "$(grep -o 'was slow. She knew it!' game | wc -l)" -eq 10300
+
 # Each of these dots ends a sentence, which mustn't take time for all the dots after it.
 awk 'BEGIN {
   printf "Figure 1\n+---\n| 1 .\n\nWell"
