@@ -11,7 +11,7 @@ Standard output gets one branching record in SGF, the usual format for Go progra
     Diagram 1 (line 20): variation, moves 1-3, after move 10 of Figure 1
     Figure 2 (line 29): main line, moves 13-18, after move 12 of Figure 1
 
-With `--commentary`, the record also has the text around the diagrams, with each sentence on its move.
+With `--commentary`, the record also has the text around the diagrams, with each sentence on its move. With `--game-only`, it has just the game, and no branches.
 
 The text has to be UTF-8. With no file, it reads standard input. If no diagram shows the board's size, it's 19, or what `--size N` says. The exit code is 0 if all is well, 1 if the report lists problems (marked `!`), 2 if there's no record, and 3 if it couldn't be written.
 
@@ -97,6 +97,20 @@ Commentary follows a node's captions and faults, in the order printed, with one 
 | `T` `Y` `Q` | triangles, `TR` |
 | `M` `Z` `P` | crosses, `MA` |
 
+## Just the game
+
+`--game-only` writes a record with no branches, for an archive that refuses them. It can be given with any other option. Variations are still read and checked, so the report and the exit code are the same.
+- The record is the root and then the main line, in one pair of round brackets. If the game has no moves, it's just the root.
+- The opening position is unchanged, and the game's moves keep their numbers, their captions and their "Not played" comments.
+- A variation's moves are dropped, apart from those that it shares with the game. So is "The game's moves end here."
+- A diagram that the report calls a variation loses its caption, even on a move of the game. One that it calls main line keeps it, and so does one with no moves whose position is the game's.
+
+With `--commentary` too, no sentence is lost. One whose move is dropped goes on the last move that its variation shares with the game, or on the root if there's none. It brings no marks, and its line begins with the name of the diagram that it went by:
+
+    ;W[cc]C[Diagram 1 (variation): Black 1 aims at a.]
+
+So a paragraph can give one node several lines, if it turns from one variation to another or to the game. A sentence whose move is the game's stays there as it is, with its marks, even if it was printed under a variation.
+
 ## What the editor is told
 
 A diagram that fits several positions is left out until you copy one into its heading:
@@ -106,7 +120,7 @@ A diagram that fits several positions is left out until you copy one into its he
           (after move 2 of Diagram 1)
           (after move 3 of Diagram 1)
 
-One that fits none is compared with the nearest. Moves are listed if they're on an occupied point, off the board, suicide, an immediate ko recapture, missing or given twice. They stay in the record as comments. NOTES.md has the rules for fitting and for choosing the main line.
+One that fits none is compared with the nearest. Moves are listed if they're on an occupied point, off the board, suicide, an immediate ko recapture, missing or given twice. They stay in the record as comments, unless `--game-only` drops their variation. NOTES.md has the rules for fitting and for choosing the main line.
 
 ## Limits
 
@@ -161,14 +175,16 @@ The proofs begin with grids, headings and footnotes that have been read from the
 **The main line**
 - It's one line from the start, with no gap or fork. Its moves all come from a chain of diagrams that has no Variation, and no Diagram that's printed after a Figure with moves, even a Figure that's left out.
 - It doesn't stop while a diagram that may be the game carries it on, unless an earlier one that may be the game already has that diagram's last move. A Figure in the record whose moves are off it counts as a problem. Which diagram wins at a fork is only tested.
-- The record's first branch has the whole main line and no other move. Every move is put in the record once, after the move that it follows.
+- The record's first branch has the whole main line and no other move. Without `--game-only`, every move is put in the record once, after the move that it follows.
+- The order of moves and brackets that's made for `--game-only` has no branch. It has the whole main line and no other move, each once and after the move that it follows. That the option writes it, which captions it keeps, and that it leaves the report and the exit code alone are only tested.
 
 **Commentary,** once a sentence's move and each diagram's printed numbers have been read
 - A move that's found has the number that the sentence gives, in full or as its diagram counts, and isn't the other player's. If a diagram's name comes with it, the move is in one of that name.
 - If no name does, and the diagram above has such a move, the move is found in that diagram. But the number after a variation's last isn't found.
 - Given the moves that were found, each sentence of a paragraph under an attached diagram is assigned to exactly one node, in order: its own move's, or else that of the sentence before it, or else a default.
+- With `--game-only`, a sentence leaves that node only if the node is dropped, and no commentary is assigned to one that's dropped. Which of the game's nodes it goes to, and the name before it, are only tested.
 - The rest is only tested: that the default is the last move above, trying the printed number first, the search of a named diagram, the last Figure and the whole game, text on the root, the marks, and that each sentence is written once and word for word. So is that the option leaves the report and the exit code alone.
 
 **Only tested,** besides the jobs named above: all reading of the text, including telling commentary from footnotes and a variation's heading from a figure's; the board's size; why a diagram fits nowhere; the text of the SGF and the report; and the exit code.
 
-The tests include a slow model of capture, and random commentary around a figure. They also print random games on boards from 5x5 to 19x19, and compare the SGF and the report with a brute-force model. Those newsletters have crops placed by edges, coordinates or stones, impossible moves, commentary, and variations that count afresh or keep the game's numbers. Another model says which node gets each sentence of random commentary in them.
+The tests include a slow model of capture, and random commentary around a figure. They also print random games on boards from 5x5 to 19x19, and compare the SGF and the report with a brute-force model. Those newsletters have crops placed by edges, coordinates or stones, impossible moves, commentary, and variations that count afresh or keep the game's numbers. Another model says which node gets each sentence of random commentary in them. Both are also compared with the record of just the game.
