@@ -152,20 +152,20 @@ These are reported.
 
 ## What's proved and what's tested
 
-The proofs begin with grids, headings and footnotes that have been read from the text. They end with the order of the record's moves and brackets, and the number of problems in the report. They don't rule out a crash.
+Reading the text and writing the SGF are only tested. The proofs cover what comes between: from the grids, headings and footnotes as they were read, to the order of the record's moves and brackets, and the number of problems in the report. So a footnote that's missed can still lose a move, and a heading that's misread can still put a variation in the game. Nor do the proofs rule out a crash.
 
 **Where a diagram goes**
 - A later diagram is attached only to a position that has all of its unnumbered stones and empty points. The first one's are the opening position.
-- Every position that its numbers or heading allow is considered, at every place that its edges and coordinates allow. A fit is passed over only for a plainer reading, as NOTES.md defines that.
-- If one fit remains, the diagram is attached there. If several do, the record doesn't change, and the report is given a line for each, once. The words of those lines are only tested.
+- Every position that its numbers or heading allow is considered, at every place that its edges and coordinates allow. A fit is passed over only if it puts a number over a stone, or has a player move twice running, and another fit doesn't.
+- If one fit remains, the diagram is attached there. If several do, the record doesn't change, and the report is given one line for each.
 - The record begins with the first diagram, or with a Figure that has only grids with no heading above it. That those can't be read or placed is only tested.
 - Attaching a diagram changes no earlier move or board.
 
 **Its moves**
 - Its moves are those of its numbered stones and footnotes, in order, with none lost, repeated or invented. A number is marked as missing, or as given twice, only if it is.
-- With no range, numbers are read as printed. With one, they all fall in it, and each is as printed, shifted by hundreds or counted from the first move. Choosing among those readings, or refusing two that disagree, is only tested. But where numbers are read one by one, the move that's found is the only one that the number could stand for, and it's refused as ambiguous only if it has two.
-- Its branch is an unbroken line whose nth node is its nth move, at the point that the grid or the footnote gives.
-- A footnote that names a number past its diagram's last, or before its first, is played by the latest move with that number that leads to the diagram, as the diagrams that it continues number them. If there's none, or that move has no point, it counts as a problem and isn't played.
+- With no range in the heading, numbers are read as printed. With one, every move falls in it, and each number is as printed, shifted by hundreds or counted from the first move. Choosing among those readings, or refusing the diagram, is only tested. That includes which move the 2 means in `105 at 2`.
+- Its branch has those moves one after another, each at the point that the grid or the footnote gives.
+- A footnote whose target is outside its diagram's numbers is played by the latest move with that number on the way to the diagram. If there's none, or that move has no point, it counts as a problem and isn't played.
 - Colors alternate by number, from the player that the heading names, or else whose turn it is. At the start, that's the player who opens the first diagram or the first Figure. Who that is when no heading says is only tested.
 
 **The rules of Go**
@@ -174,17 +174,19 @@ The proofs begin with grids, headings and footnotes that have been read from the
 
 **The main line**
 - It's one line from the start, with no gap or fork. Its moves all come from a chain of diagrams that has no Variation, and no Diagram that's printed after a Figure with moves, even a Figure that's left out.
-- It doesn't stop while a diagram that may be the game carries it on, unless an earlier one that may be the game already has that diagram's last move. A Figure in the record whose moves are off it counts as a problem. Which diagram wins at a fork is only tested.
+- It doesn't stop while a diagram that's allowed in the chain goes on from its last move, and from its numbers too if that isn't a Figure. The exception is a repeat, whose last move an earlier chain already has. Which diagram wins at a fork is only tested.
+- A Figure that's attached, but leaves the main line, counts as a problem.
 - The record's first branch has the whole main line and no other move. Without `--game-only`, every move is put in the record once, after the move that it follows.
-- The order of moves and brackets that's made for `--game-only` has no branch. It has the whole main line and no other move, each once and after the move that it follows. That the option writes it, which captions it keeps, and that it leaves the report and the exit code alone are only tested.
+- With `--game-only`, there's no branch, and each move of the main line comes once, in order. Which captions are kept is only tested.
 
 **Commentary,** once a sentence's move and each diagram's printed numbers have been read
-- A move that's found has the number that the sentence gives, in full or as its diagram counts, and isn't the other player's. If a diagram's name comes with it, the move is in one of that name.
-- If no name does, and the diagram above has such a move, the move is found in that diagram. But the number after a variation's last isn't found.
-- Given the moves that were found, each sentence of a paragraph under an attached diagram is assigned to exactly one node, in order: its own move's, or else that of the sentence before it, or else a default.
-- With `--game-only`, a sentence leaves that node only if the node is dropped, and no commentary is assigned to one that's dropped. Which of the game's nodes it goes to, and the name before it, are only tested.
-- The rest is only tested: that the default is the last move above, trying the printed number first, the search of a named diagram, the last Figure and the whole game, text on the root, the marks, and that each sentence is written once and word for word. So is that the option leaves the report and the exit code alone.
+- The move that's found for a sentence has the number that it gives, in full or as its diagram counts, and isn't the other player's.
+- For `Black 1 in Diagram 2`, it's found in no other diagram.
+- For a plain `Black 1`, it's found in the diagram above, if that has such a move. But the number after a variation's last isn't found.
+- The place that's chosen for a sentence is the move that was found, or else that of the sentence before it in its paragraph, if there is one.
+- With `--game-only`, that place changes only if its move is dropped, and no commentary is left on a dropped move. Where it goes instead, and the name before it, are only tested.
+- That every sentence then reaches its place, once, in order and word for word, is only tested. So are the rest of the search for its move, falling back on the last move above or on the root, and the marks.
 
-**Only tested,** besides the jobs named above: all reading of the text, including telling commentary from footnotes and a variation's heading from a figure's; the board's size; why a diagram fits nowhere; the text of the SGF and the report; and the exit code.
+**Only tested,** besides the jobs named above: the board's size; why a diagram fits nowhere; the report's words, including "main line" and "variation"; the exit code; and that each option takes effect, and leaves the report and the exit code alone.
 
 The tests include a slow model of capture, and random commentary around a figure. They also print random games on boards from 5x5 to 19x19, and compare the SGF and the report with a brute-force model. Those newsletters have crops placed by edges, coordinates or stones, impossible moves, commentary, and variations that count afresh or keep the game's numbers. Another model says which node gets each sentence of random commentary in them. Both are also compared with the record of just the game.
