@@ -823,3 +823,24 @@ test "with --game-only and --commentary, no sentence is dropped with its move" w
     """
   check_game_only(text, expected, options: "--commentary")
 }
+
+test "a footnote with its full number is played at the stone that its grid prints" with scenarios {
+  with_tool(() => {
+    first = "Figure 1 (1-4)/+--------/| 2 1 . ./| 3 4 . ."
+    run = run_on("{first}//Figure 2 (5-9)/--------+/. . 1 2 |/. . 4 3 |/9 at 2/")
+    opening = "B[ba]C[Figure 1 (1-4)]/W[aa]/B[ab]/W[bb]"
+    expect run.stdout == game("{opening}/B[ra]C[Figure 2 (5-9)]/W[sa]/B[sb]/W[rb]/B[sa]")
+    expect run.exit_code == 0
+  })
+}
+
+test "so is one whose grid drops its hundreds, beside one for an earlier move" with scenarios {
+  with_tool(() => {
+    first = "Figure 1 (121-122)/--------------+/  .  .   .  . |/  . 121 122 . |"
+    second = "Figure 2 (123-128)/+------------/| 24 23  .  ./| 25 26  .  ."
+    run = run_on("{first}//{second}/127 at 24, 128 below 122/")
+    opening = "B[qb]MN[121]C[Figure 1 (121-122)]/W[rb]"
+    expect run.stdout == game("{opening}/B[ba]C[Figure 2 (123-128)]/W[aa]/B[ab]/W[bb]/B[aa]/W[rc]")
+    expect run.exit_code == 0
+  })
+}
