@@ -106,6 +106,10 @@ fn given_in(heading: Heading, grid: Grid, notes: Notes) -> List<Move> {
     every move in result { range.has(move.number) }
   }
 
+  claim if succeeds and heading.range is some(range) {
+    targets_stones(result, grid, heading.notes.footnotes + notes.footnotes, range)
+  }
+
   footnotes = heading.notes.footnotes + notes.footnotes
   match heading.range {
     some(range) => moves_within(range, grid, footnotes)
@@ -133,6 +137,20 @@ spec fn reads_footnote(move: Move, footnote: Footnote, range: Range?) -> Bool {
     } else {
       target == footnote.target
     }
+}
+
+// A target that's outside the range, and is printed on the grid, is read as that stone is.
+spec fn targets_stones(moves: [Move], grid: Grid, footnotes: [Footnote], range: Range) -> Bool {
+  every index, footnote in footnotes {
+    every at, stone in grid.numbered {
+      if footnote.target is :at_move(printed, _)
+          and printed == stone.number
+          and not range.has(printed) {
+        moves.get(grid.numbered.size + index)?.place is some(:footnote(:at_move(number, _)))
+          and moves.get(at)?.number == number
+      }
+    }
+  }
 }
 
 // A number is as printed, unless a range restores its hundreds or says where counting starts.

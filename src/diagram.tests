@@ -185,3 +185,25 @@ test "a move that isn't printed counts as the others do" {
   diagram = diagram_of("Figure 2 (101-103)", "1 3")
   expect diagram.meanings(2) == [102, 2] and diagram.meanings(4) == [104, 4]
 }
+
+test "a target is the stone that's printed with it, however the footnote numbers its own move" {
+  first = each(5, 51, 98, 101, 123, 199)
+  counted = List.filled_by(5, index => index + 1)
+  dropped = List.filled_by(5, index => (first + index - 1) % 100 + 1)
+  printed = each(counted, dropped)
+  (own, stone) = (each(printed[4], first + 4), each(0..4))
+  (word, y) = each(("at", 0), ("below", 1))
+  (title, row) = ("Figure 2 ({first}-{first + 4})", printed[..4].map(n => "{n}").join(" "))
+  meant: Place = :footnote(:at_move(first + stone, Point { x: 0, y }))
+
+  note = "{own} {word} {printed[stone]}"
+  for diagram in [diagram_of(title, row, note), diagram_of("{title}: {note}", row)] {
+    expect (title, row, note, diagram.moves[4].place) == (title, row, note, meant)
+  }
+}
+
+test "beside a full number, a target that's in the range or not on the grid is as it's written" {
+  expect diagram_of("Figure 2 (3-7)", "1 2 3 4", "7 at 3").moves.has(repeats(7, 3))
+  expect diagram_of("Figure 2 (5-7)", "1 2", "7 at 3").moves.has(repeats(7, 3))
+  expect diagram_of("Figure 2 (123-125)", "23 24", "125 at 22").moves.has(repeats(125, 22))
+}
