@@ -40,7 +40,7 @@ A cropped grid is placed by its edges, by column letters (with no I) and row num
 
 A table of results, or a contents list with dot leaders, can look like a grid. If all that comes before the first Figure is grids with no heading that can't be read or placed, each is reported as left out, and the record begins at that Figure.
 
-**A footnote** is a sentence or a line of its own, such as `7 at 1`, `8, 14 at 2`, `9 at a`, `9 at C3`, `9 left of 4` (or right of, above, below) or `9 passes`. It may name a move from an earlier diagram of its branch, by a number that can't be one of this diagram's. A question or a sentence that has any commentary gives no footnote, and neither a comma nor a semicolon ends a sentence.
+**A footnote** is a sentence or a line of its own, such as `7 at 1`, `8, 14 at 2`, `9 at a`, `9 at C3`, `9 left of 4` (or right of, above, below) or `9 passes`. It may name a move from an earlier diagram of its branch, by a number that can't be one of this diagram's. A target that's outside the heading's range, and is printed on the grid, means that stone. So under `(5-9)`, with stones 1 to 4, `9 at 2` and `5 at 2` are the same. A question or a sentence that has any commentary gives no footnote, and neither a comma nor a semicolon ends a sentence.
 
 **A heading** begins with Figure, Diagram or Variation (or Fig., Dia., Var.) and a number or a letter. Each of these clauses counts if it's set apart by brackets, a dash or one of `, ; : . ! ?`. The end of the first line closes a clause too, unless the next line begins with a small letter. `Variation` also counts if it's alone on the line under that one.
 
@@ -163,7 +163,7 @@ Reading the text and writing the SGF are only tested. The proofs cover what come
 
 **Its moves**
 - Its moves are those of its numbered stones and footnotes, in order, with none lost, repeated or invented. A number is marked as missing, or as given twice, only if it is.
-- With no range in the heading, numbers are read as printed. With one, every move falls in it, and each number is as printed, shifted by hundreds or counted from the first move. Choosing among those readings, or refusing the diagram, is only tested. That includes which move the 2 means in `105 at 2`.
+- With no range in the heading, numbers are read as printed. With one, every move falls in it, and each number is as printed, shifted by hundreds or counted from the first move. Choosing among those readings, or refusing the diagram, is only tested. But a footnote's target that's outside the range, and is printed on the grid, always gets that stone's number, as the 2 does in `105 at 2`.
 - Its branch has those moves one after another, each at the point that the grid or the footnote gives.
 - A footnote whose target is outside its diagram's numbers is played by the latest move with that number on the way to the diagram. If there's none, or that move has no point, it counts as a problem and isn't played.
 - Colors alternate by number, from the player that the heading names, or else whose turn it is. At the start, that's the player who opens the first diagram or the first Figure. Who that is when no heading says is only tested.

@@ -170,6 +170,7 @@ fn moves_within(range: Range, grid: Grid, footnotes: [Footnote]) -> List<Move> {
   }
 
   claim if succeeds { are_readings(result, grid, footnotes, range) }
+  claim if succeeds { targets_stones(result, grid, footnotes, range) }
 
   if has_two_orders(range, grid, footnotes) {
     advice = "write the last move's number in full if hundreds were dropped,"
@@ -178,7 +179,7 @@ fn moves_within(range: Range, grid: Grid, footnotes: [Footnote]) -> List<Move> {
   }
 
   shift = shift_into(range, grid.numbered.map(stone => stone.number))
-  shifted = given_moves(grid, footnotes, shift, range.last)
+  shifted = given_moves(grid, footnotes, shift, range)
   if shifted.all(move => range.has(move.number)) { return shifted }
 
   // Stones that count from 1 aren't to blame for a stray footnote, so its move is tried first.
@@ -202,7 +203,7 @@ fn moves_within(range: Range, grid: Grid, footnotes: [Footnote]) -> List<Move> {
 
 // Under "(51-150)", 1 to 100 may count from move 51, or 1 to 50 may have dropped their hundreds.
 fn has_two_orders(range: Range, grid: Grid, footnotes: [Footnote]) -> Bool {
-  counted = given_moves(grid, footnotes, range.first - 1, range.last)
+  counted = given_moves(grid, footnotes, range.first - 1, range)
   if not gives_each_once(range, counted) { return false }
 
   restored = given_moves(grid, footnotes).map(move => with_hundreds(move, range)) catch _ {
@@ -278,11 +279,15 @@ fn move_meant(printed: Int, range: Range) -> Int? {
   lowest
 }
 
-// The moves on the grid and in the footnotes, with `shift` added to the grid's numbers. `last` is
-// the number of the last move, if a range gives it.
-fn given_moves(grid: Grid, footnotes: [Footnote], shift: Int = 0, last: Int? = none) -> List<Move> {
-  claim every range: Range? {
-    if is_shift(shift, range) { are_readings(result, grid, footnotes, range) }
+// The moves on the grid and in the footnotes, with `shift` added to the grid's numbers.
+fn given_moves(
+  grid: Grid,
+  footnotes: [Footnote],
+  shift: Int = 0,
+  range: Range? = none,
+) -> List<Move> {
+  claim every other: Range? {
+    if is_shift(shift, other) { are_readings(result, grid, footnotes, other) }
   }
 
   moves =
@@ -292,9 +297,7 @@ fn given_moves(grid: Grid, footnotes: [Footnote], shift: Int = 0, last: Int? = n
   counts_as_grid = footnotes.any(
     footnote => footnote.number <= shift or moves.any(move => move.number == footnote.number)
   )
-  moves + footnotes.map(
-    footnote => footnote_move(footnote, if counts_as_grid { shift } else { 0 }, last)
-  )
+  moves + footnotes.map(footnote => footnote_move(footnote, grid, shift, range, counts_as_grid))
 }
 
 // A figure of moves 151 to 200 may number its stones from 151, from 51 or from 1. Returns what to
@@ -309,14 +312,28 @@ fn shift_into(range: Range, numbers: [Int]) -> Int {
   0
 }
 
-// A target that the shift would carry past the last move already has its full number.
-fn footnote_move(footnote: Footnote, shift: Int, last: Int?) -> Move {
+// A target that's outside the range, and is printed on the grid, counts as the grid does. Any other
+// counts as its footnote does, but one that the shift would carry past the last move already has
+// its full number.
+fn footnote_move(
+  footnote: Footnote,
+  grid: Grid,
+  shift: Int,
+  range: Range?,
+  counts_as_grid: Bool,
+) -> Move {
   var target = footnote.target
-  if footnote.target is :at_move(number, offset) and last is some(end) and number + shift <= end {
-    target = :at_move(number + shift, offset)
+  if footnote.target is :at_move(number, offset) and range is some(given) {
+    is_stone = not given.has(number) and grid.numbered.any(stone => stone.number == number)
+    if is_stone or (counts_as_grid and number + shift <= given.last) {
+      target = :at_move(number + shift, offset)
+    }
   }
 
-  Move { number: footnote.number + shift, place: :footnote(target) }
+  Move {
+    number: footnote.number + if counts_as_grid { shift } else { 0 },
+    place: :footnote(target),
+  }
 }
 
 spec fn accounts_for(moves: [Move], given: Move) -> Bool {
