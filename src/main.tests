@@ -844,3 +844,32 @@ test "so is one whose grid drops its hundreds, beside one for an earlier move" w
     expect run.exit_code == 0
   })
 }
+
+// A figure of three moves, and two ways to play moves 4 and 5 after it.
+const small_figure = "Figure 1/+----------/| . . 1 . ./| . . 2 . ./| . 3 . . ."
+const four_above = "+----------/| . . X 4 ./| . . O 5 ./| . X . . ."
+const five_above = "+----------/| . . X 5 ./| . . O 4 ./| . X . . ."
+
+test "a figure that's called a Variation after a colon isn't the game" with scenarios {
+  with_tool(() => {
+    (side, sequel) = ("Figure 2: Variation A", "Figure 3: Variation A was safer")
+    run = run_on("{small_figure}//{side}/{four_above}//{sequel}/{five_above}/")
+    opening = "B[ca]C[Figure 1]/W[cb]/B[bc]"
+    expect run.stdout == game("{opening}\n(;W[db]C[{sequel}]/B[da])\n(;W[da]C[{side}]/B[db])")
+    expect run.exit_code == 0
+    expect run.stderr.lines()[1].starts_with("Figure 2 (line 7): variation")
+  })
+}
+
+test "nor is one that's called a Variation after a comma" with scenarios {
+  (one, other) = ("Figure 2 (moves 4-5, Variation A)", "Figure 3, Variation B: White resists")
+  text = "{small_figure}//{one}/{four_above}//{other}/{five_above}/".replace("/", "\n")
+  check_game_only(text, game("B[ca]C[Figure 1]/W[cb]/B[bc]").trim_end(), report_has: "variation")
+}
+
+test "nor is one whose own number is such as 2.1a" with scenarios {
+  with_tool(() => {
+    run = run_on("{small_figure}//Figure 2.1a (Variation A)/{four_above}/")
+    expect run.stderr.lines()[1].starts_with("Figure 2.1A (line 7): variation")
+  })
+}
