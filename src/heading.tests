@@ -230,14 +230,64 @@ test "a Variation's name in brackets does all that \"(variation)\" does" {
   expect (text, meaning(text), footnoted(text)) == (text, meaning(plain), footnoted(plain))
 }
 
+// The "%" in the pattern is replaced by a name and by the bare word, which have to mean the same.
+fn check_as_variation(pattern: Str, label: Str) {
+  (text, plain) = (pattern.replace("%", label), pattern.replace("%", "variation"))
+  expect (text, heading_of(text).kind) == (text, :variation)
+  expect heading_of(text).caption == text.replace("\n", " ")
+  expect (text, meaning(text), footnoted(text)) == (text, meaning(plain), footnoted(plain))
+}
+
+test "so does one that's set apart in any other way" {
+  label = each("Variation A", "Var. 2.1", "VARIATION 1#2")
+  before = each(" ", ": ", "; ", ",", ". ", "! ", "? ", " - ", " – ", "–", "—", "--", " (4-5) ")
+  for after in ["", ".", ": Ko", ", 6 at 1", "!", "?", " - Ko", " – Ko", "—Ko", "--Ko", " [4-5]"] {
+    check_as_variation("Figure 2{before}%{after}", label)
+  }
+}
+
+test "so does one among other clauses and footnotes, or at the end of a closed first line" {
+  pattern = each(
+    "Figure 2 (moves 4-5, %)",
+    "Figure 2 [%; White first]",
+    "Figure 2 (%, Variation B)",
+    "Figure 2, after Variation B, %",
+    "Figure 2, after move 3, %",
+    "Figure 2: 5 at 2, %, 6 at 1",
+    "Figure 2: %\nWhite resists.",
+    "Figure 2: %\n5 at 2",
+    "Figure 2: %\nmove 5 at 2",
+    "Figure 2: %,\nwhich fails.",
+  )
+  check_as_variation(pattern, each("Variation A", "Var.1", "Variation\n2"))
+}
+
+test "no part of a diagram's own number is taken for commentary" {
+  name = "Figure {each("2", "2a", "2.1", "2.1a", "2-1", "2-1a", "2/3", "2'", "A#2")}"
+  check_as_variation(each("{name} (%)", "{name}: %", "{name} - %"), "Variation A")
+  expect (name, footnoted("{name}\n5 at 2")) == (name, [5])
+}
+
+test "commentary that begins with a Variation's name is quoted as it's printed" {
+  text = "Figure 2: Variation A{each(" ", "\n")}beats 6 at a"
+  expect heading_of(text).notes.mentions
+    == [Mention { number: 6, sentence: "Variation A beats 6 at a" }]
+}
+
 test "a name that only points to a Variation marks nothing" {
   text = each(
     "Figure 2 (see Variation A)",
     "Figure 2 (Variation A is better)",
-    "Figure 2 (Variation A, Variation B)",
     "Figure 2 (Diagram A)",
     "Figure 2 (variation of)",
-    "Figure 2, Variation A",
+    "Figure 2: Variation A was safer",
+    "Figure 2: Variation A\nwas safer",
+    "Figure 2: Ko, Variation A",
+    "Figure 2: As in Variation A",
+    "Figure 2: Variation A's end",
+    "Figure 2's ko, Variation A",
+    "Figure 2, after Variation A",
+    "Figure 2 (4-5,\nVariation A)",
     "Figure 2: Ko (Variation A)",
     "Figure 2: White could resist. (Variation A)",
     "Figure 2 (see (Variation A))",
