@@ -41,6 +41,7 @@
 - A sentence ends at ".", "!", "?" or a blank line, but not at a stop that a comma or a semicolon follows, at a decimal point, or at Fig., Dia., Diag., Var., e.g., i.e. or cf.
 - Under a grid or above a heading, a line of footnotes ends its sentence too, unless it breaks off (as at a comma, a semicolon, "and" or "Black") or the next line begins with a small letter. In a heading, no line break ends a sentence.
 - The end of a heading's first line closes any clause, and the end of a later line closes "variation" or "White first". Neither does if the next line begins with a small letter or makes a name of it, as in "Variation / A". A first line that breaks off at a comma, a colon, a semicolon, a dash, "Black" or "White" isn't closed.
+- A Variation's name is on a heading's first line if it begins there, as in "Figure 2: Variation / A", but in "Variation / 5, 7 at 2" the 5 is a move. Clauses and footnotes before it aren't commentary.
 - "Variation" alone on the line under a closed first line marks a variation, even with punctuation, and whatever the line after it has. A closed first line sets apart no other clause that opens the next.
 - "Figure 2: Ko. After move 3 / Black is ahead." chooses no position, since there's commentary on its first line, though in another sentence.
 - Where two diagrams give one move different numbers, a later footnote uses the number in the diagram that the report says it continues. The other is listed as unknown.

@@ -51,7 +51,7 @@ A table of results, or a contents list with dot leaders, can look like a grid. I
 | `variation` | It isn't the game |
 | `after move 12 of Figure 1`, `after move 12`, `after Figure 1`, `from the start` | The position that it continues. Its stones still have to match |
 
-A Variation's name that fills a pair of brackets on the first line, with no commentary before it, counts as `variation`. So `Figure 2 (Variation A)` isn't the game, though it's still named Figure 2. `(see Variation A)` marks nothing, and nor does `Figure 2: Ko (Variation A)`.
+On the first line, a Variation's name counts as `variation` if it's set apart as any clause is, and no commentary comes before it. So `Figure 2: Variation A` and `Figure 2 (moves 4-5, Variation A)` aren't the game, though they're still named Figure 2. `Figure 2: Variation A was safer`, `Figure 2: Ko (Variation A)` and `(see Variation A)` mark nothing.
 
 An `after move 12` that names no diagram counts only if there's no commentary in its sentence, or in its pair of brackets, or on a first line that's closed. So `After move 12, Black lives` chooses nothing.
 
@@ -126,6 +126,8 @@ One that fits none is compared with the nearest. Moves are listed if they're on 
 
 These can give a wrong record with no warning.
 - In a newsletter with no Figures, a variation that keeps the game's numbers has to be marked, as with `(variation)`. If it begins with all the moves of the game's next diagram, it's taken for the game.
+- A Variation's name marks nothing after any commentary, even a title, as in `Figure 2: The ko, Variation A`. Nor does it below the first line, or if what follows "Variation" isn't one number or letter, as in `Variation II` and `Variation 2-1`. Add `(variation)` to those.
+- Commentary after the name isn't read, so `Figure 2: Variation A, which she rejected, was safer` is taken out of the game. Write `See Variation A`.
 - A Diagram is the game if no Figure above it has moves. Mark it if it isn't.
 - A fit that puts a number over a stone, or has a player move twice running, isn't listed if a plainer one exists.
 - Below the first line, a range or a position needs punctuation after it. And the first line's end doesn't set apart what opens the next, apart from a lone `Variation`, so `Figure 2, moves 4-5` needs a comma if `White first` is under it.

@@ -85,25 +85,62 @@ pub fn parse(printed: Str) -> Heading? {
   heading
 }
 
-// Turns "(Variation A)" on the first line into "(variation)". After commentary, it only points to
-// another diagram.
+// Turns "Variation A" into "variation", if it's a clause on the first line. After commentary, it
+// only points to another diagram.
 fn with_unnamed_variations(text: Str) -> Text {
-  line_end = text.find_or_end('\n')
   var reworded = "", done = 0
-  for (start, end) in bracket_spans(text) {
-    if start > line_end or not is_variation_name(text[start..end]) { continue }
+  for (start, end) in variation_names(text) {
+    // One that doesn't begin its clause may still be no commentary, as in "after Variation A".
     before = reworded + text[done..start]
-    if has_commentary(after_name(before)) { break }
-    reworded = before + "variation"
+    is_clause = clauses_after_name(before).last() is some([] | ["-"])
+    so_far = before + if is_clause { "variation" } else { text[start..end] }
+    if has_commentary(after_name(so_far)) or not is_clause_end(so_far, text[end..]) { break }
+    reworded = so_far
     done = end
   }
 
   reworded + text[done..]
 }
 
-fn is_variation_name(text: Str) -> Bool {
-  clauses_of(text.trim().trim_suffix(".")) is [[kind_word, label]]
-    and parse_name(kind_word, label) is some((:variation, _))
+// Returns where each one that begins on the first line starts and ends, but not the heading's own.
+fn variation_names(text: Str) -> List<(Size, Size)> {
+  lower = text.lower_ascii()
+  line_end = text.find_or_end('\n')
+  var found = List<(Size, Size)>()
+  for start in lower.bytes.skip(0, gap_bytes) + 1..line_end {
+    if lower[start - 1].is_letter() or not lower.bytes[start..].starts_with("var") { continue }
+    end = word_end(lower, lower.bytes.skip(lower.bytes.skip(start, letters), gap_bytes))
+
+    // In "Variation / 5, 7 at 2", the 5 is a move.
+    if end > line_end
+        and footnotes_among_clauses(footnotes.sentences_of(text[line_end..])[0]) is some([_, ..]) {
+      continue
+    }
+
+    if clauses_of(text[start..end]) is [[kind_word, label]]
+        and parse_name(kind_word, label) is some((:variation, _)) {
+      found.push((start, end))
+    }
+  }
+
+  found
+}
+
+fn word_end(text: Str, start: Size) -> Size {
+  for (offset, char) in unicode.char_indices(text[start..]) {
+    at = start + offset
+    if char.is_space() or char is '-' | '–' | '—' or ends_clause(text, at) { return at }
+  }
+
+  text.size
+}
+
+// Whether punctuation comes next, or else the end of a first line that no commentary runs on from.
+fn is_clause_end(before: Str, after: Str) -> Bool {
+  line = after.cut('\n').0
+  if not line.is_blank() { return clauses_of(line)[0].is_empty() }
+  closed_first_line(before + after) is not none
+    or not has_commentary(footnotes.sentences_of(after)[0])
 }
 
 // A clause in brackets overrules one outside them, which may be commentary.
@@ -312,18 +349,17 @@ fn parse_choice(words: [Text]) -> Choice? {
 
 const letters = ascii_set_where(byte => byte.is_letter())
 const label_bytes = ascii_set_where(byte => byte.is_letter() or byte.is_digit() or byte == '#')
-const sublabel_bytes = ascii_set("0123456789.-")  // As in "Diagram 2.1".
+const sublabel_bytes = ascii_set("0123456789.-/'")  // As in "Diagram 2.1".
 const gap_bytes = ascii_set(" \t\n.:;,-")
 
 // What follows the name that the text begins with, and the punctuation after it.
 fn after_name(text: Str) -> Text {
   plain = plain_dashes(text.trim())
   var at = 0
-  for set in [letters, gap_bytes, label_bytes, sublabel_bytes, gap_bytes] {
-    at = plain.bytes.skip(at, set)
-  }
+  for set in [letters, gap_bytes, label_bytes, sublabel_bytes] { at = plain.bytes.skip(at, set) }
 
-  plain[at..]
+  if at > 0 and plain[at - 1].is_digit() { at = plain.bytes.skip(at, letters) }  // As in "2.1a".
+  plain[plain.bytes.skip(at, gap_bytes)..]
 }
 
 // Footnotes count if their sentence has no commentary, or if they fill a pair of brackets that's on

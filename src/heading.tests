@@ -259,8 +259,12 @@ test "so does one among other clauses and footnotes, or at the end of a closed f
     "Figure 2: %\nmove 5 at 2",
     "Figure 2: %,\nwhich fails.",
   )
-  check_as_variation(pattern, each("Variation A", "Var.1", "Variation\n2"))
+  check_as_variation(pattern, each("Variation A", "Var.1", "Variation\nB"))
 }
+
+expect footnoted("Figure 2: Variation\n5, 7 at 2") == [5, 7]
+
+expect heading_of("Figure 2 (Variation\n5)").kind == :variation
 
 test "no part of a diagram's own number is taken for commentary" {
   name = "Figure {each("2", "2a", "2.1", "2.1a", "2-1", "2-1a", "2/3", "2'", "A#2")}"
