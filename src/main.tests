@@ -873,3 +873,40 @@ test "nor is one whose own number is such as 2.1a" with scenarios {
     expect run.stderr.lines()[1].starts_with("Figure 2.1A (line 7): variation")
   })
 }
+
+// Black 5 can be played where White 2 was.
+const corner_ko = "Figure 1/+--------/| 2 1 . ./| 3 4 . ."
+const corner_ko_moves = "B[ba]C[Figure 1]/W[aa]/B[ab]/W[bb]"
+
+test "a footnote that wraps is played" with scenarios {
+  with_tool(() => {
+    for (notes, moves) in [
+      ("White 6 at C19 and Black 5/at 2.", "B[aa]/W[ca]"),
+      ("5 at 2, 6 at/C19.", "B[aa]/W[ca]"),
+      ("5 at 2, 6,/7 elsewhere.", "B[aa]/W[]/B[]"),
+      ("5/at 2", "B[aa]"),
+    ] {
+      run = run_on("{corner_ko}/{notes}/")
+      expect (notes, run.stdout, run.exit_code) == (notes, game("{corner_ko_moves}/{moves}"), 0)
+    }
+  })
+}
+
+test "a footnote that wraps isn't commentary, and commentary that wraps isn't played"
+    with scenarios {
+  with_tool(() => {
+    text = "{corner_ko}/Black 5/at 2, 6 at/C19, 7,/8 elsewhere.//White 6 at/C18 would be better./"
+    run = run_command("--commentary", input: text.replace("/", "\n"))
+    expect run.stdout
+      == game("{corner_ko_moves}/B[aa]/W[ca]C[White 6 at C18 would be better.]/B[]/W[]")
+    expect run.exit_code == 0
+  })
+}
+
+test "a footnote that wraps amid commentary is reported" with scenarios {
+  with_tool(() => {
+    run = run_on("{corner_ko}/Black wins by resignation (5 at/2)./")
+    expect run.stdout == game(corner_ko_moves) and run.exit_code == 1
+    expect run.stderr.contains(`"Black wins by resignation (5 at 2)" wasn't read as a footnote.`)
+  })
+}
