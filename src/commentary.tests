@@ -53,11 +53,14 @@ test "commentary never adds a move to a figure, or takes one away" (seed: u64) {
   for _ in 0..20 {
     name = pick(edit rng, ["Figure 1", "Fig. 1 (1-7)", "Figure 1 - Black first"])
     notes = pick(edit rng, ["5, 7 at 2; 6 at a", "5 and 7 at 2,/6 at a", "6 at a/7, 5 at 2"])
+    wrapped = notes.words().map(word => word + pick(edit rng, [" ", "/"])).join("").trim_suffix("/")
     prose = remark(edit rng)
     for text in [
       "{name}/{grid}/{notes}//{prose}",
       "{name}/{grid}/{notes}/{prose}",
       "{name}/{grid}//{prose} {notes}",
+      "{name}/{grid}//{wrapped}/{prose}",
+      "{name}/{grid}//{prose} {wrapped}",
       "{name}/{prose}/{grid}/{notes}",
       "{name} ({notes}): {prose}/{grid}",
       "{name}/{notes}. {prose}/{grid}",

@@ -101,3 +101,44 @@ test "a target that could be a move or a point is never guessed" {
     expect found(text).has((7, :at_coordinate(point)))
   }
 }
+
+// Each "~" is inside a footnote. A line break may take the place of any of them.
+fn wrapped(pattern: Str) -> Text {
+  parts = pattern.split('~').list()
+  var text = "{parts[0]}"
+  for part in parts[1..] { text.add("{each(" ", "\n", " \n  ")}{part}") }
+  text
+}
+
+test "a sentence is read as it is on one line, wherever its footnotes wrap" {
+  pattern = each(
+    "Black 5~at~2, 6~at~C19",
+    "5,~7 and~9~at~White 2",
+    "5~left~of~4; 6~=~a",
+    "B5~passes (W6~elsewhere).",
+    "5~at~2\nBlack lives.",
+    "Black lives. 5~below~1. 6~at~2",
+    "W4,~5~at~B3\n6 at 1",
+    "5~at~2?",
+    "5~at~a\nwould be better.",
+    "White 4~at~a would beat 5 too.",
+    "Black wins by resignation (5~at~2).",
+    "Recaptures: 5,~7,~9~at~2",
+    "Black 3 and~5 are good.",
+  )
+  text = wrapped(pattern)
+  (notes, on_one_line) = (read(text.lines()), read(pattern.replace("~", " ").lines()))
+  expect (text, notes.footnotes) == (text, on_one_line.footnotes)
+  expect (text, notes.mentions.map(mention => mention.number))
+    == (text, on_one_line.mentions.map(mention => mention.number))
+  if not pattern.has('\n') { expect (text, notes) == (text, on_one_line) }
+}
+
+test "a footnote doesn't run on past a stop or a blank line" {
+  text = each("5 at\n\n2", "5 at.\n2", "Black 5\n\nat 2")
+  expect found(text).is_empty() and mentioned(text).has(5)
+}
+
+test "commentary that only ends its line with a number doesn't hide the next line's" {
+  expect mentioned("Black wins by 3\n5 connects") == [5]
+}
