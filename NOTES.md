@@ -40,6 +40,8 @@
 - A footnote may write Black 7 as "B7". Then "at B3" or "at W3" could be a move or a point, so the sentence is taken for commentary.
 - A sentence ends at ".", "!", "?" or a blank line, but not at a stop that a comma or a semicolon follows, at a decimal point, or at Fig., Dia., Diag., Var., e.g., i.e. or cf.
 - Under a grid or above a heading, a line of footnotes ends its sentence too, unless it breaks off (as at a comma, a semicolon, "and" or "Black") or the next line begins with a small letter. In a heading, no line break ends a sentence.
+- A line stops in the middle of a footnote if it ends in a move's number with no target, or in "at" or a direction after one. If the line has commentary, as "Black wins by 3" does, the target has to follow.
+- A line of just numbers that touches a grid is one of its rows, unless it differs from them in length and the next line begins with a target, as in "5 / at 2".
 - The end of a heading's first line closes any clause, and the end of a later line closes "variation" or "White first". Neither does if the next line begins with a small letter or makes a name of it, as in "Variation / A". A first line that breaks off at a comma, a colon, a semicolon, a dash, "Black" or "White" isn't closed.
 - A Variation's name is on a heading's first line if it begins there, as in "Figure 2: Variation / A", but in "Variation / 5, 7 at 2" the 5 is a move. Clauses and footnotes before it aren't commentary.
 - "Variation" alone on the line under a closed first line marks a variation, even with punctuation, and whatever the line after it has. A closed first line sets apart no other clause that opens the next.

@@ -147,8 +147,10 @@ pub fn is_decimal_point(text: [u8], at: Size) -> Bool {
 pub fn read(lines: [Str]) -> Notes {
   var notes = Notes {}
   for sentence in wrapped_sentences(lines) {
-    if parse_all(sentence) is some(footnotes) {
+    if parse_wrapped(sentence) is some(footnotes) {
       notes.footnotes.extend(footnotes)
+    } else if wraps_in_footnote(sentence) {
+      notes.mentions.append(mentions_in(on_one_line(sentence)))
     } else {
       for line in sentence { notes.mentions.append(mentions_in(line)) }
     }
@@ -157,21 +159,69 @@ pub fn read(lines: [Str]) -> Notes {
   notes
 }
 
+// Returns none unless all of the sentence is footnotes.
+fn parse_wrapped(lines: [Str]) -> List<Footnote>? {
+  parse_all(lines) else parse_sentence(on_one_line(lines))
+}
+
+fn on_one_line(lines: [Str]) -> Text { lines.map(line => line.trim()).join(" ") }
+
+// Whether one of a sentence's lines stops in the middle of a footnote. After commentary, as in
+// "Black wins by 3", that's only so if a target follows.
+fn wraps_in_footnote(lines: [Str]) -> Bool {
+  if lines.size < 2 { return false }
+  unread =
+    lines[..lines.size - 1].first_where(line => parse_sentence(line) is none) else return false
+  is_unfinished(unread)
+    or numbers_with_targets(words_of(on_one_line(lines)))
+      != lines.flat_map(line => numbers_with_targets(words_of(line)))
+}
+
+// Whether it would be footnotes if it had one more target, or the end of one.
+fn is_unfinished(text: Str) -> Bool {
+  ["at a", "1"].any(ending => parse_sentence("{text} {ending}") is not none)
+}
+
+// Whether the words end in a list of moves, or in the first word of a target such as "at 2".
+fn lacks_target(words: [Text]) -> Bool {
+  last = words.last() else return false
+  is_object = words is [.., verb, _] and takes_object(verb)
+  takes_object(last) or (parse_move(last) is not none and not is_object)
+}
+
+fn takes_object(word: Str) -> Bool {
+  verb = word.lower_ascii()
+  verb == "at" or Direction.from_name(verb) is not none
+}
+
+// Whether the text could finish a footnote whose numbers are on the line above.
+pub fn begins_with_target(text: Str) -> Bool {
+  parse_target(words_of(sentences_of(text)[0])) is not none
+}
+
 // Returns each sentence as its lines. Commentary runs on to a stop or a blank line, but footnotes
-// need no stop at the end of theirs.
+// need no stop at the end of theirs, once the last has its target.
 fn wrapped_sentences(lines: [Str]) -> List<List<Str>> {
-  var sentences = List<List<Str>>(), is_open = false, has_commentary = false
+  var sentences = List<List<Str>>(), words = List<Text>(), is_open = false, has_commentary = false
   for index, line in lines {
     for position, part in sentences_of(line) {
       if position > 0 or not is_open {
         sentences.push([])
+        words.clear()
         has_commentary = false
       }
 
       sentences[sentences.size - 1].push(part)
-      has_commentary = has_commentary or parse_sentence(part) is none
       is_open = not part.is_blank()
-        and (has_commentary or (lines.get(index + 1) is some(next) and runs_on(part, next)))
+      if not is_open or has_commentary { continue }
+
+      words.append(words_of(part))
+      if lacks_target(words) or (lines.get(index + 1) is some(next) and runs_on(part, next)) {
+        continue
+      }
+
+      has_commentary = parse_wrapped(sentences[sentences.size - 1]) is none
+      is_open = has_commentary
     }
   }
 
@@ -186,7 +236,7 @@ pub fn extents(lines: [Str]) -> List<Extent> {
   wrapped_sentences(lines).map(sentence => Extent {
     // Each part has lost a stop or a line break, unless it ends a question.
     size: sentence.sum(part => part.size + if part.ends_with("?") { 0 } else { 1 }),
-    gives_moves: parse_all(sentence) is some([_, ..]),
+    gives_moves: parse_wrapped(sentence) is some([_, ..]),
   })
 }
 
@@ -194,7 +244,7 @@ pub fn extents(lines: [Str]) -> List<Extent> {
 // a bracket after it.
 pub fn is_mid_sentence(lines: [Str], next: Str) -> Bool {
   sentence = wrapped_sentences(lines).last() else return false
-  if parse_all(sentence) is some([_, ..]) { return runs_on(sentence[sentence.size - 1], next) }
+  if parse_wrapped(sentence) is some([_, ..]) { return runs_on(sentence[sentence.size - 1], next) }
   sentence.any(
     line => line.chars.any(
       char => not char.is_space() and not unicode.is_punctuation_or_symbol(char)
@@ -213,9 +263,13 @@ const breaks = ascii_set(";\n")
 
 // Finds the numbers that have a target after their list, or that come where a footnote might begin.
 pub fn mentions_in(sentence: Str) -> List<Mention> {
-  var numbers = sentence.split_in(breaks).filter_map(part => parse_move(try words_of(part).first()))
-  words = words_of(sentence)
-  var list = List<Size>(), target_end = 0
+  opening = sentence.split_in(breaks).filter_map(part => parse_move(try words_of(part).first()))
+  numbers = Set.of(opening + numbers_with_targets(words_of(sentence))).keys()
+  numbers.map(number => Mention { number, sentence: sentence.trim().replace("\n", " ") })
+}
+
+fn numbers_with_targets(words: [Text]) -> List<Size> {
+  var numbers = List<Size>(), list = List<Size>(), target_end = 0
   for index, word in words {
     if index < target_end { continue }
     if parse_move(word) is some(number) {
@@ -224,12 +278,12 @@ pub fn mentions_in(sentence: Str) -> List<Mention> {
     }
 
     if not list.is_empty() and parse_target(words[index..]) is some((_, word_count)) {
-      for number in list { numbers.push_unique(number) }
+      numbers.extend(list)
       target_end = index + word_count
     }
 
     list.clear()
   }
 
-  numbers.map(number => Mention { number, sentence: sentence.trim().replace("\n", " ") })
+  numbers
 }

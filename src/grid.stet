@@ -1,6 +1,7 @@
 // Reads the picture in a diagram: its points, the board's edges, and any coordinates around them.
 import ./board { Color, Point }
 import ./coordinates
+import ./footnotes
 
 // What's known of a point before the diagram's first move: an unnumbered stone, or that it's empty.
 pub data Clue { point: Point, stone: Color? }
@@ -62,8 +63,26 @@ fn first_lettered_column(words: [Text]) -> Size? {
   if words.size >= 2 { first } else { none }
 }
 
+// Returns how many of the lines, from the first, belong to one grid.
+pub fn line_count(lines: [Str]) -> Size {
+  end = lines.find_where(line => not is_grid_line(line)) else lines.size
+  if end > 0 and ends_in_footnote(lines[..end], lines[end..]) { end - 1 } else { end }
+}
+
+// The "5" of "5 / at 2" looks like a row, but isn't as long as one.
+fn ends_in_footnote(picture: [Str], below: [Str]) -> Bool {
+  words = words_of(picture[picture.size - 1])
+  words.all(word => parse_number(word) is not none)
+    and picture[..picture.size - 1].all(
+      line => is_border(line) or words_of(line).size != words.size
+    )
+    and footnotes.begins_with_target(
+      below.first_items(3).split_where(line => line.is_blank())[0].join(" ")
+    )
+}
+
 // This is generous, so that a row with a misprint is reported and doesn't cut its grid in two.
-pub fn is_grid_line(line: Str) -> Bool {
+fn is_grid_line(line: Str) -> Bool {
   words = words_of(line)
   if words.is_empty() { return false }
   if is_border(line) or first_lettered_column(words) is not none { return true }

@@ -57,10 +57,11 @@ fn plain_text(text: Str) -> Text { text.trim_prefix("\u{feff}").replace("\u{a0}"
 
 fn find_blocks(lines: [Str]) -> List<Block> {
   var blocks = List<Block>(), grid_end = 0
-  for run in lines.chunks_by(line => grid.is_grid_line(line)) {
+  while grid_end < lines.size {
     grid_start = grid_end
-    grid_end += run.size
-    if run.size < 2 or not grid.is_grid_line(run[0]) { continue }
+    grid_end += max(grid.line_count(lines[grid_start..]), 1)
+    run = lines[grid_start..grid_end]
+    if run.size < 2 { continue }
 
     (from, end) = last_paragraph(lines[..grid_start], blocks.last()?.grid_end else 0)
     starts = heading_starts(lines, from, end)

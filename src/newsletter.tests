@@ -211,3 +211,11 @@ test "commentary is the text outside headings, grids and footnotes" {
     .map(paragraph => "{paragraph.under else -1} {paragraph.excerpt([0])}")
   expect found == ["-1 News.", "-1 Ann won.", "0 Low.", "0 Slow.", "1 And then:", "3 It's lost."]
 }
+
+test "numbers that wrap before their target aren't a row, unless they're as many as a row has" {
+  expect outline("Figure 1/1 2 ./3 4 .{each("", "/---")}/5 6/{each("at 2", "at/2.", "left/of/2")}")
+    == ["1 Figure 1: 6 moves"]
+  expect outline("Figure 1/1 2/3 4/at 2") == ["1 Figure 1: 4 moves"]
+  expect outline("Figure 1/1 2 ./3 4/{each("5 at 2", "At last.", "/at 2")}")
+    == ["3 Figure 1: this row and the one above differ in length"]
+}
