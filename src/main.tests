@@ -910,3 +910,30 @@ test "a footnote that wraps amid commentary is reported" with scenarios {
     expect run.stderr.contains(`"Black wins by resignation (5 at 2)" wasn't read as a footnote.`)
   })
 }
+
+test "a footnote in square brackets is played, and one with a mark is reported" with scenarios {
+  with_tool(() => {
+    side = "Diagram 1 (after Figure 1)"
+    run = run_on("{corner_ko}/[5 at 2]//{side}/+--------/| X X 1 ./| X O 2 ./*3 at D19/")
+    fork = "(;C[The game's moves end here.])\n(;W[ca]MN[1]C[{side}]/B[cb])"
+    expect run.stdout == game("{corner_ko_moves}/B[aa]\n{fork}")
+    expect run.exit_code == 1 and run.stderr.contains(`"*3 at D19" wasn't read as a footnote.`)
+  })
+}
+
+test "a footnote with thin spaces is played" with scenarios {
+  with_tool(() => {
+    run = run_on("{corner_ko}/5\u{2009}at\u{2009}2/")
+    expect run.stdout == game("{corner_ko_moves}/B[aa]") and run.exit_code == 0
+  })
+}
+
+test "a footnote that a mark touches is reported as it's printed" with scenarios {
+  with_tool(() => {
+    for note in ["* 5 at 2", "*5 at 2", "†5 at 2", "_5 at 2_", "Ko—5 at 2", "5@2"] {
+      run = run_on("{corner_ko}/{note}/")
+      expect (note, run.stdout, run.exit_code) == (note, game(corner_ko_moves), 1)
+      expect run.stderr.contains("! \"{note}\" wasn't read as a footnote.")
+    }
+  })
+}
