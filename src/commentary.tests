@@ -1,5 +1,6 @@
 // Surrounds a figure with random commentary, and checks that its moves stay as they were.
 import random { Rng }
+import ./newsletter
 import ./samples { sample }
 
 const grid = "1 2 a/3 4 b"
@@ -115,3 +116,18 @@ test "brackets count on the first line, or with no commentary on their line of t
 }
 
 expect sample("Figure 1/White attacks. (5 at 2.) Black lives./{grid}").moves.size == 5
+
+// All of ASCII's, and some of those that word processors use.
+const marks = `!"#$%&'()*+,-./:;<=>?@[\]^_{|}~` + "`†‡§¶•·…–—−“”‘’«»→★①¹\u{200b}"
+
+test "whatever touches a last footnote, its move is played or the editor is told" {
+  mark = marks.char_list()[each(0..marks.char_count())]
+  place = each("%N T", "Ko%N T", "N% T", "N %T", "N T%", "%N T%", "6 at b%N T", "%N\nT", "%N,\n6 T")
+  for target in ["at 2", "= a", "at C3", "at #", "at @", "left of 4", "passes"] {
+    note = place.replace("N", "5").replace("T", target).replace("%", "{mark}")
+    for text in ["Figure 1\n1 2 a\n3 4 b\n\n{note}", "Figure 1\n{note}\n\n1 2 a\n3 4 b"] {
+      :diagram(diagram) = newsletter.read(text)[0].content else continue
+      expect (text, diagram.spans(5) or diagram.doubt?.number == 5) == (text, true)
+    }
+  }
+}

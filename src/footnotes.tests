@@ -142,3 +142,13 @@ test "a footnote doesn't run on past a stop or a blank line" {
 test "commentary that only ends its line with a number doesn't hide the next line's" {
   expect mentioned("Black wins by 3\n5 connects") == [5]
 }
+
+test "an @ between a number and its target is reported" {
+  text = each("5@2", "5 @2", "5@ a", "*5@C3*", "Ko: 5 @ 2", "6@1, 5@2", "5@\n2")
+  expect found(text).is_empty() and mentioned(text).has(5)
+}
+
+test "a number with a mark against it is no footnote by itself" {
+  text = each("5% of us play.", "*5 is slow.", "5-3 is the point.", "Komi was 6.5 at a club.")
+  expect read(text.lines()) == Notes {}
+}

@@ -219,3 +219,29 @@ test "numbers that wrap before their target aren't a row, unless they're as many
   expect outline("Figure 1/1 2 ./3 4/{each("5 at 2", "At last.", "/at 2")}")
     == ["3 Figure 1: this row and the one above differ in length"]
 }
+
+table Piece | plain: Str | fancy: Str {
+  opening   | "("        | "["
+  closing   | ")"        | "]"
+  thin      | " "        | "\u{2009}"
+  narrow    | " "        | "\u{202f}"
+  number    | "5 "       | "5\u{2009}"
+  target    | "at 2"     | "at\u{2009}2"
+  footnote  | "6 at 1"   | "6 at 1"
+  word      | "good"     | "good"
+  semicolon | ";"        | ";"
+  stop      | "!"        | "!"
+  line      | "\n"       | "\n"
+}
+
+test "under a grid, square brackets are as round ones, and any space is a space" (
+  pieces: List<Piece>,
+) {
+  above = "Figure 1\n1 2\n3 4\n\n"
+  plain = above + pieces.map(piece => piece.plain).join("")
+  fancy = above + pieces.map(piece => piece.fancy).join("")
+  (meant, found) = (sample(plain), sample(fancy))
+  expect (found.moves, found.doubt?.number) == (meant.moves, meant.doubt?.number)
+  expect commentary(fancy).map(paragraph => paragraph.text().replace("[", "(").replace("]", ")"))
+    == commentary(plain).map(paragraph => paragraph.text())
+}
