@@ -36,7 +36,8 @@
 - Any punctuation mark or symbol sets a name apart, but the apostrophe in "Figure 1's" doesn't.
 - A diagram that can't be read, or a heading with no grid, is reported and left out. If the record would begin with it, there's no record.
 - A grid that's skipped above the first Figure keeps its number, and says nothing of the board's size.
-- Commentary that looks like a footnote for the move after a diagram's last is reported, in the heading or under the grid, unless the heading has a range.
+- Commentary that looks like a footnote for the move after a diagram's last is reported, in the heading or under the grid, unless the heading has a range. It looks like one if it would with its punctuation and symbols taken out, apart from a decimal point, or with "@" read as "at".
+- Under a grid, every kind of space in Unicode counts as a space.
 - A footnote may write Black 7 as "B7". Then "at B3" or "at W3" could be a move or a point, so the sentence is taken for commentary.
 - A sentence ends at ".", "!", "?" or a blank line, but not at a stop that a comma or a semicolon follows, at a decimal point, or at Fig., Dia., Diag., Var., e.g., i.e. or cf.
 - Under a grid or above a heading, a line of footnotes ends its sentence too, unless it breaks off (as at a comma, a semicolon, "and" or "Black") or the next line begins with a small letter. In a heading, no line break ends a sentence.

@@ -42,6 +42,8 @@ A table of results, or a contents list with dot leaders, can look like a grid. I
 
 **A footnote** is a sentence or a line of its own, such as `7 at 1`, `8, 14 at 2`, `9 at a`, `9 at C3`, `9 left of 4` (or right of, above, below) or `9 passes`. It may name a move from an earlier diagram of its branch, by a number that can't be one of this diagram's. A target that's outside the heading's range, and is printed on the grid, means that stone. So under `(5-9)`, with stones 1 to 4, `9 at 2` and `5 at 2` are the same. A question or a sentence that has any commentary gives no footnote, and neither a comma nor a semicolon ends a sentence. A line that stops in the middle of a footnote runs on to the next line of its paragraph, and the sentence is read as if it were on one line.
 
+Under a grid, a footnote may be in round or square brackets, and may have thin spaces. One that any other mark touches, as in `*5 at 2`, `Ko—5 at 2` or `5@2`, isn't played, and the report tells of its move.
+
 **A heading** begins with Figure, Diagram or Variation (or Fig., Dia., Var.) and a number or a letter. Each of these clauses counts if it's set apart by brackets, a dash or one of `, ; : . ! ?`. The end of the first line closes a clause too, unless the next line begins with a small letter. `Variation` also counts if it's alone on the line under that one.
 
 | Clause | Meaning |

@@ -24,7 +24,7 @@ table Direction | x: Int | y: Int {
   right         | 1      | 0
 }
 
-const separators = ascii_set(" \t\n,;()?")
+const separators = ascii_set(" \t\n,;()[]?")
 
 // Leaves out punctuation and words that add nothing. In "Black 7", the number gives the color.
 fn words_of(sentence: Str) -> List<Text> {
@@ -109,7 +109,7 @@ pub fn parse_all(parts: [Str]) -> List<Footnote>? {
 const abbreviations: List<Text> = ["fig.", "dia.", "diag.", "var.", "e.g.", "i.e.", "cf."]
 
 // A question keeps its mark. The last sentence is what follows the last stop, and may be blank.
-pub fn sentences_of(text: Str) -> List<Str> {
+pub fn sentences_of(text: Str, closers: AsciiSet = ")") -> List<Str> {
   lower = text.lower_ascii()
   var sentences = List<Str>(), start = 0, at = 0
   while at < text.size {
@@ -121,7 +121,7 @@ pub fn sentences_of(text: Str) -> List<Str> {
       continue
     }
 
-    if is_stop(text, at) {
+    if is_stop(text, at, closers) {
       sentences.push(text[start..if text[at] == '?' { at + 1 } else { at }])
       start = at + 1
     }
@@ -134,9 +134,9 @@ pub fn sentences_of(text: Str) -> List<Str> {
 }
 
 // A sentence goes on through "6.5", "etc.,", "(why not?);" and the first half of "!?".
-fn is_stop(text: [u8], at: Size) -> Bool {
+fn is_stop(text: [u8], at: Size, closers: AsciiSet) -> Bool {
   if text[at] is not '.' | '!' | '?' or text[at..].starts_with("!?") { return false }
-  not is_decimal_point(text, at) and text.get(text.skip(at + 1, ")")) is not some(',' | ';')
+  not is_decimal_point(text, at) and text.get(text.skip(at + 1, closers)) is not some(',' | ';')
 }
 
 pub fn is_decimal_point(text: [u8], at: Size) -> Bool {
@@ -173,8 +173,8 @@ fn wraps_in_footnote(lines: [Str]) -> Bool {
   unread =
     lines[..lines.size - 1].first_where(line => parse_sentence(line) is none) else return false
   is_unfinished(unread)
-    or numbers_with_targets(words_of(on_one_line(lines)))
-      != lines.flat_map(line => numbers_with_targets(words_of(line)))
+    or Set.of(numbers_with_targets(on_one_line(lines)))
+      != Set.of(lines.flat_map(line => numbers_with_targets(line)))
 }
 
 // Whether it would be footnotes if it had one more target, or the end of one.
@@ -199,12 +199,14 @@ pub fn begins_with_target(text: Str) -> Bool {
   parse_target(words_of(sentences_of(text)[0])) is not none
 }
 
+const closing_brackets = ascii_set(")]")
+
 // Returns each sentence as its lines. Commentary runs on to a stop or a blank line, but footnotes
 // need no stop at the end of theirs, once the last has its target.
 fn wrapped_sentences(lines: [Str]) -> List<List<Str>> {
   var sentences = List<List<Str>>(), words = List<Text>(), is_open = false, has_commentary = false
   for index, line in lines {
-    for position, part in sentences_of(line) {
+    for position, part in sentences_of(line, closing_brackets) {
       if position > 0 or not is_open {
         sentences.push([])
         words.clear()
@@ -255,8 +257,9 @@ pub fn is_mid_sentence(lines: [Str], next: Str) -> Bool {
 // Whether the sentence goes on after a line of footnotes, as in "5 at b / would be better".
 fn runs_on(line: Str, next: Str) -> Bool {
   ending = line.trim().lower_ascii()
-  [",", ";", ":", "(", "and", "black", "white", "move", "moves"].any(end => ending.ends_with(end))
-    or next.trim().get(0) is some('a'..='z')
+  [",", ";", ":", "(", "[", "and", "black", "white", "move", "moves"].any(
+    end => ending.ends_with(end)
+  ) or next.trim().get(0) is some('a'..='z')
 }
 
 const breaks = ascii_set(";\n")
@@ -264,11 +267,39 @@ const breaks = ascii_set(";\n")
 // Finds the numbers that have a target after their list, or that come where a footnote might begin.
 pub fn mentions_in(sentence: Str) -> List<Mention> {
   opening = sentence.split_in(breaks).filter_map(part => parse_move(try words_of(part).first()))
-  numbers = Set.of(opening + numbers_with_targets(words_of(sentence))).keys()
+  numbers = Set.of(opening + numbers_with_targets(sentence)).keys()
   numbers.map(number => Mention { number, sentence: sentence.trim().replace("\n", " ") })
 }
 
-fn numbers_with_targets(words: [Text]) -> List<Size> {
+// Marks may hide a footnote, as in "*5 at 2" and "5@2". An "@" may be "at", or just a mark.
+fn numbers_with_targets(text: Str) -> List<Size> {
+  readings = [words_of(text), bare_words(text, at_sign: "at "), bare_words(text)]
+  readings.flat_map(words => numbers_before_targets(words))
+}
+
+// The words that are left if punctuation and symbols are taken out, apart from a decimal point, an
+// "=", or a marked stone after "at".
+fn bare_words(text: Str, at_sign: Str = "") -> List<Text> {
+  var bare = ""
+  for (at, char) in unicode.char_indices(text) {
+    if unicode.is_letter(char) or char.is_digit() or is_decimal_point(text, at) {
+      bare.push_char(char)
+      continue
+    }
+
+    if not bare.ends_with(" ") { bare.add(" ") }
+    match char {
+      '#' | '@' if bare.last_bytes(4).equals_no_case_ascii(" at ") => bare.add("{char} ")
+      '@' => bare.add(at_sign)
+      '=' => bare.add("at ")
+      else => {}
+    }
+  }
+
+  words_of(bare)
+}
+
+fn numbers_before_targets(words: [Text]) -> List<Size> {
   var numbers = List<Size>(), list = List<Size>(), target_end = 0
   for index, word in words {
     if index < target_end { continue }

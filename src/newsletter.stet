@@ -47,13 +47,27 @@ pub fn commentary(text: Str) -> List<prose.Paragraph> {
     // The block of a heading with no grid is empty, though it takes a line.
     start = max(block.grid_end, block.start + 1)
     end = blocks.get(index + 1)?.start else lines.size
-    paragraphs.append(prose.read(lines[start..end], index))
+    paragraphs.append(prose.read(with_plain_spaces(lines[start..end]).lines(), index))
   }
 
   paragraphs
 }
 
 fn plain_text(text: Str) -> Text { text.trim_prefix("\u{feff}").replace("\u{a0}", " ") }
+
+// Joins lines that may have footnotes, in which a thin space is as good as any other.
+fn with_plain_spaces(lines: [Str]) -> Text {
+  var text = ""
+  for line in lines {
+    for char in line.chars {
+      text.push_char(if char.is_space() and char > '\u{7f}' { ' ' } else { char })
+    }
+
+    text.add("\n")
+  }
+
+  text
+}
 
 fn find_blocks(lines: [Str]) -> List<Block> {
   var blocks = List<Block>(), grid_end = 0
@@ -133,7 +147,7 @@ fn heading_starts(lines: [Str], from: Size, end: Size) -> List<Size> {
   start = set_apart.first() else named.last() else return []
 
   // In mid-sentence, it may only be mentioned by a heading that began above it.
-  if footnotes.is_mid_sentence(lines[from..start], lines[start]) {
+  if footnotes.is_mid_sentence(with_plain_spaces(lines[from..start]).lines(), lines[start]) {
     named.filter(line => line <= start)
   } else {
     [start]
@@ -153,7 +167,7 @@ fn read_block(block: Block, name: Text, lines: [Str]) -> Item {
     return Item { name, kind, has_heading, line: block.start + 1, content: :unreadable(reason) }
   }
 
-  notes = footnotes.read(lines[block.grid_end..])
+  notes = footnotes.read(with_plain_spaces(lines[block.grid_end..]).lines())
   diagram = Diagram(
     Heading { ..block.heading, name },
     grid.parse(lines[block.grid_start..block.grid_end]),
