@@ -937,3 +937,26 @@ test "a footnote that a mark touches is reported as it's printed" with scenarios
     }
   })
 }
+
+test "a diagram whose last row has a note or a misprint is reported at that line" with scenarios {
+  with_tool(() => {
+    noted = "Figure 2/{four_above.replace("X . . .", "X 6 . .   White resigned very soon after this move")}"
+    misprinted =
+      "Diagram 1 (after Figure 1)/-------------+/ 1  2  3  4 |/ 5  6  7  8 |/ 9 10 ll 12 |"
+    run = run_on("{small_figure}//{noted}//{misprinted}/")
+    expect run.stdout == game("B[ca]C[Figure 1]/W[cb]/B[bc]") and run.exit_code == 1
+    expect run.stderr.lines()[1..] == [
+      "Figure 2 (line 11): left out",
+      "  ! It can't be read: this row and the one above differ in length.",
+      "Diagram 1 (line 17): left out",
+      "  ! It can't be read: \"ll\" isn't a stone or a point.",
+    ]
+  })
+}
+
+test "a long note beside the first figure's last row is reported as a short one is" with scenarios {
+  with_tool(() => {
+    run = run_on("{corner_ko}   Black: Ann Lee/")
+    expect run == run_on("{corner_ko}   Ann/") and run.exit_code == 2
+  })
+}
