@@ -245,3 +245,96 @@ test "under a grid, square brackets are as round ones, and any space is a space"
   expect commentary(fancy).map(paragraph => paragraph.text().replace("[", "(").replace("]", ")"))
     == commentary(plain).map(paragraph => paragraph.text())
 }
+
+// Three rows of this many points, each as its words. The "%" in the frame stands for the points.
+fn rows_of(frame: Str, width: Size, has_moves_only: Bool) -> List<List<Text>> {
+  List.filled_by(3, y => {
+    points = List.filled_by(width, x => {
+      if has_moves_only or x % 2 == 0 { "{y * width + x + 1}" } else { ".XO"[y..y + 1] }
+    })
+
+    frame.replace("N", "{3 - y}").replace("%", points.join(" ")).words().map(word => "{word}")
+  })
+}
+
+fn picture_of(rows: [List<Text>]) -> Text { rows.map(row => row.join(" ")).join("/") }
+
+test "a row with a note or a misprint is never dropped, and the report gives its line" {
+  frame = each("| %", "% |", "| % |", "N | %", "%")
+  width = each(1, 2, 3, 4, 9)
+  rows = rows_of(frame, width, has_moves_only: each(false, true))
+  y = each(1, 2)
+  for note in [
+    "",
+    "  Ann",
+    "Black: Ann Lee",
+    "  white resigned very soon after this move was made",
+  ] {
+    for misprint in ["", "ll", "lO", "?", "rn"] {
+      // README.md gives these limits for a row with no edge.
+      needed = if misprint == "" { 2 } else if misprint is "ll" | "lO" { 3 } else { 4 }
+      if (note == "" and misprint == "") or (frame == "%" and width < needed) { continue }
+
+      for x in 0..rows[y].size {
+        // A row whose only edge is misprinted is one with no edge.
+        if rows[y][x] == "|" and frame != "| % |" and width + 1 < needed { continue }
+
+        var damaged = copy rows
+        if misprint != "" { damaged[y][x] = misprint }
+        damaged[y].push(note)
+        text = "Figure 1/{picture_of(damaged)}/---"
+        [item] = read(text.replace("/", "\n")) else panic("{text} isn't one diagram")
+        expect (text, item.line, item.content is :unreadable(_)) == (text, y + 2, true)
+      }
+    }
+  }
+}
+
+test "a grid with no heading is reported too, whatever its points are drawn with" {
+  expect outline("+---/| {each(". X .", ", x ,")}/| x o 4   Black: Ann Lee")
+    == ["3 Grid 1: this row and the one above differ in length"]
+}
+
+test "a footnote or prose reads the same whether or not it touches a grid, however narrow" {
+  rows = rows_of(each("%", "| %", "% |"), each(1..=6), has_moves_only: each(false, true))
+  for line in [
+    "20 at 2",
+    "20 = 2",
+    "20 at X",
+    "20 passes",
+    "20 21 at 2",
+    "20 21 22 23 at 2",
+    "20 21 22 AT 2",
+    "20, 21 at a",
+    "20 21 and 22/at 2",
+    "20,/21 at 2",
+    "20 at/2",
+    "20 21 at 2 would be better.",
+    "Black 20 21 22 at 2",
+    "+ 20 at 2",
+    "|20 at 2",
+    "20 connects",
+    "20 is a mistake.",
+    "1 or 3",
+    "1 to 4 are joseki.",
+    "1 2 3 are joseki.",
+    "1 2 and 3 are joseki.",
+    "1 - 0 Ann wins",
+    "Moves 1 2 3",
+    "Black 3",
+    "a is better.",
+    "A 5 dan",
+    "X marks the spot.",
+    "X - Ann, O - Bo",
+    "B + 5.5",
+    "B + 5 points",
+    ". . . and so she resigned at once.",
+    "Figure 2/X ./. 1",
+    "Dia. 2 (1-2)/X ./. 1",
+  ] {
+    (touching, apart) =
+      ("Figure 1/{picture_of(rows)}/{line}", "Figure 1/{picture_of(rows)}//{line}")
+    expect (touching, read(touching.replace("/", "\n")).map(item => item.content))
+      == (touching, read(apart.replace("/", "\n")).map(item => item.content))
+  }
+}
