@@ -36,6 +36,8 @@ A diagram is a grid, with an optional heading above it and footnotes below. Diag
 | `B` `#` `Y` `Z`, and `W` `@` `Q` `P` | a marked black stone, and a marked white one |
 | `\|` and `---` | the board's edges |
 
+A line directly under a row is a row too, if it begins with as many points and edges as that row has, of which one may be misprinted. With a misprint, or a note after it, the diagram can't be read, and the report gives that line. Limits has the exceptions, which keep footnotes and prose from being rows.
+
 A cropped grid is placed by its edges, by column letters (with no I) and row numbers, or else by its stones. The first diagram's unnumbered stones are the opening position, so it needs edges or coordinates unless it's the whole board.
 
 A table of results, or a contents list with dot leaders, can look like a grid. If all that comes before the first Figure is grids with no heading that can't be read or placed, each is reported as left out, and the record begins at that Figure.
@@ -133,6 +135,12 @@ These can give a wrong record with no warning.
 - A Diagram is the game if no Figure above it has moves. Mark it if it isn't.
 - A fit that puts a number over a stone, or has a player move twice running, isn't listed if a plainer one exists.
 - Below the first line, a range or a position needs punctuation after it. And the first line's end doesn't set apart what opens the next, apart from a lone `Variation`, so `Figure 2, moves 4-5` needs a comma if `White first` is under it.
+- A last row with a note or a misprint can be dropped if it has no `|` edge, since it may look just like a footnote or prose. Draw an edge, or give the heading a range, which shows up any lost move. Such a line isn't a row:
+  - if it begins as a footnote does, like `5 6 7 8   White passes`
+  - if it has fewer than two numbers, plain stones or empty points, like `5 ll`
+  - if its misprint has anything but digits, `l`, `I` and `O`, unless that's at most three characters, beside three such points. So `1 or 3` and `Moves 1 2 3` are prose
+  - if its note begins with a small letter after just one space, as in `1 2 3 are joseki` and `. . . and so on`, unless it has three such points and they aren't all numbers or all dots
+- A row with two misprints can be dropped too, and so can a first row with a long note, which has no row above it.
 - Brackets that footnotes fill are played if they're on a heading's first line, or if a sentence wraps so that they have a line to themselves. So is the footnote in `After move 4, Black 5 at b`, which also chooses that position.
 
 With `--commentary`, these can put a sentence on the wrong move with no warning. Naming the diagram right after the first move, as in `Black 3 in Figure 1`, settles most of them.
@@ -152,6 +160,7 @@ Commentary can also be missed, or have too much.
 
 These are reported.
 - A figure of 100 moves that drops its hundreds, and has a move missing or given twice, is counted from its first move. Only that move is listed, and its halves are swapped until it's mended.
+- Prose that touches a grid is taken for a row if it passes the tests above, as `3 1 Ann won` does under a grid of two columns with no edges. Put a blank line between them.
 - A table that can be read and placed, such as a square of X's and numbers between `|` edges, is taken for a diagram. Other tables mean no record if they have a heading, or are above a first diagram that isn't a Figure.
 
 ## What's proved and what's tested

@@ -194,6 +194,13 @@ fn takes_object(word: Str) -> Bool {
   verb == "at" or Direction.from_name(verb) is not none
 }
 
+// Whether the line begins as a footnote does, even one that wraps or has marks or commentary.
+pub fn begins_with_footnote(line: Str) -> Bool {
+  words = bare_words(sentences_of(line)[0], at_sign: "at ")
+  list_end = words.find_where(word => parse_move(word) is none) else words.size
+  is_unfinished(line) or (list_end > 0 and parse_target(words[list_end..]) is not none)
+}
+
 // Whether the text could finish a footnote whose numbers are on the line above.
 pub fn begins_with_target(text: Str) -> Bool {
   parse_target(words_of(sentences_of(text)[0])) is not none

@@ -65,8 +65,67 @@ fn first_lettered_column(words: [Text]) -> Size? {
 
 // Returns how many of the lines, from the first, belong to one grid.
 pub fn line_count(lines: [Str]) -> Size {
-  end = lines.find_where(line => not is_grid_line(line)) else lines.size
+  var end = 0, row: List<Text>? = none
+  for line in lines {
+    if not is_grid_line(line) and not (row is some(above) and begins_as_row(line, above)) { break }
+    end += 1
+
+    // A row that has a note or a misprint is no model for the next.
+    words = words_of(line)
+    if words.all(word => word == "|" or is_point(word)) {
+      row = words
+    } else if is_border(line) or first_lettered_column(words) is not none {
+      row = none
+    }
+  }
+
   if end > 0 and ends_in_footnote(lines[..end], lines[end..]) { end - 1 } else { end }
+}
+
+// Whether the line begins with the points and edges of the row above, but for one misprint.
+fn begins_as_row(line: Str, above: [Text]) -> Bool {
+  words = words_of(line)
+  if words.size < above.size { return false }
+
+  var good = List<Text>(), misprint: Text? = none, note = line
+  for index, word in words[..above.size] {
+    note = note.trim_start()[word.size..]
+    if (if above[index] == "|" { word == "|" } else { is_point(word) }) {
+      good.push(word)
+    } else if misprint is none {
+      misprint = word
+    } else {
+      return false
+    }
+  }
+
+  if not footnotes.begins_with_footnote(line) {
+    return good.has("|") or is_unlike_prose(good, misprint, note)
+  }
+
+  // "| 3 4   5 at 2" is a row with a footnote beside it, but "|5 at 2" is no row.
+  good.has("|")
+    and misprint is none
+    and (is_set_off(note) or not footnotes.begins_with_target(note))
+}
+
+fn is_set_off(note: Str) -> Bool { note.starts_with("  ") or note.starts_with("\t") }
+
+const number_lookalikes = ascii_set("0123456789lIO")
+
+// With no edge to go by, "5 connects", "1 or 3" and "1 2 3 are joseki" all begin as a row might.
+fn is_unlike_prose(points: [Text], misprint: Text?, note: Str) -> Bool {
+  count = points.count(point => not mark_symbols.has(point[0]))
+  if count < 2 { return false }
+  if misprint is some(word) and not word.bytes.all(byte => number_lookalikes.has(byte)) {
+    if count < 3 or word.char_count() > 3 { return false }
+  }
+
+  is_picture =
+    count >= 3 and points.any(point => is_common_point(point)) and points.any(point => point != ".")
+  is_picture
+    or is_set_off(note)
+    or note.bytes.first_where(byte => byte.is_letter()) is not some('a'..='z')
 }
 
 // The "5" of "5 / at 2" looks like a row, but isn't as long as one.
@@ -109,8 +168,9 @@ pub fn has_points(lines: [Str]) -> Bool {
     return true
   }
 
-  // Tables have commas and small letters too, so those count only in a grid that can be read.
-  grid = parse(lines) catch _ { return false }
+  // Tables have commas and small letters too, so those count only in a grid that can be read, at
+  // least without its spoiled rows.
+  grid = parse(lines.filter(line => is_grid_line(line))) catch _ { return false }
   grid.clues.size > grid.marks.size
 }
 
@@ -121,6 +181,8 @@ fn is_packed_row(line: Str) -> Bool {
     and row.has('.')
     and row.bytes.all(byte => byte is '.' | ',' | '|' | 'X' | 'O' | '0'..='9')
 }
+
+fn is_point(word: Str) -> Bool { parse_number(word) is not none or is_symbol(word) }
 
 fn is_symbol(word: Str) -> Bool {
   [symbol] = word.bytes else return false
@@ -166,6 +228,13 @@ pub fn parse(lines: [Str]) -> Grid {
     fail Unreadable { line: row.line, reason: "this row and the one above differ in length" }
   }
 
+  // A misprint in a margin would otherwise be blamed on the first row.
+  for row in rows {
+    if row.words.first_where(word => word != "|" and not is_point(word)) is some(word) {
+      fail misprinted(word, row.line)
+    }
+  }
+
   for side in Side.all { strip_margin(edit rows, edit frame, side, letter_count) }
   frame.width = rows[0].words.size
   frame.height = rows.size
@@ -179,6 +248,10 @@ pub fn parse(lines: [Str]) -> Grid {
   }
 
   grid
+}
+
+fn misprinted(word: Str, line: Int) -> Unreadable {
+  Unreadable { line, reason: "\"{word}\" isn't a stone or a point" }
 }
 
 type Side = left | right
@@ -237,9 +310,7 @@ fn Grid.add(edit self, word: Str, point: Point, line: Int) {
     return
   }
 
-  if not is_symbol(word) {
-    fail Unreadable { line, reason: "\"{word}\" isn't a stone or a point" }
-  }
+  if not is_symbol(word) { fail misprinted(word, line) }
 
   symbol = word[0]
   var stone: Color? = none

@@ -338,3 +338,9 @@ test "a footnote or prose reads the same whether or not it touches a grid, howev
       == (touching, read(apart.replace("/", "\n")).map(item => item.content))
   }
 }
+
+test "a footnote in the margin is a note like any other" {
+  rows = each("| 1 2/| 3 4", "1 2 |/3 4 |")
+  expect outline("Figure 1/{rows}{each(" 5 at 2", "   5 at 2", "   White passes")}")
+    == ["3 Figure 1: this row and the one above differ in length"]
+}
