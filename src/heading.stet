@@ -109,7 +109,10 @@ fn variation_names(text: Str) -> List<(Size, Size)> {
   var found = List<(Size, Size)>()
   for start in lower.bytes.skip(0, gap_bytes) + 1..line_end {
     if lower[start - 1].is_letter() or not lower.bytes[start..].starts_with("var") { continue }
-    end = word_end(lower, lower.bytes.skip(lower.bytes.skip(start, letters), gap_bytes))
+    kind_end = lower.bytes.skip(start, letters)
+    label_start = lower.bytes.skip(kind_end, gap_bytes)
+    if label_start == kind_end { continue }
+    end = word_end(lower, label_start)
 
     // In "Variation / 5, 7 at 2", the 5 is a move.
     if end > line_end

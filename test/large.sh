@@ -45,3 +45,20 @@ awk 'BEGIN {
   print "no"
 }' > dots
 test "$("$PROGRAM" --commentary dots 2> report | tr -cd . | wc -c)" -eq 200000
+
+# Each of these lines stops in the middle of a footnote, which mustn't take time for those above it.
+awk 'BEGIN {
+  print "Figure 1\n+---\n| 1 .\n\nWhite 2"
+  for (move = 3; move <= 20000; move++) print "passes, " move
+  print "passes"
+}' > wrapped
+test "$("$PROGRAM" --commentary wrapped 2> report | grep -c ';[BW]\[\]')" = 19999
+
+# Nor must each "var" in a heading take time for the rest of its word.
+awk 'BEGIN {
+  printf "Figure 1: "
+  for (n = 0; n < 100000; n++) printf "var/"
+  print "\n+---\n| 1 ."
+}' > names
+"$PROGRAM" names > out 2> report
+grep -q ': main line' report
