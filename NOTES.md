@@ -1,12 +1,12 @@
 # Notes
 
 ## Open questions
-- **With `--game-only` and `--commentary` together, what becomes of a sentence about a move that's dropped?** The ticket doesn't say, and rule 8 wants it in the record. Here it goes on the last move that its variation shares with the game, after the diagram's name, as in "Diagram 1 (variation): ". It could go on the root instead, or be dropped if rule 8 is eased.
+- **Should a first row with a long note be reported, as a later row is?** It has no row above it to be compared with, so it's still taken for part of the heading, and its stones are dropped. README.md lists it as a limit.
 
 ## Rules that must always hold
 1. A diagram is never attached to a position that differs from its unnumbered stones.
 2. If several positions fit a diagram, I'm shown all of them, and none is chosen for me.
-3. Every numbered move appears once in its branch, in order, even if it's only in a footnote, and however its hundreds are printed. With `--game-only`, the game's is the only branch.
+3. Every numbered move appears once in its branch, in order, at the point that's printed for it, or I'm told. That holds even if it's only in a footnote, and however its hundreds are printed. With `--game-only`, the game's is the only branch.
 4. A move removes the opposing groups that it leaves with no empty point, and no other stones.
 5. An impossible move is listed, and never played.
 6. A side variation is never passed off as the game.
@@ -42,6 +42,7 @@
 - A sentence ends at ".", "!", "?" or a blank line, but not at a stop that a comma or a semicolon follows, at a decimal point, or at Fig., Dia., Diag., Var., e.g., i.e. or cf.
 - Under a grid or above a heading, a line of footnotes ends its sentence too, unless it breaks off (as at a comma, a semicolon, "and" or "Black") or the next line begins with a small letter. In a heading, no line break ends a sentence.
 - A line stops in the middle of a footnote if it ends in a move's number with no target, or in "at" or a direction after one. If the line has commentary, as "Black wins by 3" does, the target has to follow.
+- In a row, a misprint is any word but a point where the row above has a point, or anything but an edge where it has an edge. A line such as "|5 at 2" is a footnote with a mark, and not a row.
 - A line of just numbers that touches a grid is one of its rows, unless it differs from them in length and the next line begins with a target, as in "5 / at 2".
 - The end of a heading's first line closes any clause, and the end of a later line closes "variation" or "White first". Neither does if the next line begins with a small letter or makes a name of it, as in "Variation / A". A first line that breaks off at a comma, a colon, a semicolon, a dash, "Black" or "White" isn't closed.
 - A Variation's name is on a heading's first line if it begins there, as in "Figure 2: Variation / A", but in "Variation / 5, 7 at 2" the 5 is a move. Clauses and footnotes before it aren't commentary.

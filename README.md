@@ -36,7 +36,7 @@ A diagram is a grid, with an optional heading above it and footnotes below. Diag
 | `B` `#` `Y` `Z`, and `W` `@` `Q` `P` | a marked black stone, and a marked white one |
 | `\|` and `---` | the board's edges |
 
-A line directly under a row is a row too, if it begins with as many points and edges as that row has, of which one may be misprinted. With a misprint, or a note after it, the diagram can't be read, and the report gives that line. Limits has the exceptions, which keep footnotes and prose from being rows.
+A line directly under a row is a row too, if it begins with as many points and edges as that row has, of which one may be misprinted. With a misprint, or a note after it, the diagram can't be read, and the report gives that line. The exceptions that keep footnotes and prose from being rows are under Limits.
 
 A cropped grid is placed by its edges, by column letters (with no I) and row numbers, or else by its stones. The first diagram's unnumbered stones are the opening position, so it needs edges or coordinates unless it's the whole board.
 
@@ -44,7 +44,7 @@ A table of results, or a contents list with dot leaders, can look like a grid. I
 
 **A footnote** is a sentence or a line of its own, such as `7 at 1`, `8, 14 at 2`, `9 at a`, `9 at C3`, `9 left of 4` (or right of, above, below) or `9 passes`. It may name a move from an earlier diagram of its branch, by a number that can't be one of this diagram's. A target that's outside the heading's range, and is printed on the grid, means that stone. So under `(5-9)`, with stones 1 to 4, `9 at 2` and `5 at 2` are the same. A question or a sentence that has any commentary gives no footnote, and neither a comma nor a semicolon ends a sentence. A line that stops in the middle of a footnote runs on to the next line of its paragraph, and the sentence is read as if it were on one line.
 
-Under a grid, a footnote may be in round or square brackets, and may have thin spaces. One that any other mark touches, as in `*5 at 2`, `Ko—5 at 2` or `5@2`, isn't played, and the report tells of its move.
+Under a grid, a footnote may be in round or square brackets, and may have thin spaces. One that any other mark touches, as in `*5 at 2`, `Ko—5 at 2` or `5@2`, isn't played. It's reported if its move would follow the diagram's last, or as a missing move if it leaves a gap in the numbers or the range.
 
 **A heading** begins with Figure, Diagram or Variation (or Fig., Dia., Var.) and a number or a letter. Each of these clauses counts if it's set apart by brackets, a dash or one of `, ; : . ! ?`. The end of the first line closes a clause too, unless the next line begins with a small letter. `Variation` also counts if it's alone on the line under that one.
 
@@ -161,11 +161,12 @@ Commentary can also be missed, or have too much.
 These are reported.
 - A figure of 100 moves that drops its hundreds, and has a move missing or given twice, is counted from its first move. Only that move is listed, and its halves are swapped until it's mended.
 - Prose that touches a grid is taken for a row if it passes the tests above, as `3 1 Ann won` does under a grid of two columns with no edges. Put a blank line between them.
+- A line of just moves or numbers, such as `Black 45, White 38`, runs on into a footnote under it, and its numbers are taken for moves. End it with a stop.
 - A table that can be read and placed, such as a square of X's and numbers between `|` edges, is taken for a diagram. Other tables mean no record if they have a heading, or are above a first diagram that isn't a Figure.
 
 ## What's proved and what's tested
 
-Reading the text and writing the SGF are only tested. The proofs cover what comes between: from the grids, headings and footnotes as they were read, to the order of the record's moves and brackets, and the number of problems in the report. So a footnote that's missed can still lose a move, and a heading that's misread can still put a variation in the game. Nor do the proofs rule out a crash.
+Reading the text and writing the SGF are only tested. The proofs cover what comes between: from the grids, headings and footnotes as they were read, to the order of the record's moves and brackets, and the number of problems in the report. So a row or a footnote that's missed can still lose a move, and a heading that's misread can still put a variation in the game. Nor do the proofs rule out a crash.
 
 **Where a diagram goes**
 - A later diagram is attached only to a position that has all of its unnumbered stones and empty points. The first one's are the opening position.
@@ -202,4 +203,4 @@ Reading the text and writing the SGF are only tested. The proofs cover what come
 
 **Only tested,** besides the jobs named above: the board's size; why a diagram fits nowhere; the report's words, including "main line" and "variation"; the exit code; and that each option takes effect, and leaves the report and the exit code alone.
 
-The tests include a slow model of capture, and random commentary around a figure. They also print random games on boards from 5x5 to 19x19, and compare the SGF and the report with a brute-force model. Those newsletters have crops placed by edges, coordinates or stones, impossible moves, commentary, and variations that count afresh or keep the game's numbers. Another model says which node gets each sentence of random commentary in them. Both are also compared with the record of just the game.
+The tests include a slow model of capture, and random commentary around a figure. They wrap footnotes at every space, put marks against them, and put notes and misprints in rows of several widths. They also print random games on boards from 5x5 to 19x19, and compare the SGF and the report with a brute-force model. Those newsletters have crops placed by edges, coordinates or stones, impossible moves, commentary, and variations that count afresh or keep the game's numbers. Another model says which node gets each sentence of random commentary in them. Both are also compared with the record of just the game.
