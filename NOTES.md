@@ -1,8 +1,5 @@
 # Notes
 
-## Open questions
-- **Should a first row with a long note be reported, as a later row is?** It has no row above it to be compared with, so it's still taken for part of the heading, and its stones are dropped. README.md lists it as a limit.
-
 ## Rules that must always hold
 1. A diagram is never attached to a position that differs from its unnumbered stones.
 2. If several positions fit a diagram, I'm shown all of them, and none is chosen for me.
@@ -11,7 +8,7 @@
 5. An impossible move is listed, and never played.
 6. A side variation is never passed off as the game.
 7. A sentence of commentary never adds a move to the record, or takes one away.
-8. With `--commentary`, every sentence of commentary is in the record exactly once, word for word.
+8. With `--commentary`, every sentence of commentary is in the record exactly once, word for word. A remark in a heading isn't commentary but part of the caption, and `--game-only` drops a variation's.
 9. `--commentary` changes no move or branch, nor the report or the exit code.
 10. With `--game-only`, the record has no branch, and its moves are exactly those of the full record's main line, in order.
 11. `--game-only` changes neither the report nor the exit code.
@@ -28,7 +25,7 @@
 - Diagrams that overlap share their moves in the record. One whose moves are all the game's is reported as "main line", whatever its heading says.
 - The main line is a chain of diagrams, each going on from the last move of the one before. A Variation is never part of it, nor is a Diagram that's printed after a Figure with moves (even one that's left out, or can't be read), nor anything but a Figure that counts afresh from 1.
 - A diagram whose last move is already in some such chain is a repeat, and no chain goes through it. For a Figure, only other Figures count.
-- Where the chain forks, a Figure wins, then the diagram with the longest chain after it, and then the one printed first. A diagram that lost only by that last test is reported, and so is a Figure off the main line.
+- Where the chain forks, a Figure wins, then the diagram with the longest chain after it, and then the one printed first. A diagram that lost only by that last test is reported, and so is a Figure off the main line. But at a fork in the opening position, with no Figure to win it, the first diagram wins whatever the chains' lengths, and its rivals aren't reported.
 - If a variation starts from the game's last move, the main line ends with a comment, so that a viewer doesn't run on into it.
 - A grid with no heading is named by its place among the diagrams, as "Grid 3", and a second "Diagram 1" is "Diagram 1#2". A heading can choose by those names, and by ones such as "Diagram 2.1".
 - A grid with no heading counts as a Variation or a Diagram if a line of the paragraph above it begins with that word, with a capital, as "Variation II" and "**Diagram 1**" do. No clause of that line is read.
@@ -52,7 +49,7 @@
 - "After White 4" or "after 4" chooses a position as "after move 4" does, but not beside a footnote: "After White 4, Black 5 at b" is all commentary. After "after move 4", a footnote counts.
 - In a heading's sentence of footnotes, a line break or a dash sets a clause apart. Brackets that footnotes fill may be round or square, and are on the first line if they open there. Under a grid, brackets in a sentence of commentary give no footnote.
 - In a sentence of commentary, words such as "White 4 at a" or "After move 4" are commentary too, so brackets on their line give no footnote.
-- The board's size is the first that a diagram's edges and coordinates show. Failing that, a grid of 9 by 9 or 13 by 13 with no edges is the whole board, if the other diagrams fit on it. A size that can't place the first diagram is passed over.
+- `--size` overrules the diagrams. Without it, the board's size is the first that a diagram's edges and coordinates show. Failing that, a grid of 9 by 9 or 13 by 13 with no edges is the whole board, if the other diagrams fit on it. A size that can't place the first diagram is passed over.
 - A board is square, with at most 52 lines, which is SGF's limit.
 - With `--commentary`, punctuation between a stop and the next space, such as a closing quote, stays with the sentence that the stop ends. Sentences that were printed with no space between them get none.
 - Words that a footnote may have, such as "Ko!", are commentary if their sentence gives no move. So is "5 at 2" above every grid. A heading with no grid is one line long.
