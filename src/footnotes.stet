@@ -3,6 +3,7 @@ import unicode
 import ./board { Point }
 import ./coordinates { Coordinate }
 import ./grid { mark_symbols, parse_move_number }
+import ./sentences
 
 pub type Target =
   | at_move(number: Int, offset: Point)
@@ -106,43 +107,6 @@ pub fn parse_all(parts: [Str]) -> List<Footnote>? {
   footnotes
 }
 
-const abbreviations: List<Text> = ["fig.", "dia.", "diag.", "var.", "e.g.", "i.e.", "cf."]
-
-// A question keeps its mark. The last sentence is what follows the last stop, and may be blank.
-pub fn sentences_of(text: Str, closers: AsciiSet = ")") -> List<Str> {
-  lower = text.lower_ascii()
-  var sentences = List<Str>(), start = 0, at = 0
-  while at < text.size {
-    opens_word = at == 0 or not text[at - 1].is_letter()
-    if opens_word
-        and abbreviations.first_where(short => lower.bytes[at..].starts_with(short))
-          is some(abbreviation) {
-      at += abbreviation.size
-      continue
-    }
-
-    if is_stop(text, at, closers) {
-      sentences.push(text[start..if text[at] == '?' { at + 1 } else { at }])
-      start = at + 1
-    }
-
-    at += 1
-  }
-
-  sentences.push(text[start..])
-  sentences
-}
-
-// A sentence goes on through "6.5", "etc.,", "(why not?);" and the first half of "!?".
-fn is_stop(text: [u8], at: Size, closers: AsciiSet) -> Bool {
-  if text[at] is not '.' | '!' | '?' or text[at..].starts_with("!?") { return false }
-  not is_decimal_point(text, at) and text.get(text.skip(at + 1, closers)) is not some(',' | ';')
-}
-
-pub fn is_decimal_point(text: [u8], at: Size) -> Bool {
-  at > 0 and text[at - 1..] is ['0'..='9', '.', '0'..='9', ..]
-}
-
 // Reads the text under a grid.
 pub fn read(lines: [Str]) -> Notes {
   var notes = Notes {}
@@ -196,31 +160,29 @@ fn takes_object(word: Str) -> Bool {
 
 // Whether the line begins as a footnote does, even one that wraps or has marks or commentary.
 pub fn begins_with_footnote(line: Str) -> Bool {
-  words = bare_words(sentences_of(line)[0], at_sign: "at ")
+  words = bare_words(sentences.split(line)[0], at_sign: "at ")
   list_end = words.find_where(word => parse_move(word) is none) else words.size
   is_unfinished(line) or (list_end > 0 and parse_target(words[list_end..]) is not none)
 }
 
 // Whether the text could finish a footnote whose numbers are on the line above.
 pub fn begins_with_target(text: Str) -> Bool {
-  parse_target(words_of(sentences_of(text)[0])) is not none
+  parse_target(words_of(sentences.split(text)[0])) is not none
 }
-
-const closing_brackets = ascii_set(")]")
 
 // Returns each sentence as its lines. Commentary runs on to a stop or a blank line, but footnotes
 // need no stop at the end of theirs, once the last has its target.
 fn wrapped_sentences(lines: [Str]) -> List<List<Str>> {
-  var sentences = List<List<Str>>(), words = List<Text>(), is_open = false, has_commentary = false
+  var found = List<List<Str>>(), words = List<Text>(), is_open = false, has_commentary = false
   for index, line in lines {
-    for position, part in sentences_of(line, closing_brackets) {
+    for position, part in sentences.split_under_grid(line) {
       if position > 0 or not is_open {
-        sentences.push([])
+        found.push([])
         words.clear()
         has_commentary = false
       }
 
-      sentences[sentences.size - 1].push(part)
+      found[found.size - 1].push(part)
       is_open = not part.is_blank()
       if not is_open or has_commentary { continue }
 
@@ -229,12 +191,12 @@ fn wrapped_sentences(lines: [Str]) -> List<List<Str>> {
         continue
       }
 
-      has_commentary = parse_wrapped(sentences[sentences.size - 1]) is none
+      has_commentary = parse_wrapped(found[found.size - 1]) is none
       is_open = has_commentary
     }
   }
 
-  sentences
+  found
 }
 
 // A sentence's size in bytes, with its stop and a line break after each of the text's lines.
@@ -289,7 +251,7 @@ fn numbers_with_targets(text: Str) -> List<Size> {
 fn bare_words(text: Str, at_sign: Str = "") -> List<Text> {
   var bare = ""
   for (at, char) in unicode.char_indices(text) {
-    if unicode.is_letter(char) or char.is_digit() or is_decimal_point(text, at) {
+    if unicode.is_letter(char) or char.is_digit() or sentences.is_decimal_point(text, at) {
       bare.push_char(char)
       continue
     }

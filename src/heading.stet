@@ -3,13 +3,8 @@ import unicode
 import ./board { Color }
 import ./footnotes { Footnote, Mention, Notes }
 import ./grid { parse_number }
-
-pub table Kind | title: Str {
-  figure       | "Figure"
-  diagram      | "Diagram"
-  variation    | "Variation"
-  grid         | "Grid"
-}
+import ./kinds { Kind }
+import ./sentences
 
 pub data Range { first: Size, last: Size }
 
@@ -44,10 +39,10 @@ pub data Heading {
 // paragraph above it isn't a name, but still keeps it from passing for the game.
 pub fn untitled(ordinal: Int, paragraph: [Str]) -> Heading {
   name = "{Kind.grid.title} {ordinal}"
-  kinds = paragraph.filter_map(line => opening_kind(line))
-  kind: Kind = if kinds.has(:variation) {
+  titled = paragraph.filter_map(line => opening_kind(line))
+  kind: Kind = if titled.has(:variation) {
     :variation
-  } else if kinds.has(:diagram) {
+  } else if titled.has(:diagram) {
     :diagram
   } else {
     :grid
@@ -60,7 +55,7 @@ pub fn untitled(ordinal: Int, paragraph: [Str]) -> Heading {
 fn opening_kind(line: Str) -> Kind? {
   start = try line.bytes.find_in(letters)
   if line[start] is 'a'..='z' { return none }
-  parse_kind(line[start..line.bytes.skip(start, letters)].lower_ascii())
+  kinds.parse(line[start..line.bytes.skip(start, letters)].lower_ascii())
 }
 
 // Returns none unless the text begins with a name such as "Figure 2". It may have several lines.
@@ -116,7 +111,7 @@ fn variation_names(text: Str) -> List<(Size, Size)> {
 
     // In "Variation / 5, 7 at 2", the 5 is a move.
     if end > line_end
-        and footnotes_among_clauses(footnotes.sentences_of(text[line_end..])[0]) is some([_, ..]) {
+        and footnotes_among_clauses(sentences.split(text[line_end..])[0]) is some([_, ..]) {
       continue
     }
 
@@ -142,8 +137,7 @@ fn word_end(text: Str, start: Size) -> Size {
 fn is_clause_end(before: Str, after: Str) -> Bool {
   line = after.cut('\n').0
   if not line.is_blank() { return clauses_of(line)[0].is_empty() }
-  closed_first_line(before + after) is not none
-    or not has_commentary(footnotes.sentences_of(after)[0])
+  closed_first_line(before + after) is not none or not has_commentary(sentences.split(after)[0])
 }
 
 // A clause in brackets overrules one outside them, which may be commentary.
@@ -171,7 +165,7 @@ fn is_remark(words: [Text]) -> Bool { parse_clause(words) is some(:choice(:after
 // commentary.
 fn chosen_by_remarks(body: Str, closed_line: Str?) -> List<List<Text>> {
   first_line = after_name(closed_line else "")
-  parts = footnotes.sentences_of(body) + bracketed(body) + [first_line[..]]
+  parts = sentences.split(body) + bracketed(body) + [first_line[..]]
   parts
     .filter(part => not has_commentary(part))
     .flat_map(part => clauses_of(part))
@@ -186,7 +180,7 @@ fn has_commentary(text: Str) -> Bool {
 
 // Returns none if the text has anything else.
 fn footnotes_among_clauses(text: Str) -> List<Footnote>? {
-  rest = footnotes.sentences_of(text).map(sentence => take_out_clauses(sentence).1).join("")
+  rest = sentences.split(text).map(sentence => take_out_clauses(sentence).1).join("")
   footnotes.parse_all(rest.split_in(list_ends))
 }
 
@@ -259,7 +253,6 @@ pub fn is_set_apart(line: Str) -> Bool {
 }
 
 const clause_ends = ascii_set(":;,.!?()[]")
-const short_kinds: List<Text> = ["fig", "dia", "diag", "var"]
 
 fn plain_dashes(text: Str) -> Text {
   text.replace("–", "-").replace("--", " - ").replace("—", ",")
@@ -283,8 +276,8 @@ fn ends_clause(text: Str, at: Size) -> Bool {
   if text[at] != '.' { return clause_ends.has(text[at]) }
   before = text[..at].bytes
   word_start = before.find_last_where(byte => not byte.is_letter()).map(last => last + 1) else 0
-  not short_kinds.any(short => before[word_start..] == short.bytes)
-    and not footnotes.is_decimal_point(text, at)
+  not kinds.short_forms.any(short => before[word_start..] == short.bytes)
+    and not sentences.is_decimal_point(text, at)
 }
 
 // A dash that stands alone ends a clause, unless it's in a range such as "21 - 25". In a clause,
@@ -293,7 +286,7 @@ fn split_at_dashes(text: Str) -> List<List<Text>> {
   var clauses = List<List<Text>>()
   for words in text.words().list().split_where(word => word == "-") {
     var spaced = words.join(" ").replace("-", " - ")
-    for short in short_kinds { spaced = spaced.replace("{short}.", "{short} ") }
+    for short in kinds.short_forms { spaced = spaced.replace("{short}.", "{short} ") }
     clause = spaced.words().map(word => "{word}")
     is_range = clause is [to]
       and parse_number(to) is not none
@@ -305,16 +298,8 @@ fn split_at_dashes(text: Str) -> List<List<Text>> {
   clauses
 }
 
-table parse_kind(word: Str) -> Kind? {
-  "figure" or "fig"            => :figure
-  "diagram" or "diag" or "dia" => :diagram
-  "variation" or "var"         => :variation
-  "grid"                       => :grid
-  else                         => none
-}
-
 pub fn parse_name(kind_word: Str, label: Str) -> (Kind, Text)? {
-  kind = try parse_kind(kind_word)
+  kind = try kinds.parse(kind_word)
   is_label = label[0].is_digit() or (label.cut('#').0.size == 1 and label[0].is_letter())
   if is_label { (kind, "{kind.title} {label.upper_ascii()}") } else { none }
 }
@@ -381,7 +366,7 @@ fn notes_in(text: Str, first_line_end: Size) -> (Notes, List<List<Text>>) {
   }
 
   var mentions = List<Mention>(), beside = List<List<Text>>()
-  for sentence in footnotes.sentences_of(as_commentary(text, suggested)) {
+  for sentence in sentences.split(as_commentary(text, suggested)) {
     in_sentence = footnotes_among_clauses(sentence) else {
       mentions.append(footnotes.mentions_in(sentence))
       continue
@@ -401,7 +386,7 @@ data Aside { start: Size, end: Size, footnotes: List<Footnote> }
 fn asides_in(text: Str) -> List<Aside> {
   bracket_spans(text).filter_map(((start, end)) => {
     inside = text[start..end].trim_end().trim_suffix(".").trim_suffix("!")
-    found = try footnotes.parse_all(footnotes.sentences_of(inside))
+    found = try footnotes.parse_all(sentences.split(inside))
     if found.is_empty() {
       none
     } else {
@@ -422,8 +407,8 @@ fn blanked(text: Str, asides: [Aside]) -> Text {
 fn is_amid_commentary(outside: Str, aside: Aside) -> Bool {
   (before, after) = (outside[..aside.start], outside[aside.end..])
   line_start = before.find_last('\n').map(at => at + 1) else 0
-  leading = footnotes.sentences_of(before[line_start..])
-  trailing = footnotes.sentences_of(after.cut('\n').0)
+  leading = sentences.split(before[line_start..])
+  trailing = sentences.split(after.cut('\n').0)
   line = "{leading[leading.size - 1]}{trailing[0]}"
   in_brackets = bracketed(line).flat_map(part => clauses_of(part))
   footnotes_among_clauses(line) is not some([])

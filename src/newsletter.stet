@@ -3,7 +3,8 @@
 import ./diagram { Diagram }
 import ./footnotes
 import ./grid
-import ./heading { Heading, Kind }
+import ./heading { Heading }
+import ./kinds { Kind }
 import ./prose
 
 pub type Content = diagram(Diagram) | unreadable(Text)

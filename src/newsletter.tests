@@ -1,4 +1,3 @@
-import ./heading { Kind }
 import ./samples { sample }
 
 // Lines are separated by slashes.

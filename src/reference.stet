@@ -1,9 +1,9 @@
 // Finds the move that a sentence of commentary names, such as "Black 1 in Diagram 2".
 import unicode
 import ./board { Color }
-import ./footnotes
 import ./grid { parse_move_number }
 import ./heading
+import ./sentences
 
 // `diagram` is a name as the report gives it.
 pub data Reference { number: Size, color: Color? = none, diagram: Text? = none }
@@ -39,7 +39,7 @@ fn parse(tokens: [Text]) -> Reference? {
 fn tokens_of(text: Str) -> List<Text> {
   var tokens = List<Text>(), is_in_word = false
   for (at, char) in unicode.char_indices(text) {
-    is_inner = footnotes.is_decimal_point(text, at) or (char == '#' and is_in_word)
+    is_inner = sentences.is_decimal_point(text, at) or (char == '#' and is_in_word)
     is_mark = unicode.is_punctuation_or_symbol(char) and not is_inner
     if not char.is_space() {
       if is_mark or not is_in_word { tokens.push("") }
