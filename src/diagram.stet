@@ -1,8 +1,10 @@
 // Puts a heading, a grid and its footnotes together as one sequence of moves.
 import ./board { Point }
-import ./footnotes { Footnote, Mention, Notes, Target }
+import ./footnotes { Footnote, Target }
 import ./grid { Grid, Unreadable }
 import ./heading { Heading, Range }
+import ./mentions { Mention }
+import ./notes { Notes }
 
 pub type Place =
   | drawn(Point)

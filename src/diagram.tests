@@ -1,10 +1,9 @@
 import random { Rng }
-import ./footnotes
 import ./grid
 import ./heading
 
 fn diagram_of(title: Str, row: Str, below: Str = "") -> Diagram {
-  Diagram(heading.parse(title) else panic("no heading"), grid.parse([row]), footnotes.read([below]))
+  Diagram(heading.parse(title) else panic("no heading"), grid.parse([row]), notes.read([below]))
 }
 
 fn drawn(number: Int, x: Int) -> Move { Move { number, place: :drawn(Point { x, y: 0 }) } }

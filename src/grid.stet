@@ -2,6 +2,7 @@
 import ./board { Color, Point }
 import ./coordinates
 import ./footnotes
+import ./mentions
 
 // What's known of a point before the diagram's first move: an unnumbered stone, or that it's empty.
 pub data Clue { point: Point, stone: Color? }
@@ -99,7 +100,7 @@ fn begins_as_row(line: Str, above: [Text]) -> Bool {
     }
   }
 
-  if not footnotes.begins_with_footnote(line) {
+  if not mentions.begins_with_footnote(line) {
     return good.has("|") or is_unlike_prose(good, misprint, note)
   }
 

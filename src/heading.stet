@@ -1,9 +1,11 @@
 // Reads a diagram's heading, such as "Diagram 3 (21-25): White first, after move 20 of Figure 2".
 import unicode
 import ./board { Color }
-import ./footnotes { Footnote, Mention, Notes }
+import ./footnotes { Footnote }
 import ./grid { parse_number }
 import ./kinds { Kind }
+import ./mentions { Mention }
+import ./notes { Notes }
 import ./sentences
 
 pub data Range { first: Size, last: Size }
@@ -365,10 +367,10 @@ fn notes_in(text: Str, first_line_end: Size) -> (Notes, List<List<Text>>) {
     }
   }
 
-  var mentions = List<Mention>(), beside = List<List<Text>>()
+  var mentioned = List<Mention>(), beside = List<List<Text>>()
   for sentence in sentences.split(as_commentary(text, suggested)) {
     in_sentence = footnotes_among_clauses(sentence) else {
-      mentions.append(footnotes.mentions_in(sentence))
+      mentioned.append(mentions.find(sentence))
       continue
     }
 
@@ -376,7 +378,7 @@ fn notes_in(text: Str, first_line_end: Size) -> (Notes, List<List<Text>>) {
     if not in_sentence.is_empty() { beside.append(take_out_clauses(sentence).0) }
   }
 
-  (Notes { footnotes: found.keys(), mentions }, beside)
+  (Notes { footnotes: found.keys(), mentions: mentioned }, beside)
 }
 
 // Footnotes that fill a pair of brackets. A stop at their end is left out, since it ends the

@@ -1,10 +1,10 @@
 // Finds the diagrams in a text. A heading belongs to the grid below it, and footnotes to the one
 // above.
 import ./diagram { Diagram }
-import ./footnotes
 import ./grid
 import ./heading { Heading }
 import ./kinds { Kind }
+import ./notes
 import ./prose
 
 pub type Content = diagram(Diagram) | unreadable(Text)
@@ -148,7 +148,7 @@ fn heading_starts(lines: [Str], from: Size, end: Size) -> List<Size> {
   start = set_apart.first() else named.last() else return []
 
   // In mid-sentence, it may only be mentioned by a heading that began above it.
-  if footnotes.is_mid_sentence(with_plain_spaces(lines[from..start]).lines(), lines[start]) {
+  if notes.is_mid_sentence(with_plain_spaces(lines[from..start]).lines(), lines[start]) {
     named.filter(line => line <= start)
   } else {
     [start]
@@ -168,11 +168,11 @@ fn read_block(block: Block, name: Text, lines: [Str]) -> Item {
     return Item { name, kind, has_heading, line: block.start + 1, content: :unreadable(reason) }
   }
 
-  notes = footnotes.read(with_plain_spaces(lines[block.grid_end..]).lines())
+  below = notes.read(with_plain_spaces(lines[block.grid_end..]).lines())
   diagram = Diagram(
     Heading { ..block.heading, name },
     grid.parse(lines[block.grid_start..block.grid_end]),
-    notes,
+    below,
   ) catch e {
     return Item {
       name,

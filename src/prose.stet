@@ -1,6 +1,6 @@
 // Divides commentary into paragraphs and sentences, and keeps its words as they were printed.
 import unicode
-import ./footnotes
+import ./notes
 
 // Its text has single spaces, and none at either end. `is_spaced` is false if it follows the
 // sentence before it with no space, as "org" does in "go.org".
@@ -25,7 +25,7 @@ pub fn read(lines: [Str], under: Size?) -> List<Paragraph> {
 fn sentences_in(lines: [Str], has_footnotes: Bool) -> List<Sentence> {
   text = lines.join("\n") + "\n"
   var sentences = List<Sentence>(), start = 0, stop = 0, kept_end = -1
-  for extent in footnotes.extents(lines) {
+  for extent in notes.extents(lines) {
     stop += extent.size
     if stop <= start { continue }  // It's only punctuation that the sentence before it has.
 
