@@ -1,6 +1,6 @@
 // Divides commentary into paragraphs and sentences, and keeps its words as they were printed.
 import unicode
-import ./notes
+import ./notes { Wrapped }
 
 // Its text has single spaces, and none at either end. `is_spaced` is false if it follows the
 // sentence before it with no space, as "org" does in "go.org".
@@ -23,24 +23,17 @@ pub fn read(lines: [Str], under: Size?) -> List<Paragraph> {
 }
 
 fn sentences_in(lines: [Str], has_footnotes: Bool) -> List<Sentence> {
-  text = lines.join("\n") + "\n"
-  var sentences = List<Sentence>(), start = 0, stop = 0, kept_end = -1
-  for extent in notes.extents(lines) {
-    stop += extent.size
-    if stop <= start { continue }  // It's only punctuation that the sentence before it has.
-
-    end = past_punctuation(text, stop)
-    printed = text[start..end]
-    if not printed.is_blank() and not (has_footnotes and extent.gives_moves) {
+  var sentences = List<Sentence>(), may_touch_last = false
+  for piece in with_closing_punctuation(notes.sentences_in(lines), has_footnotes) {
+    is_kept = not piece.is_footnote and not piece.printed.is_blank()
+    if is_kept {
       sentences.push(Sentence {
-        text: unicode.words(printed).join(" "),
-        is_spaced: start != kept_end or text[start - 1] == '\n' or opens_with_space(printed),
+        text: unicode.words(piece.printed).join(" "),
+        is_spaced: not may_touch_last or opens_with_space(piece.printed),
       })
-
-      kept_end = end
     }
 
-    start = end
+    may_touch_last = is_kept and not piece.printed.ends_with("\n")
   }
 
   sentences
@@ -48,19 +41,38 @@ fn sentences_in(lines: [Str], has_footnotes: Bool) -> List<Sentence> {
 
 fn opens_with_space(text: Str) -> Bool { text.chars.first() is some(char) and char.is_space() }
 
-// Punctuation between a stop and a space, such as a closing quote, belongs with the stop. With no
-// space, it does as far as its last stop, so that a long row of dots is only read once.
-fn past_punctuation(text: Str, stop: Size) -> Size {
-  if text[stop - 1] == '\n' { return stop }
+data Piece { printed: Text, is_footnote: Bool }
 
-  var end = stop
-  for (offset, char) in unicode.char_indices(text[stop..]) {
-    if char.is_space() { return stop + offset }
-    if not unicode.is_punctuation_or_symbol(char) { break }
-    if char is '.' | '!' | '?' { end = stop + offset + 1 }
+// Punctuation between a stop and a space, such as a closing quote, belongs with the stop.
+fn with_closing_punctuation(sentences: [Wrapped], has_footnotes: Bool) -> List<Piece> {
+  var pieces = List<Piece>()
+  for sentence in sentences {
+    printed = sentence.printed()
+    var rest = printed[..]
+    if edit pieces.last() is some(last) and not last.printed.ends_with("\n") {
+      closing = closing_punctuation(printed)
+      last.printed.add(closing)
+      rest = printed[closing.size..]
+    }
+
+    if rest.is_empty() { continue }
+    pieces.push(Piece { printed: rest, is_footnote: has_footnotes and sentence.gives_moves() })
   }
 
-  end
+  pieces
+}
+
+// The punctuation that the text begins with, if a space follows it, or else as far as its last
+// stop.
+fn closing_punctuation(text: Str) -> Str {
+  var end = 0
+  for (at, char) in unicode.char_indices(text) {
+    if char.is_space() { return text[..at] }
+    if not unicode.is_punctuation_or_symbol(char) { break }
+    if char is '.' | '!' | '?' { end = at + 1 }
+  }
+
+  text[..end]
 }
 
 pub fn Paragraph.text(self) -> Text {

@@ -5,17 +5,20 @@ const abbreviations: List<Text> = kinds.short_forms.map(form => "{form}.") + ["e
 const round_closer = ascii_set(")")
 const any_closer = ascii_set(")]")
 
-// Returns the sentences without their stops, though a question keeps its mark. The last is what
-// follows the last stop, and may be blank.
-pub fn split(text: Str) -> List<Str> { split_with(text, round_closer) }
+// A question keeps its mark in `text`, so its `stop` is empty. What follows the last stop has none,
+// and may be blank.
+pub data Part { text: Str, stop: Str? }
+
+// Returns just the text of each part.
+pub fn split(text: Str) -> List<Str> { parts_of(text, round_closer).map(part => part.text) }
 
 // Under a grid, square brackets are as round ones. So the sentence goes on through "[why not?],"
 // there, and not elsewhere.
-pub fn split_under_grid(text: Str) -> List<Str> { split_with(text, any_closer) }
+pub fn split_under_grid(text: Str) -> List<Part> { parts_of(text, any_closer) }
 
-fn split_with(text: Str, closers: AsciiSet) -> List<Str> {
+fn parts_of(text: Str, closers: AsciiSet) -> List<Part> {
   lower = text.lower_ascii()
-  var sentences = List<Str>(), start = 0, at = 0
+  var parts = List<Part>(), start = 0, at = 0
   while at < text.size {
     opens_word = at == 0 or not text[at - 1].is_letter()
     if opens_word
@@ -26,15 +29,16 @@ fn split_with(text: Str, closers: AsciiSet) -> List<Str> {
     }
 
     if is_stop(text, at, closers) {
-      sentences.push(text[start..if text[at] == '?' { at + 1 } else { at }])
+      end = if text[at] == '?' { at + 1 } else { at }
+      parts.push(Part { text: text[start..end], stop: text[end..at + 1] })
       start = at + 1
     }
 
     at += 1
   }
 
-  sentences.push(text[start..])
-  sentences
+  parts.push(Part { text: text[start..], stop: none })
+  parts
 }
 
 // A sentence goes on through "6.5" and the first half of "!?". It also does if a comma or a
