@@ -1,11 +1,12 @@
 // Reads a diagram's heading, such as "Diagram 3 (21-25): White first, after move 20 of Figure 2".
-import unicode
 import ./board { Color }
 import ./footnotes { Footnote }
 import ./grid { parse_number }
 import ./kinds { Kind }
 import ./mentions { Mention }
+import ./names
 import ./notes { Notes }
+import ./phrases { Span }
 import ./sentences
 
 pub data Range { first: Size, last: Size }
@@ -41,7 +42,7 @@ pub data Heading {
 // paragraph above it isn't a name, but still keeps it from passing for the game.
 pub fn untitled(ordinal: Int, paragraph: [Str]) -> Heading {
   name = "{Kind.grid.title} {ordinal}"
-  titled = paragraph.filter_map(line => opening_kind(line))
+  titled = paragraph.filter_map(line => names.opening_kind(line))
   kind: Kind = if titled.has(:variation) {
     :variation
   } else if titled.has(:diagram) {
@@ -53,20 +54,12 @@ pub fn untitled(ordinal: Int, paragraph: [Str]) -> Heading {
   Heading { name, caption: name, kind }
 }
 
-// The kind that a line's first word names, if it has a capital.
-fn opening_kind(line: Str) -> Kind? {
-  start = try line.bytes.find_in(letters)
-  if line[start] is 'a'..='z' { return none }
-  kinds.parse(line[start..line.bytes.skip(start, letters)].lower_ascii())
-}
-
 // Returns none unless the text begins with a name such as "Figure 2". It may have several lines.
 pub fn parse(printed: Str) -> Heading? {
-  [kind_word, label, ..] = try clauses_of(printed).first() else return none
-  (kind, name) = try parse_name(kind_word, label)
+  (name, _) = try names.opening(printed)
   text = with_unnamed_variations(printed)
-  body = after_name(text)
-  (notes, beside_notes) = notes_in(body, after_name(text.trim().cut('\n').0).size)
+  body = names.after_opening(text)
+  (notes, beside_notes) = notes_in(body, names.after_opening(text.trim().cut('\n').0).size)
   closed_line = closed_first_line(text)
   stated = stated_clauses(text, closed_line).filter(words => not is_remark(words))
     + chosen_by_remarks(body, closed_line)
@@ -74,10 +67,18 @@ pub fn parse(printed: Str) -> Heading? {
     + closed_by_later_lines(text.lines())
     + lone_variation(text, closed_line)
 
-  var heading = Heading { name, caption: printed.trim().replace("\n", " "), kind, notes }
+  var heading = Heading {
+    name: name.text,
+    caption: printed.trim().replace("\n", " "),
+    kind: name.kind,
+    notes,
+  }
+
   heading.add_clauses(
     stated.filter_map(words => parse_clause(words)),
-    bracketed(body).flat_map(part => clauses_of(part)).filter_map(words => parse_clause(words)),
+    phrases.bracketed(body)
+      .flat_map(part => phrases.split(part))
+      .filter_map(words => parse_clause(words)),
   )
   heading
 }
@@ -86,12 +87,18 @@ pub fn parse(printed: Str) -> Heading? {
 // only points to another diagram.
 fn with_unnamed_variations(text: Str) -> Text {
   var reworded = "", done = 0
-  for (start, end) in variation_names(text) {
+  for name in names.later_variations(text) {
+    if wraps_onto_footnote(text, name) { break }
+    (start, end) = (name.start, name.end)
+
     // One that doesn't begin its clause may still be no commentary, as in "after Variation A".
     before = reworded + text[done..start]
     is_clause = clauses_after_name(before).last() is some([] | ["-"])
     so_far = before + if is_clause { "variation" } else { text[start..end] }
-    if has_commentary(after_name(so_far)) or not is_clause_end(so_far, text[end..]) { break }
+    if has_commentary(names.after_opening(so_far)) or not is_clause_end(so_far, text[end..]) {
+      break
+    }
+
     reworded = so_far
     done = end
   }
@@ -99,46 +106,17 @@ fn with_unnamed_variations(text: Str) -> Text {
   reworded + text[done..]
 }
 
-// Returns where each one that begins on the first line starts and ends, but not the heading's own.
-fn variation_names(text: Str) -> List<(Size, Size)> {
-  lower = text.lower_ascii()
+// In "Variation / 5, 7 at 2", the 5 is a move.
+fn wraps_onto_footnote(text: Str, name: Span) -> Bool {
   line_end = text.find_or_end('\n')
-  var found = List<(Size, Size)>()
-  for start in lower.bytes.skip(0, gap_bytes) + 1..line_end {
-    if lower[start - 1].is_letter() or not lower.bytes[start..].starts_with("var") { continue }
-    kind_end = lower.bytes.skip(start, letters)
-    label_start = lower.bytes.skip(kind_end, gap_bytes)
-    if label_start == kind_end { continue }
-    end = word_end(lower, label_start)
-
-    // In "Variation / 5, 7 at 2", the 5 is a move.
-    if end > line_end
-        and footnotes_among_clauses(sentences.split(text[line_end..])[0]) is some([_, ..]) {
-      continue
-    }
-
-    if clauses_of(text[start..end]) is [[kind_word, label]]
-        and parse_name(kind_word, label) is some((:variation, _)) {
-      found.push((start, end))
-    }
-  }
-
-  found
-}
-
-fn word_end(text: Str, start: Size) -> Size {
-  for (offset, char) in unicode.char_indices(text[start..]) {
-    at = start + offset
-    if char.is_space() or char is '-' | '–' | '—' or ends_clause(text, at) { return at }
-  }
-
-  text.size
+  name.end > line_end
+    and footnotes_among_clauses(sentences.split(text[line_end..])[0]) is some([_, ..])
 }
 
 // Whether punctuation comes next, or else the end of a first line that no commentary runs on from.
 fn is_clause_end(before: Str, after: Str) -> Bool {
   line = after.cut('\n').0
-  if not line.is_blank() { return clauses_of(line)[0].is_empty() }
+  if not line.is_blank() { return phrases.split(line)[0].is_empty() }
   closed_first_line(before + after) is not none or not has_commentary(sentences.split(after)[0])
 }
 
@@ -166,17 +144,17 @@ fn is_remark(words: [Text]) -> Bool { parse_clause(words) is some(:choice(:after
 // So it counts only in a sentence, a pair of brackets or a closed first line that has no
 // commentary.
 fn chosen_by_remarks(body: Str, closed_line: Str?) -> List<List<Text>> {
-  first_line = after_name(closed_line else "")
-  parts = sentences.split(body) + bracketed(body) + [first_line[..]]
+  first_line = names.after_opening(closed_line else "")
+  parts = sentences.split(body) + phrases.bracketed(body) + [first_line[..]]
   parts
     .filter(part => not has_commentary(part))
-    .flat_map(part => clauses_of(part))
+    .flat_map(part => phrases.split(part))
     .filter(words => is_remark(words))
 }
 
 // Words that a footnote may have, such as "Ko", are commentary if there's no footnote.
 fn has_commentary(text: Str) -> Bool {
-  not clauses_of(text).all(words => words.is_empty() or parse_clause(words) is not none)
+  not phrases.split(text).all(words => words.is_empty() or parse_clause(words) is not none)
     and footnotes_among_clauses(text) is not some([_, ..])
 }
 
@@ -189,15 +167,15 @@ fn footnotes_among_clauses(text: Str) -> List<Footnote>? {
 // Returns the first line, unless its sentence plainly goes on.
 fn closed_first_line(text: Str) -> Str? {
   [first, next, ..] = text.lines() else return none
-  ending = plain_dashes(first).trim().lower_ascii()
+  ending = phrases.plain_dashes(first).trim().lower_ascii()
   breaks_off = [",", ";", ":", "-", "black", "white"].any(end => ending.ends_with(end))
   if breaks_off or wraps(first, next) { none } else { first }
 }
 
 // Whether the next line begins with a small letter, or finishes a name, as in "Variation / A".
 fn wraps(line: Str, next: Str) -> Bool {
-  label = next.split_in(clause_ends).first()?.words().first() else return false
-  is_name = line.trim().ends_with("Variation") and parse_name("variation", label) is not none
+  label = phrases.parts(next)[0].text.words().first() else return false
+  is_name = line.trim().ends_with("Variation") and names.parse("variation", label) is not none
   is_name or label[0] is 'a'..='z'
 }
 
@@ -211,7 +189,7 @@ fn stated_clauses(text: Str, closed_line: Str?) -> List<List<Text>> {
 }
 
 fn clauses_after_name(text: Str) -> List<List<Text>> {
-  clauses = clauses_of(text)
+  clauses = phrases.split(text)
   [copy clauses[0][min(2, clauses[0].size)..]] + clauses[1..]
 }
 
@@ -222,7 +200,7 @@ fn closed_by_later_lines(lines: [Str]) -> List<List<Text>> {
   var closed = List<List<Text>>()
   for index in 2..lines.size {
     // A line's first clause may have begun on the line above.
-    [_, .., words] = clauses_of(lines[index - 1]) else continue
+    [_, .., words] = phrases.split(lines[index - 1]) else continue
     if parse_clause(words) is some(:variation | :first_player(_))
         and not wraps(lines[index - 1], lines[index]) {
       closed.push(words)
@@ -236,74 +214,8 @@ fn closed_by_later_lines(lines: [Str]) -> List<List<Text>> {
 // be ahead" is only commentary.
 fn lone_variation(text: Str, closed_line: Str?) -> List<List<Text>> {
   if closed_line is none { return [] }
-  clauses = clauses_of(text.lines()[1]).filter(words => not words.is_empty())
+  clauses = phrases.split(text.lines()[1]).filter(words => not words.is_empty())
   if clauses is [["variation"]] { clauses } else { [] }
-}
-
-// Tells a heading from prose that opens with a name, as in "Figure 2 shows the ko".
-pub fn is_plainly_heading(line: Str) -> Bool {
-  parse(line) is not none and clauses_of(line)[0] is [_, _] | [_, _, "-", ..]
-}
-
-// Whether the line begins with a name that's alone on it, or is followed by any punctuation.
-pub fn is_set_apart(line: Str) -> Bool {
-  if parse(line) is none { return false }
-  [_, label, next, ..] = clauses_of(line)[0] else return true
-  [label.chars.last(), next.chars.first()].any(
-    neighbor => neighbor is some(char) and unicode.is_punctuation_or_symbol(char)
-  )
-}
-
-const clause_ends = ascii_set(":;,.!?()[]")
-
-fn plain_dashes(text: Str) -> Text {
-  text.replace("–", "-").replace("--", " - ").replace("—", ",")
-}
-
-// Splits text into clauses, each a list of lower-case words.
-fn clauses_of(text: Str) -> List<List<Text>> {
-  plain = plain_dashes(text).lower_ascii()
-  var clauses = List<List<Text>>(), start = 0
-  for at in 0..=plain.size {
-    if at < plain.size and not ends_clause(plain, at) { continue }
-    clauses.append(split_at_dashes(plain[start..at]))
-    start = at + 1
-  }
-
-  clauses
-}
-
-// The stop in "Dia. 2" doesn't, and nor does the one in "Diagram 2.1".
-fn ends_clause(text: Str, at: Size) -> Bool {
-  if text[at] != '.' { return clause_ends.has(text[at]) }
-  before = text[..at].bytes
-  word_start = before.find_last_where(byte => not byte.is_letter()).map(last => last + 1) else 0
-  not kinds.short_forms.any(short => before[word_start..] == short.bytes)
-    and not sentences.is_decimal_point(text, at)
-}
-
-// A dash that stands alone ends a clause, unless it's in a range such as "21 - 25". In a clause,
-// a dash or a hyphen is a word.
-fn split_at_dashes(text: Str) -> List<List<Text>> {
-  var clauses = List<List<Text>>()
-  for words in text.words().list().split_where(word => word == "-") {
-    var spaced = words.join(" ").replace("-", " - ")
-    for short in kinds.short_forms { spaced = spaced.replace("{short}.", "{short} ") }
-    clause = spaced.words().map(word => "{word}")
-    is_range = clause is [to]
-      and parse_number(to) is not none
-      and clauses.last() is some([.., from])
-      and parse_number(from) is not none
-    if is_range { clauses[clauses.size - 1].extend(["-", clause[0]]) } else { clauses.push(clause) }
-  }
-
-  clauses
-}
-
-pub fn parse_name(kind_word: Str, label: Str) -> (Kind, Text)? {
-  kind = try kinds.parse(kind_word)
-  is_label = label[0].is_digit() or (label.cut('#').0.size == 1 and label[0].is_letter())
-  if is_label { (kind, "{kind.title} {label.upper_ascii()}") } else { none }
 }
 
 // Only a whole clause counts, so "the 3-4 point" isn't a range, and a figure of "the avalanche
@@ -330,26 +242,11 @@ fn parse_choice(words: [Text]) -> Choice? {
   match words.filter(word => word is not "move" | "black" | "white") {
     ["from", "the", "start"] => :start
     ["after", number] => :after_move(try parse_number(number), none)
-    ["after", kind, label] => :after_diagram((try parse_name(kind, label)).1)
+    ["after", kind, label] => :after_diagram((try names.parse(kind, label)).text)
     ["after", number, "of" | "in", kind, label] =>
-      :after_move(try parse_number(number), (try parse_name(kind, label)).1)
+      :after_move(try parse_number(number), (try names.parse(kind, label)).text)
     else => none
   }
-}
-
-const letters = ascii_set_where(byte => byte.is_letter())
-const label_bytes = ascii_set_where(byte => byte.is_letter() or byte.is_digit() or byte == '#')
-const sublabel_bytes = ascii_set("0123456789.-/'")  // As in "Diagram 2.1".
-const gap_bytes = ascii_set(" \t\n.:;,-")
-
-// What follows the name that the text begins with, and the punctuation after it.
-fn after_name(text: Str) -> Text {
-  plain = plain_dashes(text.trim())
-  var at = 0
-  for set in [letters, gap_bytes, label_bytes, sublabel_bytes] { at = plain.bytes.skip(at, set) }
-
-  if at > 0 and plain[at - 1].is_digit() { at = plain.bytes.skip(at, letters) }  // As in "2.1a".
-  plain[plain.bytes.skip(at, gap_bytes)..]
 }
 
 // Footnotes count if their sentence has no commentary, or if they fill a pair of brackets that's on
@@ -386,7 +283,8 @@ fn notes_in(text: Str, first_line_end: Size) -> (Notes, List<List<Text>>) {
 data Aside { start: Size, end: Size, footnotes: List<Footnote> }
 
 fn asides_in(text: Str) -> List<Aside> {
-  bracket_spans(text).filter_map(((start, end)) => {
+  phrases.bracket_spans(text).filter_map(span => {
+    (start, end) = (span.start, span.end)
     inside = text[start..end].trim_end().trim_suffix(".").trim_suffix("!")
     found = try footnotes.parse_all(sentences.split(inside))
     if found.is_empty() {
@@ -412,9 +310,9 @@ fn is_amid_commentary(outside: Str, aside: Aside) -> Bool {
   leading = sentences.split(before[line_start..])
   trailing = sentences.split(after.cut('\n').0)
   line = "{leading[leading.size - 1]}{trailing[0]}"
-  in_brackets = bracketed(line).flat_map(part => clauses_of(part))
+  in_brackets = phrases.bracketed(line).flat_map(part => phrases.split(part))
   footnotes_among_clauses(line) is not some([])
-    or clauses_of(line).any(words => is_remark(words) and not in_brackets.has(words))
+    or phrases.split(line).any(words => is_remark(words) and not in_brackets.has(words))
 }
 
 // Makes each aside part of the sentence around it, in the round brackets that a mention may have.
@@ -429,20 +327,6 @@ fn as_commentary(text: Str, asides: [Aside]) -> Text {
   }
 
   bytes.into_text() else panic("only punctuation is replaced")
-}
-
-// Returns what's inside each pair of brackets.
-fn bracketed(text: Str) -> List<Str> { bracket_spans(text).map(((start, end)) => text[start..end]) }
-
-// Returns where each of those starts and ends.
-fn bracket_spans(text: Str) -> List<(Size, Size)> {
-  var found = List<(Size, Size)>(), starts = List<Size>()
-  for at, byte in text.bytes {
-    if byte is '(' | '[' { starts.push(at + 1) }
-    if byte is ')' | ']' and starts.pop() is some(start) { found.push((start, at)) }
-  }
-
-  found
 }
 
 // A list of moves doesn't run past these, so "(1996) 5 at 2" has no move 1996.
@@ -475,7 +359,7 @@ fn take_out_clauses(sentence: Str) -> (List<List<Text>>, Text) {
 // Returns the words of a clause that README.md lists. "After White 4" isn't one, so the
 // "Black 5 at b" that follows it is commentary.
 fn listed_clause(text: Str) -> List<Text>? {
-  [words] = clauses_of(text.trim_chars(padding)) else return none
+  [words] = phrases.split(text.trim_chars(padding)) else return none
   is_listed = parse_clause(words) is not none and (words.has("move") or not is_remark(words))
   if is_listed { words } else { none }
 }

@@ -4,6 +4,7 @@ import ./diagram { Diagram }
 import ./grid
 import ./heading { Heading }
 import ./kinds { Kind }
+import ./names
 import ./notes
 import ./prose
 
@@ -109,9 +110,7 @@ fn with_stray_headings(blocks: [Block], lines: [Str]) -> List<Block> {
   var all = copy blocks
   for start, line in lines {
     opens_paragraph = start == 0 or lines[start - 1].is_blank()
-    if claimed.has(start) or not opens_paragraph or not heading.is_plainly_heading(line) {
-      continue
-    }
+    if claimed.has(start) or not opens_paragraph or not names.opens_as_title(line) { continue }
 
     title = heading.parse(line) else panic("it's plainly a heading")
     all.push(Block { heading: title, start, grid_start: start, grid_end: start })
@@ -140,10 +139,10 @@ fn last_paragraph(lines: [Str], from: Size) -> (Size, Size) {
 fn heading_starts(lines: [Str], from: Size, end: Size) -> List<Size> {
   var named = List<Size>()
   for start in from..end {
-    if heading.parse(lines[start]) is not none { named.push(start) }
+    if names.opening(lines[start]) is not none { named.push(start) }
   }
 
-  set_apart = named.filter(start => heading.is_set_apart(lines[start]))
+  set_apart = named.filter(start => names.is_set_apart(lines[start]))
   if set_apart.size >= 2 { return set_apart }
   start = set_apart.first() else named.last() else return []
 

@@ -2,7 +2,7 @@
 import unicode
 import ./board { Color }
 import ./grid { parse_move_number }
-import ./heading
+import ./names
 import ./sentences
 
 // `diagram` is a name as the report gives it.
@@ -28,7 +28,7 @@ fn parse(tokens: [Text]) -> Reference? {
   diagram = match tokens[2..] {
     ["points" | "point", ..] | ["-", "point", ..] => return none
     ["in" | "of", kind, ".", label, ..] | ["in" | "of", kind, label, ..] =>
-      heading.parse_name(kind, label).map(((_, name)) => name)
+      names.parse(kind, label)?.text
     else => none
   }
 
