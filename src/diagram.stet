@@ -1,8 +1,9 @@
 // Puts a heading, a grid and its footnotes together as one sequence of moves.
 import ./board { Point }
+import ./clauses { Range }
 import ./footnotes { Footnote, Target }
 import ./grid { Grid, Unreadable }
-import ./heading { Heading, Range }
+import ./heading { Heading }
 import ./mentions { Mention }
 import ./notes { Notes }
 

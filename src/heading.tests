@@ -1,3 +1,5 @@
+import ./mentions { Mention }
+
 fn heading_of(text: Str) -> Heading { parse(text) else panic("not a heading") }
 
 expect heading_of(each("Figure 2", "FIG. 2: Ko", "Fig.2", "  fig 2 - Ko")).name == "Figure 2"

@@ -29,6 +29,13 @@ pub fn parts(text: Str) -> List<Part> {
   found
 }
 
+// Beside footnotes, a part is divided further: at each line break, and at each dash between spaces.
+// Such a dash does the work of a colon, and is returned as one.
+pub fn Part.pieces(self) -> List<Text> {
+  divided = @text.replace(" - ", "\n:\n")
+  divided.lines().map(piece => "{piece}")
+}
+
 pub fn plain_dashes(text: Str) -> Text {
   text.replace("–", "-").replace("--", " - ").replace("—", ",")
 }
