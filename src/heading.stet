@@ -1,4 +1,5 @@
-// Reads a diagram's heading, such as "Diagram 3 (21-25): White first, after move 20 of Figure 2".
+// Reads a diagram's heading, such as "Diagram 3 (21-25): White first, after move 20 of Figure 2",
+// and decides which of its clauses count.
 import ./board { Color }
 import ./clauses { Choice, Clause, Range }
 import ./heading_notes
@@ -40,68 +41,50 @@ pub fn untitled(ordinal: Int, paragraph: [Str]) -> Heading {
 // Returns none unless the text begins with a name such as "Figure 2". It may have several lines.
 pub fn parse(printed: Str) -> Heading? {
   (name, _) = try names.opening(printed)
-  text = with_unnamed_variations(printed)
+  text = with_bare_variations(printed)
   body = names.after_opening(text)
-  (notes, beside_notes) =
-    heading_notes.read(body, names.after_opening(text.trim().cut('\n').0).size)
-  closed_line = closed_first_line(text)
-  stated = stated_clauses(text, closed_line)
-      .filter(words => clauses.parse(words)?.is_remark() != true)
-    + chosen_by_remarks(body, closed_line)
-  later = closed_by_later_lines(text.lines()) + lone_variation(text, closed_line)
+  first_line = names.after_opening(text.trim().cut('\n').0)
+  (notes, beside_footnotes) = heading_notes.read(body, first_line.size)
+  counted = Setting.all.flat_map(setting => {
+    found = match setting {
+      :punctuation => between_marks(text)
+      :no_commentary => away_from_commentary(text, body)
+      :footnotes => beside_footnotes
+      :later_line_end => ending_later_lines(text.lines())
+      :second_line => alone_on_second_line(text)
+    }
 
-  var heading = Heading {
-    name: name.text,
-    caption: printed.trim().replace("\n", " "),
-    kind: name.kind,
-    notes,
-  }
+    found.filter(clause => counts(setting, clause))
+  })
 
-  heading.add_clauses(
-    stated.filter_map(words => clauses.parse(words))
-      + beside_notes
-      + later.filter_map(words => clauses.parse(words)),
-    phrases.bracketed(body)
-      .flat_map(part => phrases.split(part))
-      .filter_map(words => clauses.parse(words)),
-  )
+  caption = printed.trim().replace("\n", " ")
+  var heading = Heading { name: name.text, caption, kind: name.kind, notes }
+  heading.add_clauses(counted, clauses.in_brackets(body))
   heading
 }
 
-// Turns "Variation A" into "variation", if it's a clause on the first line. After commentary, it
-// only points to another diagram.
-fn with_unnamed_variations(text: Str) -> Text {
-  var reworded = "", done = 0
-  for name in names.later_variations(text) {
-    if wraps_onto_footnote(text, name) { break }
-    (start, end) = (name.start, name.end)
+// Where the words of a clause can be found. One clause may be in several of these, and their order
+// decides only which of two disputes is reported.
+type Setting =
+  | punctuation     // between marks or dashes, or at the end of a closed first line
+  | no_commentary   // in a sentence, a pair of brackets or a closed first line that has none
+  | footnotes       // in a sentence of footnotes, where a line break sets it apart too
+  | later_line_end  // between a mark and the end of a later line
+  | second_line     // alone on the line under a closed first line
 
-    // One that doesn't begin its clause may still be no commentary, as in "after Variation A".
-    before = reworded + text[done..start]
-    is_clause = clauses_after_name(before).last() is some([] | ["-"])
-    so_far = before + if is_clause { "variation" } else { text[start..end] }
-    if has_commentary(names.after_opening(so_far)) or not is_clause_end(so_far, text[end..]) {
-      break
-    }
+// This is the rule for when a clause counts.
+table counts(setting: Setting, clause: Clause) -> Bool {
+  // "After move 4" may only begin a remark, so punctuation isn't enough for it.
+  :punctuation    | :choice(:after_move(_, none))  => false
+  :no_commentary  | :choice(:after_move(_, none))  => true
+  :punctuation    | _                              => true
+  :footnotes      | _                              => true
 
-    reworded = so_far
-    done = end
-  }
-
-  reworded + text[done..]
-}
-
-// In "Variation / 5, 7 at 2", the 5 is a move.
-fn wraps_onto_footnote(text: Str, name: Span) -> Bool {
-  line_end = text.find_or_end('\n')
-  name.end > line_end and heading_notes.gives_moves(sentences.split(text[line_end..])[0])
-}
-
-// Whether punctuation comes next, or else the end of a first line that no commentary runs on from.
-fn is_clause_end(before: Str, after: Str) -> Bool {
-  line = after.cut('\n').0
-  if not line.is_blank() { return phrases.split(line)[0].is_empty() }
-  closed_first_line(before + after) is not none or not has_commentary(sentences.split(after)[0])
+  // Commentary on the next line mustn't turn a variation into the game, or swap the colors. But
+  // "After move 12 / Black is ahead" is only a sentence that wraps.
+  :later_line_end | :variation or :first_player(_) => true
+  :second_line    | :variation                     => true
+  _               | _                              => false
 }
 
 // A clause in brackets overrules one outside them, which may be commentary.
@@ -124,15 +107,48 @@ fn Heading.add_clauses(edit self, counted: [Clause], in_brackets: [Clause]) {
   }
 }
 
-// So it counts only in a sentence, a pair of brackets or a closed first line that has no
-// commentary.
-fn chosen_by_remarks(body: Str, closed_line: Str?) -> List<List<Text>> {
-  first_line = names.after_opening(closed_line else "")
-  parts = sentences.split(body) + phrases.bracketed(body) + [first_line[..]]
-  parts
-    .filter(part => not has_commentary(part))
-    .flat_map(part => phrases.split(part))
-    .filter(words => clauses.parse(words)?.is_remark() == true)
+fn between_marks(text: Str) -> List<Clause> {
+  var found = phrases_after_name(text).map(words => clauses.parse(words))
+
+  // One that ends a closed first line doesn't run on into the next.
+  if closed_first_line(text) is some(line) {
+    on_line = phrases_after_name(line)
+    last = on_line.size - 1
+    found[last] = clauses.parse(on_line[last]) else found[last]
+  }
+
+  found.filter_map(clause => clause)
+}
+
+fn away_from_commentary(text: Str, body: Str) -> List<Clause> {
+  first_line = names.after_opening(closed_first_line(text) else "")
+  passages = sentences.split(body) + phrases.bracketed(body) + [first_line[..]]
+  passages.filter(passage => not has_commentary(passage)).flat_map(part => clauses.all_in(part))
+}
+
+fn ending_later_lines(lines: [Str]) -> List<Clause> {
+  var found = List<Clause>()
+  for index in 2..lines.size {
+    // A line's first phrase may have begun on the line above.
+    [_, .., words] = phrases.split(lines[index - 1]) else continue
+    clause = clauses.parse(words) else continue
+    if not wraps(lines[index - 1], lines[index]) { found.push(clause) }
+  }
+
+  found
+}
+
+// It has to be one word, since "A variation" may begin a remark.
+fn alone_on_second_line(text: Str) -> List<Clause> {
+  if closed_first_line(text) is none { return [] }
+  line = text.lines()[1]
+  if phrases.split(line).sum(words => words.size) == 1 { clauses.all_in(line) } else { [] }
+}
+
+fn phrases_after_name(text: Str) -> List<List<Text>> {
+  var found = phrases.split(text)
+  found[0].remove_range(0, min(2, found[0].size))
+  found
 }
 
 // Words that a footnote may have, such as "Ko", are commentary if there's no footnote.
@@ -156,41 +172,38 @@ fn wraps(line: Str, next: Str) -> Bool {
   is_name or label[0] is 'a'..='z'
 }
 
-// The clauses after the name. One that ends a closed first line doesn't run on into the next.
-fn stated_clauses(text: Str, closed_line: Str?) -> List<List<Text>> {
-  var stated = clauses_after_name(text)
-  on_line = clauses_after_name(closed_line else return stated)
-  last = on_line.size - 1
-  if clauses.parse(on_line[last]) is not none { stated[last] = on_line[last] }
-  stated
-}
-
-fn clauses_after_name(text: Str) -> List<List<Text>> {
-  clauses = phrases.split(text)
-  [copy clauses[0][min(2, clauses[0].size)..]] + clauses[1..]
-}
-
-// Commentary on the next line mustn't turn a variation into the game, or swap the colors. Below
-// the first line, other clauses need punctuation, since "After move 12 / Black is ahead" is only a
-// sentence that wraps.
-fn closed_by_later_lines(lines: [Str]) -> List<List<Text>> {
-  var closed = List<List<Text>>()
-  for index in 2..lines.size {
-    // A line's first clause may have begun on the line above.
-    [_, .., words] = phrases.split(lines[index - 1]) else continue
-    if clauses.parse(words) is some(:variation | :first_player(_))
-        and not wraps(lines[index - 1], lines[index]) {
-      closed.push(words)
+// On the first line, a Variation's name that's set apart is another way to write "variation". The
+// heading is read, and quoted in the report, with the bare word in its place. After commentary, a
+// name only points to another diagram, and stays as it is.
+fn with_bare_variations(text: Str) -> Text {
+  var reworded = "", done = 0
+  for name in names.later_variations(text) {
+    // One that doesn't begin its phrase may still be no commentary, as in "after Variation A".
+    before = reworded + text[done..name.start]
+    opens_phrase = phrases_after_name(before).last() is some([] | ["-"])
+    so_far = before + if opens_phrase { "variation" } else { text[name.start..name.end] }
+    if wraps_onto_footnote(text, name)
+        or has_commentary(names.after_opening(so_far))
+        or not is_phrase_end(so_far, text[name.end..]) {
+      break
     }
+
+    reworded = so_far
+    done = name.end
   }
 
-  closed
+  reworded + text[done..]
 }
 
-// A closed first line sets apart no other clause on the next, where "After Diagram 1, Black would
-// be ahead" is only commentary.
-fn lone_variation(text: Str, closed_line: Str?) -> List<List<Text>> {
-  if closed_line is none { return [] }
-  clauses = phrases.split(text.lines()[1]).filter(words => not words.is_empty())
-  if clauses is [["variation"]] { clauses } else { [] }
+// In "Variation / 5, 7 at 2", the 5 is a move.
+fn wraps_onto_footnote(text: Str, name: Span) -> Bool {
+  line_end = text.find_or_end('\n')
+  name.end > line_end and heading_notes.gives_moves(sentences.split(text[line_end..])[0])
+}
+
+// Whether punctuation comes next, or else the end of a first line that no commentary runs on from.
+fn is_phrase_end(before: Str, after: Str) -> Bool {
+  line = after.cut('\n').0
+  if not line.is_blank() { return phrases.split(line)[0].is_empty() }
+  closed_first_line(before + after) is not none or not has_commentary(sentences.split(after)[0])
 }

@@ -280,6 +280,17 @@ test "commentary that begins with a Variation's name is quoted as it's printed" 
     == [Mention { number: 6, sentence: "Variation A beats 6 at a" }]
 }
 
+test "a Variation's name that counts is quoted as the bare word" {
+  expect heading_of("Figure 2: Variation A, 6 at a is better").notes.mentions
+    == [Mention { number: 6, sentence: "variation, 6 at a is better" }]
+}
+
+test "footnotes that are only suggested are quoted in round brackets, with their sentence" {
+  expect heading_of("Figure 2\nShe lives [5 at b. 6 at a], just").notes.mentions
+      .map(mention => mention.sentence)
+    == List.filled(2, "She lives (5 at b; 6 at a), just")
+}
+
 test "a name that only points to a Variation marks nothing" {
   text = each(
     "Figure 2 (see Variation A)",
