@@ -2,6 +2,7 @@
 // above.
 import ./diagram { Diagram }
 import ./grid
+import ./grid_lines
 import ./heading { Heading }
 import ./kinds { Kind }
 import ./names
@@ -75,7 +76,7 @@ fn find_blocks(lines: [Str]) -> List<Block> {
   var blocks = List<Block>(), grid_end = 0
   while grid_end < lines.size {
     grid_start = grid_end
-    grid_end += max(grid.line_count(lines[grid_start..]), 1)
+    grid_end += max(grid_lines.count(lines[grid_start..]), 1)
     run = lines[grid_start..grid_end]
     if run.size < 2 { continue }
 
@@ -85,7 +86,7 @@ fn find_blocks(lines: [Str]) -> List<Block> {
       text = lines[start..grid_start].map(line => line.trim()).join("\n")
       title = heading.parse(text) else panic("its first line begins with a name")
       blocks.push(Block { heading: title, start, grid_start, grid_end, rival_starts: starts[1..] })
-    } else if grid.has_points(run) {
+    } else if grid_lines.have_points(run) {
       title = heading.untitled(blocks.size + 1, lines[from..end])
       blocks.push(Block {
         heading: title,
