@@ -7,9 +7,9 @@ import ./sgf
 // lines are separated by slashes, and a comment's by bars. A heading's caption is left in.
 fn comments(text: Str, is_game_only: Bool = false) -> List<Text> {
   printed = text.replace("/", "\n")
-  recovered = recovery.recover(newsletter.read(printed), 5)
+  recovered = recovery.recover(newsletter.read(printed).items, 5)
   line = main_line.find(recovered.record)
-  annotations = annotate(newsletter.commentary(printed), recovered, line, is_game_only)
+  annotations = annotate(newsletter.read(printed).commentary(), recovered, line, is_game_only)
   written = sgf.write(recovered.record, line, annotations, is_game_only)
   nodes = written.replace("FF[4]GM[1]CA[UTF-8]SZ[5]", "").split(';').list()
   nodes

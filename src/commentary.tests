@@ -126,7 +126,7 @@ test "whatever touches a last footnote, its move is played or the editor is told
   for target in ["at 2", "= a", "at C3", "at #", "at @", "left of 4", "passes"] {
     note = place.replace("N", "5").replace("T", target).replace("%", "{mark}")
     for text in ["Figure 1\n1 2 a\n3 4 b\n\n{note}", "Figure 1\n{note}\n\n1 2 a\n3 4 b"] {
-      :diagram(diagram) = newsletter.read(text)[0].content else continue
+      :diagram(diagram) = newsletter.read(text).items[0].content else continue
       expect (text, diagram.spans(5) or diagram.doubt?.number == 5) == (text, true)
     }
   }

@@ -5,7 +5,7 @@ import ./reference
 
 // Where a sentence under the text's last diagram leads, as that move's diagram and its place there.
 fn found(text: Str, sentence: Str) -> Text? {
-  recovered = recovery.recover(newsletter.read(text.replace("/", "\n")), 5)
+  recovered = recovery.recover(newsletter.read(text.replace("/", "\n")).items, 5)
   (branches, line) = (recovered.record.branches, main_line.find(recovered.record))
   expect branches.size == text.count("/--/")  // No grid is left out.
   named = reference.first_in(sentence) else panic("it names no move")

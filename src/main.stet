@@ -38,13 +38,15 @@ fn main() -> u8 {
   }
 
   text = input.utf8() else return stop(:no_record, "the input isn't UTF-8 text")
-  items = newsletter.read(text)
-  recovered = recovery.recover(items, options.size) catch e { return stop(:no_record, e.reason) }
+  printed = newsletter.read(text)
+  recovered = recovery.recover(printed.items, options.size) catch e {
+    return stop(:no_record, e.reason)
+  }
 
   line = main_line.find(recovered.record)
   findings = report.write(recovered, line)
   io.print_error(findings.text.trim_end())
-  paragraphs = if options.commentary { newsletter.commentary(text) } else { [] }
+  paragraphs = if options.commentary { printed.commentary() } else { [] }
   annotations = annotation.annotate(paragraphs, recovered, line, options.game_only)
   written = sgf.write(recovered.record, line, annotations, options.game_only)
   io.with_stdout(add => add(written)) catch e {

@@ -186,7 +186,10 @@ test "damaged input never crashes the program" (edits: List<(u16, u8)>) {
   for (position, misprint) in edits {
     at = Int(position) % input.size
     input = concat([input[..at], misprints[Int(misprint) % misprints.size], input[at + 1..]])
-    recovered = recovery.recover(newsletter.read(input.utf8_lossy()), none) catch _ { continue }
+    recovered = recovery.recover(newsletter.read(input.utf8_lossy()).items, none) catch _ {
+      continue
+    }
+
     line = main_line.find(recovered.record)
     expect sgf.write(recovered.record, line).ends_with(")\n")
     expect report.write(recovered, line).text.lines().size >= recovered.entries.size

@@ -2,7 +2,7 @@ import ./samples { sample }
 
 // Lines are separated by slashes.
 fn outline(text: Str) -> List<Text> {
-  read(text.replace("/", "\n")).map(item => match item.content {
+  read(text.replace("/", "\n")).items.map(item => match item.content {
     :diagram(diagram) => "{item.line} {item.name}: {diagram.moves.size} moves"
     :unreadable(reason) => "{item.line} {item.name}: {reason}"
   })
@@ -70,7 +70,7 @@ test "a grid has one heading, which is never a guess between two names" (paragra
     if line.is_set_apart { set_apart.push(index + 1) }
   }
 
-  items = read("{lines.join("\n")}\n{each("", "\n")}1 .\n. .")
+  items = read("{lines.join("\n")}\n{each("", "\n")}1 .\n. .").items
   expect items.size == 1
 
   likeliest = set_apart.first() else named.last() else {
@@ -119,7 +119,7 @@ table Scrap  | text: Str {
 }
 
 test "lines in any order are divided among diagrams that don't overlap" (scraps: List<Scrap>) {
-  items = read(scraps.map(scrap => "{scrap.text}\n").join(""))
+  items = read(scraps.map(scrap => "{scrap.text}\n").join("")).items
   for index, item in items {
     expect item.line < (items.get(index + 1)?.line else scraps.size + 1)
   }
@@ -206,7 +206,8 @@ test "a heading is in doubt only if the line above it leaves a sentence open" {
 test "commentary is the text outside headings, grids and footnotes" {
   text = "\u{feff}News.//Ann won./Figure 1/The ko.//1 ./2 ./3 at 1/Low.//Slow./Dia. 2/X ./. 1//"
     + "And\u{a0}then:/O ./. .//Fig. 2: Ko/It's lost./4 at 1"
-  found = commentary(text.replace("/", "\n"))
+  found = read(text.replace("/", "\n"))
+    .commentary()
     .map(paragraph => "{paragraph.under else -1} {paragraph.excerpt([0])}")
   expect found == ["-1 News.", "-1 Ann won.", "0 Low.", "0 Slow.", "1 And then:", "3 It's lost."]
 }
@@ -241,8 +242,10 @@ test "under a grid, square brackets are as round ones, and any space is a space"
   fancy = above + pieces.map(piece => piece.fancy).join("")
   (meant, found) = (sample(plain), sample(fancy))
   expect (found.moves, found.doubt?.number) == (meant.moves, meant.doubt?.number)
-  expect commentary(fancy).map(paragraph => paragraph.text().replace("[", "(").replace("]", ")"))
-    == commentary(plain).map(paragraph => paragraph.text())
+  expect read(fancy)
+      .commentary()
+      .map(paragraph => paragraph.text().replace("[", "(").replace("]", ")"))
+    == read(plain).commentary().map(paragraph => paragraph.text())
 }
 
 // Three rows of this many points, each as its words. The "%" in the frame stands for the points.
@@ -282,7 +285,7 @@ test "a row with a note or a misprint is never dropped, and the report gives its
         if misprint != "" { damaged[y][x] = misprint }
         damaged[y].push(note)
         text = "Figure 1/{picture_of(damaged)}/---"
-        [item] = read(text.replace("/", "\n")) else panic("{text} isn't one diagram")
+        [item] = read(text.replace("/", "\n")).items else panic("{text} isn't one diagram")
         expect (text, item.line, item.content is :unreadable(_)) == (text, y + 2, true)
       }
     }
@@ -333,8 +336,8 @@ test "a footnote or prose reads the same whether or not it touches a grid, howev
   ] {
     (touching, apart) =
       ("Figure 1/{picture_of(rows)}/{line}", "Figure 1/{picture_of(rows)}//{line}")
-    expect (touching, read(touching.replace("/", "\n")).map(item => item.content))
-      == (touching, read(apart.replace("/", "\n")).map(item => item.content))
+    expect (touching, read(touching.replace("/", "\n")).items.map(item => item.content))
+      == (touching, read(apart.replace("/", "\n")).items.map(item => item.content))
   }
 }
 

@@ -4,7 +4,7 @@ import ./samples { after }
 
 // Lines are separated by slashes.
 fn recovered(text: Str, size: BoardSize? = none) -> Recovery {
-  recover(newsletter.read(text.replace("/", "\n")), size)
+  recover(newsletter.read(text.replace("/", "\n")).items, size)
 }
 
 const opening = "--/| 1 . 2/| . . .//"

@@ -4,7 +4,7 @@ import ./recovery
 
 // Lines are separated by slashes.
 fn report_of(text: Str) -> List<Text> {
-  recovered = recovery.recover(newsletter.read(text.replace("/", "\n")), 5)
+  recovered = recovery.recover(newsletter.read(text.replace("/", "\n")).items, 5)
   report = write(recovered, main_line.find(recovered.record))
   report.text.lines().map(line => "{line.trim()}")
 }

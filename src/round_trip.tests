@@ -92,7 +92,7 @@ fn check_section(model: Model, printed: Printed, section: [Text]) {
 
 test "a random game and its variations are recovered from their diagrams" (seed: u64) {
   model = Model(seed)
-  recovered = recovery.recover(newsletter.read(model.text), model.size)
+  recovered = recovery.recover(newsletter.read(model.text).items, model.size)
   line = main_line.find(recovered.record)
 
   sections = sections_of(report.write(recovered, line).text)
@@ -107,9 +107,9 @@ test "a random game and its variations are recovered from their diagrams" (seed:
 
 test "each sentence of random commentary is on its move, once, and changes no other" (seed: u64) {
   (text, expected) = commentary_model.annotated(Model(seed))
-  recovered = recovery.recover(newsletter.read(text), Model(seed).size)
+  recovered = recovery.recover(newsletter.read(text).items, Model(seed).size)
   line = main_line.find(recovered.record)
-  annotations = annotation.annotate(newsletter.commentary(text), recovered, line)
+  annotations = annotation.annotate(newsletter.read(text).commentary(), recovered, line)
   written = histories_in(sgf.write(recovered.record, line, annotations))
   found = written.comments.filter(((_, comment)) => comment.contains(commentary_model.tag))
   expect found.sorted_by(((history, _)) => history) == expected.sorted_by(((history, _)) => history)
@@ -123,7 +123,7 @@ test "the game alone is the full record's main line, with no branch or variation
   seed: u64,
 ) {
   model = Model(seed)
-  record = recovery.recover(newsletter.read(model.text), model.size).record
+  record = recovery.recover(newsletter.read(model.text).items, model.size).record
   line = main_line.find(record)
   text = sgf.write(record, line, is_game_only: true)
   (alone, full) = (histories_in(text), histories_in(sgf.write(record, line)))
@@ -144,10 +144,10 @@ test "the game alone is the full record's main line, with no branch or variation
 
 test "in the game alone, each sentence of random commentary is still there once" (seed: u64) {
   (text, expected) = commentary_model.annotated(Model(seed), is_game_only: true)
-  recovered = recovery.recover(newsletter.read(text), Model(seed).size)
+  recovered = recovery.recover(newsletter.read(text).items, Model(seed).size)
   line = main_line.find(recovered.record)
   annotations =
-    annotation.annotate(newsletter.commentary(text), recovered, line, is_game_only: true)
+    annotation.annotate(newsletter.read(text).commentary(), recovered, line, is_game_only: true)
   written = histories_in(sgf.write(recovered.record, line, annotations, is_game_only: true))
   found = written.comments.filter(((_, comment)) => comment.contains(commentary_model.tag))
   expect found.sorted_by(((history, _)) => history) == expected.sorted_by(((history, _)) => history)

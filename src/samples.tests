@@ -8,7 +8,7 @@ import ./record { Fit, Position, Record }
 pub const corner = Point { x: 0, y: 0 }
 
 pub fn sample(text: Str) -> Diagram {
-  items = newsletter.read(text.replace("/", "\n"))
+  items = newsletter.read(text.replace("/", "\n")).items
   :diagram(diagram) = items[0].content else panic("the sample can't be read")
   diagram
 }
