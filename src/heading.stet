@@ -178,13 +178,13 @@ fn wraps(line: Str, next: Str) -> Bool {
 fn with_bare_variations(text: Str) -> Text {
   var reworded = "", done = 0
   for name in names.later_variations(text) {
+    if wraps_onto_footnote(text, name) { break }
+
     // One that doesn't begin its phrase may still be no commentary, as in "after Variation A".
     before = reworded + text[done..name.start]
     opens_phrase = phrases_after_name(before).last() is some([] | ["-"])
     so_far = before + if opens_phrase { "variation" } else { text[name.start..name.end] }
-    if wraps_onto_footnote(text, name)
-        or has_commentary(names.after_opening(so_far))
-        or not is_phrase_end(so_far, text[name.end..]) {
+    if has_commentary(names.after_opening(so_far)) or not is_phrase_end(so_far, text[name.end..]) {
       break
     }
 

@@ -266,6 +266,8 @@ test "so does one among other clauses and footnotes, or at the end of a closed f
 
 expect footnoted("Figure 2: Variation\n5, 7 at 2") == [5, 7]
 
+expect heading_of("Figure 2: Variation 1Variation\n5, 7 at 2").kind == :variation
+
 expect heading_of("Figure 2 (Variation\n5)").kind == :variation
 
 test "no part of a diagram's own number is taken for commentary" {
