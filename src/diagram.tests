@@ -1,6 +1,7 @@
 import random { Rng }
-import ./grid
-import ./heading
+import ./board { Point }
+import ./grid { Unreadable }
+import ./moves { Place }
 
 fn diagram_of(title: Str, row: Str, below: Str = "") -> Diagram {
   Diagram(heading.parse(title) else panic("no heading"), grid.parse([row]), notes.read([below]))

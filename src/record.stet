@@ -1,7 +1,8 @@
 // The branching game record, and how a diagram's moves are replayed into it.
 import ./board { Board, Color, Illegal, Point, is_result, is_sum, refusal }
-import ./diagram { Diagram, Place }
+import ./diagram { Diagram }
 import ./grid { Clue }
+import ./moves { Place }
 
 // Why a move can't be played.
 pub type Fault =
