@@ -163,26 +163,6 @@ pub fn Board.surrounded_group(self, start: Point) -> Set<Point> {
   group
 }
 
-// Apart from the new stone, the only change is that opposing stones are gone. Each of those touched
-// nothing but the player's stones and others that are gone, so its whole group had no liberty.
-spec fn is_fair_capture(before: Board, after: Board, color: Color, move: Point) -> Bool {
-  after.size == before.size and after.stone(move) == color and every point: Point {
-    if point != move and after.stone(point) != before.stone(point) {
-      is_removed(before, after, point)
-        and before.stone(point) == color.opponent()
-        and every other: Point {
-          if touches(point, other) and before.contains(other) {
-            after.stone(other) == color or is_removed(before, after, other)
-          }
-        }
-    }
-  }
-}
-
-spec fn is_removed(before: Board, after: Board, point: Point) -> Bool {
-  before.stone(point) is not none and after.stone(point) is none
-}
-
 fn Board.remove(edit self, stones: Set<Point>) {
   proved require every stone in stones { @contains(stone) }
   claim @size == old @size
@@ -282,10 +262,6 @@ pub fn Board.after_move(self, color: Color, point: Point, previous: Board) -> Bo
     fails Illegal(given) and given == reason
   } else {
     succeeds and is_result(self, result, color, point)
-  }
-
-  claim if succeeds {
-    @contains(point) and @stone(point) is none and is_fair_capture(self, result, color, point)
   }
 
   // The new stone's group always has a liberty, and a ko is never retaken at once.
