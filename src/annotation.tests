@@ -1,16 +1,9 @@
-import ./main_line
-import ./newsletter
-import ./recovery
-import ./sgf
+import ./samples { converted }
 
 // The nodes of the record that have a comment, without the root's usual properties. The text's
 // lines are separated by slashes, and a comment's by bars. A heading's caption is left in.
 fn comments(text: Str, is_game_only: Bool = false) -> List<Text> {
-  printed = text.replace("/", "\n")
-  recovered = recovery.recover(newsletter.read(printed).items, 5)
-  line = main_line.find(recovered.record)
-  annotations = annotate(newsletter.read(printed).commentary(), recovered, line, is_game_only)
-  written = sgf.write(recovered.record, line, annotations, is_game_only)
+  written = converted(text).sgf(has_commentary: true, is_game_only: is_game_only)
   nodes = written.replace("FF[4]GM[1]CA[UTF-8]SZ[5]", "").split(';').list()
   nodes
     .filter(node => node.contains("C[") and not node.contains("The game's moves end here."))

@@ -1,5 +1,6 @@
-// Lines are separated by slashes.
-fn grid_of(picture: Str) -> Grid { parse(picture.split('/').list()) }
+import ./samples { lines_of }
+
+fn grid_of(picture: Str) -> Grid { parse(lines_of(picture)) }
 
 test "stones, empty points, numbers and marks are read" {
   grid = grid_of("X 12 a/W 0 ,")

@@ -1,12 +1,11 @@
-import ./main_line
-import ./newsletter
-import ./recovery
 import ./reference
+import ./samples { converted }
 
 // Where a sentence under the text's last diagram leads, as that move's diagram and its place there.
 fn found(text: Str, sentence: Str) -> Text? {
-  recovered = recovery.recover(newsletter.read(text.replace("/", "\n")).items, 5)
-  (branches, line) = (recovered.record.branches, main_line.find(recovered.record))
+  conversion = converted(text)
+  (recovered, line) = (conversion.recovered, conversion.line)
+  branches = recovered.record.branches
   expect branches.size == text.count("/--/")  // No grid is left out.
   named = reference.first_in(sentence) else panic("it names no move")
   move = try find(named, branches.size - 1, recovered, line, game_moves(branches, line))

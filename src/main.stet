@@ -2,13 +2,8 @@
 import cli
 import io
 import system
-import ./annotation
 import ./board { BoardSize }
-import ./main_line
-import ./newsletter
-import ./recovery
-import ./report
-import ./sgf
+import ./conversion { Conversion }
 
 // Recovers a game of Go from numbered text diagrams, and prints it as SGF.
 data Options {
@@ -38,17 +33,11 @@ fn main() -> u8 {
   }
 
   text = input.utf8() else return stop(:no_record, "the input isn't UTF-8 text")
-  printed = newsletter.read(text)
-  recovered = recovery.recover(printed.items, options.size) catch e {
-    return stop(:no_record, e.reason)
-  }
+  conversion = Conversion(text, options.size) catch e { return stop(:no_record, e.reason) }
 
-  line = main_line.find(recovered.record)
-  findings = report.write(recovered, line)
+  findings = conversion.report()
   io.print_error(findings.text.trim_end())
-  paragraphs = if options.commentary { printed.commentary() } else { [] }
-  annotations = annotation.annotate(paragraphs, recovered, line, options.game_only)
-  written = sgf.write(recovered.record, line, annotations, options.game_only)
+  written = conversion.sgf(options.commentary, options.game_only)
   io.with_stdout(add => add(written)) catch e {
     return stop(:output_lost, "the record is incomplete: {e}")
   }

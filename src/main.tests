@@ -1,5 +1,6 @@
 // These tests run the real main on a simulated machine.
 import server/scenarios { CommandResult, run_command, start_command }
+import ./samples { text_of }
 
 const club: [u8] = embed "../examples/club.txt"
 
@@ -66,7 +67,7 @@ test "a reader that goes away ends the tool with 141" with scenarios {
 }
 
 // Runs the command on lines that are separated by slashes.
-fn run_on(text: Str) -> CommandResult { run_command("", input: text.replace("/", "\n")) }
+fn run_on(text: Str) -> CommandResult { run_command("", input: text_of(text)) }
 
 // The whole output for a game on the usual board, with nodes that are separated by slashes.
 fn game(nodes: Str) -> Text {
@@ -186,13 +187,9 @@ test "damaged input never crashes the program" (edits: List<(u16, u8)>) {
   for (position, misprint) in edits {
     at = Int(position) % input.size
     input = concat([input[..at], misprints[Int(misprint) % misprints.size], input[at + 1..]])
-    recovered = recovery.recover(newsletter.read(input.utf8_lossy()).items, none) catch _ {
-      continue
-    }
-
-    line = main_line.find(recovered.record)
-    expect sgf.write(recovered.record, line).ends_with(")\n")
-    expect report.write(recovered, line).text.lines().size >= recovered.entries.size
+    converted = Conversion(input.utf8_lossy()) catch _ { continue }
+    expect converted.sgf().ends_with(")\n")
+    expect converted.report().text.lines().size >= converted.recovered.entries.size
   }
 }
 
@@ -866,7 +863,7 @@ test "a figure that's called a Variation after a colon isn't the game" with scen
 
 test "nor is one that's called a Variation after a comma" with scenarios {
   (one, other) = ("Figure 2 (moves 4-5, Variation A)", "Figure 3, Variation B: White resists")
-  text = "{small_figure}//{one}/{four_above}//{other}/{five_above}/".replace("/", "\n")
+  text = text_of("{small_figure}//{one}/{four_above}//{other}/{five_above}/")
   check_game_only(text, game("B[ca]C[Figure 1]/W[cb]/B[bc]").trim_end(), report_has: "variation")
 }
 
@@ -899,7 +896,7 @@ test "a footnote that wraps isn't commentary, and commentary that wraps isn't pl
     with scenarios {
   with_tool(() => {
     text = "{corner_ko}/Black 5/at 2, 6 at/C19, 7,/8 elsewhere.//White 6 at/C18 would be better./"
-    run = run_command("--commentary", input: text.replace("/", "\n"))
+    run = run_command("--commentary", input: text_of(text))
     expect run.stdout
       == game("{corner_ko_moves}/B[aa]/W[ca]C[White 6 at C18 would be better.]/B[]/W[]")
     expect run.exit_code == 0

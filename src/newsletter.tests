@@ -1,8 +1,7 @@
-import ./samples { sample }
+import ./samples { sample, text_of }
 
-// Lines are separated by slashes.
 fn outline(text: Str) -> List<Text> {
-  read(text.replace("/", "\n")).items.map(item => match item.content {
+  read(text_of(text)).items.map(item => match item.content {
     :diagram(diagram) => "{item.line} {item.name}: {diagram.moves.size} moves"
     :unreadable(reason) => "{item.line} {item.name}: {reason}"
   })
@@ -206,7 +205,7 @@ test "a heading is in doubt only if the line above it leaves a sentence open" {
 test "commentary is the text outside headings, grids and footnotes" {
   text = "\u{feff}News.//Ann won./Figure 1/The ko.//1 ./2 ./3 at 1/Low.//Slow./Dia. 2/X ./. 1//"
     + "And\u{a0}then:/O ./. .//Fig. 2: Ko/It's lost./4 at 1"
-  found = read(text.replace("/", "\n"))
+  found = read(text_of(text))
     .commentary()
     .map(paragraph => "{paragraph.under else -1} {paragraph.excerpt([0])}")
   expect found == ["-1 News.", "-1 Ann won.", "0 Low.", "0 Slow.", "1 And then:", "3 It's lost."]
@@ -285,7 +284,7 @@ test "a row with a note or a misprint is never dropped, and the report gives its
         if misprint != "" { damaged[y][x] = misprint }
         damaged[y].push(note)
         text = "Figure 1/{picture_of(damaged)}/---"
-        [item] = read(text.replace("/", "\n")).items else panic("{text} isn't one diagram")
+        [item] = read(text_of(text)).items else panic("{text} isn't one diagram")
         expect (text, item.line, item.content is :unreadable(_)) == (text, y + 2, true)
       }
     }
@@ -336,8 +335,8 @@ test "a footnote or prose reads the same whether or not it touches a grid, howev
   ] {
     (touching, apart) =
       ("Figure 1/{picture_of(rows)}/{line}", "Figure 1/{picture_of(rows)}//{line}")
-    expect (touching, read(touching.replace("/", "\n")).items.map(item => item.content))
-      == (touching, read(apart.replace("/", "\n")).items.map(item => item.content))
+    expect (touching, read(text_of(touching)).items.map(item => item.content))
+      == (touching, read(text_of(apart)).items.map(item => item.content))
   }
 }
 

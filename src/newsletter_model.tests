@@ -3,7 +3,8 @@
 // which are proved, are shared with the program.
 import random { Rng }
 import ./board { Board, Color, Point }
-import ./commentary
+import ./remarks
+import ./samples { text_of }
 
 const column_letters = "ABCDEFGHJKLMNOPQRST"
 const sgf_letters = "abcdefghijklmnopqrs"
@@ -155,7 +156,7 @@ fn Model.print(edit self, heading: Str, picture: Str, footnotes: [Text]) {
 }
 
 fn Model.commentary(edit self) -> Text {
-  if @rng.chance(0.5) { "" } else { commentary.remark(edit @rng).replace("/", "\n") + "\n" }
+  if @rng.chance(0.5) { "" } else { text_of(remarks.remark(edit @rng)) + "\n" }
 }
 
 fn Model.name_of(self, point: Point) -> Text { "{Char(column_letters[point.x])}{@size - point.y}" }

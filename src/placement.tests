@@ -1,6 +1,7 @@
 import ./grid
+import ./samples { lines_of }
 
-fn frame_of(picture: Str) -> Frame { grid.parse(picture.split('/').list()).frame }
+fn frame_of(picture: Str) -> Frame { grid.parse(lines_of(picture)).frame }
 
 fn places(picture: Str) -> List<(Int, Int)> {
   origins(frame_of(picture), 4).map(origin => (origin.x, origin.y))

@@ -1,6 +1,8 @@
+import ./samples { lines_of }
+
 // Lines are separated by slashes, and so are the sentences of each paragraph that's returned.
 fn divided(text: Str) -> List<Text> {
-  read(text.split('/').list(), 0)
+  read(lines_of(text), 0)
     .map(paragraph => paragraph.sentences.map(sentence => sentence.text).join("/"))
 }
 

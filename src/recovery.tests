@@ -1,11 +1,6 @@
-import ./main_line
-import ./newsletter
-import ./samples { after }
+import ./samples { after, converted }
 
-// Lines are separated by slashes.
-fn recovered(text: Str, size: BoardSize? = none) -> Recovery {
-  recover(newsletter.read(text.replace("/", "\n")).items, size)
-}
+fn recovered(text: Str, size: BoardSize? = none) -> Recovery { converted(text, size).recovered }
 
 const opening = "--/| 1 . 2/| . . .//"
 
@@ -60,9 +55,9 @@ test "a diagram after a figure with moves isn't the game, whatever became of the
   first = each("Fig. 1/--/| X . O", "Dia. 1/--/| 1 . 2", "--/| 1 . 2")
   figure =
     each("--/| X 3 O", "--/| O 3 O", "--/| X ? 3", "--/X/3 4", "3", "--/| X 3 O |/| . . . . |")
-  recovery = recovered("{first}//Fig. 2/{figure}//Dia. 2/--/| X . O 3/")
-  :attached(index) = recovery.entries[2].outcome else panic("it fits")
-  expect not main_line.find(recovery.record).branches.has(index)
+  conversion = converted("{first}//Fig. 2/{figure}//Dia. 2/--/| X . O 3/", none)
+  :attached(index) = conversion.recovered.entries[2].outcome else panic("it fits")
+  expect not conversion.line.branches.has(index)
 }
 
 // What may be printed above a newsletter's diagrams.

@@ -1,12 +1,7 @@
-import ./main_line
-import ./newsletter
-import ./recovery
+import ./samples { converted }
 
-// Lines are separated by slashes.
 fn report_of(text: Str) -> List<Text> {
-  recovered = recovery.recover(newsletter.read(text.replace("/", "\n")).items, 5)
-  report = write(recovered, main_line.find(recovered.record))
-  report.text.lines().map(line => "{line.trim()}")
+  converted(text).report().text.lines().map(line => "{line.trim()}")
 }
 
 fn second_report(text: Str) -> List<Text> { report_of("Dia. 1/--/| 1 . 2 3//Dia. 2/{text}")[1..] }

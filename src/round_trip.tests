@@ -1,13 +1,8 @@
 // Recovers the model's random newsletters, and compares the SGF and the report with what was
 // played.
-import ./annotation
 import ./commentary_model
-import ./main_line
-import ./newsletter
+import ./conversion { Conversion }
 import ./newsletter_model { Model, Printed }
-import ./recovery
-import ./report
-import ./sgf
 
 // The history at each move of an SGF text, at the end of its first branch, and at each line of its
 // comments.
@@ -92,14 +87,13 @@ fn check_section(model: Model, printed: Printed, section: [Text]) {
 
 test "a random game and its variations are recovered from their diagrams" (seed: u64) {
   model = Model(seed)
-  recovered = recovery.recover(newsletter.read(model.text).items, model.size)
-  line = main_line.find(recovered.record)
+  conversion = Conversion(model.text, model.size)
 
-  sections = sections_of(report.write(recovered, line).text)
+  sections = sections_of(conversion.report().text)
   expect sections.size == model.printed.size
   for index, printed in model.printed { check_section(model, printed, sections[index]) }
 
-  written = histories_in(sgf.write(recovered.record, line))
+  written = histories_in(conversion.sgf())
   played = Set.of(model.known[1..].map(stage => stage.state.history))
   expect written.all.sorted() == played.keys().sorted()
   expect written.game == model.game.state.history
@@ -107,14 +101,12 @@ test "a random game and its variations are recovered from their diagrams" (seed:
 
 test "each sentence of random commentary is on its move, once, and changes no other" (seed: u64) {
   (text, expected) = commentary_model.annotated(Model(seed))
-  recovered = recovery.recover(newsletter.read(text).items, Model(seed).size)
-  line = main_line.find(recovered.record)
-  annotations = annotation.annotate(newsletter.read(text).commentary(), recovered, line)
-  written = histories_in(sgf.write(recovered.record, line, annotations))
+  conversion = Conversion(text, Model(seed).size)
+  written = histories_in(conversion.sgf(has_commentary: true))
   found = written.comments.filter(((_, comment)) => comment.contains(commentary_model.tag))
   expect found.sorted_by(((history, _)) => history) == expected.sorted_by(((history, _)) => history)
 
-  plain = histories_in(sgf.write(recovered.record, line))
+  plain = histories_in(conversion.sgf())
   expect (written.all, written.game) == (plain.all, plain.game)
   expect written.comments.filter(comment => plain.comments.has(comment)) == plain.comments
 }
@@ -123,10 +115,9 @@ test "the game alone is the full record's main line, with no branch or variation
   seed: u64,
 ) {
   model = Model(seed)
-  record = recovery.recover(newsletter.read(model.text).items, model.size).record
-  line = main_line.find(record)
-  text = sgf.write(record, line, is_game_only: true)
-  (alone, full) = (histories_in(text), histories_in(sgf.write(record, line)))
+  conversion = Conversion(model.text, model.size)
+  text = conversion.sgf(is_game_only: true)
+  (alone, full) = (histories_in(text), histories_in(conversion.sgf()))
   expect text.lines()[1..].all(node => not node.starts_with("(")) and text.ends_with(")\n")
   expect alone.game == model.game.state.history
   expect alone.all == full.all.first_items(alone.all.size) and alone.all.last() == full.game
@@ -144,14 +135,11 @@ test "the game alone is the full record's main line, with no branch or variation
 
 test "in the game alone, each sentence of random commentary is still there once" (seed: u64) {
   (text, expected) = commentary_model.annotated(Model(seed), is_game_only: true)
-  recovered = recovery.recover(newsletter.read(text).items, Model(seed).size)
-  line = main_line.find(recovered.record)
-  annotations =
-    annotation.annotate(newsletter.read(text).commentary(), recovered, line, is_game_only: true)
-  written = histories_in(sgf.write(recovered.record, line, annotations, is_game_only: true))
+  conversion = Conversion(text, Model(seed).size)
+  written = histories_in(conversion.sgf(has_commentary: true, is_game_only: true))
   found = written.comments.filter(((_, comment)) => comment.contains(commentary_model.tag))
   expect found.sorted_by(((history, _)) => history) == expected.sorted_by(((history, _)) => history)
-  expect written.all == histories_in(sgf.write(recovered.record, line, is_game_only: true)).all
+  expect written.all == histories_in(conversion.sgf(is_game_only: true)).all
 }
 
 test "the model's newsletters have every kind of trouble" {
