@@ -42,7 +42,7 @@ test "a last footnote that can't be read is doubted, unless the heading says whe
   expect diagram_of("Figure 1 (1-2)", "1 2", "3 connects").doubt is none
 }
 
-test "so is commentary in a heading, but not its name or clauses" {
+test "an unread last footnote in a heading is doubted, but its name and clauses aren't" {
   title = each("Figure 1: 3 connects", "Figure 1: Ko\n3 connects", "Figure 1. Or else 3\nat a")
   expect diagram_of(title, "1 2").doubt?.number == 3
   expect diagram_of("Figure 1 (1-2): 3 connects", "1 2").doubt is none

@@ -3,7 +3,7 @@ test "footnotes are unfinished if only their last target, or its end, is lacking
   expect is_unfinished(text) and may_be_unfinished(words_of(text))
 }
 
-test "finished footnotes aren't, and nor is commentary" {
+test "neither whole footnotes nor commentary are unfinished" {
   text = each("", "Black", "5 at 2", "5 left of 4", "5 passes", "5 connects")
   expect not is_unfinished(text) and not may_be_unfinished(words_of(text))
 }

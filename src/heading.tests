@@ -18,7 +18,7 @@ test "a range, the first player and a variation are read from their clauses" {
   expect heading.first_player == :white and heading.kind == :variation
 }
 
-test "the same words inside a phrase mean nothing" {
+test "a clause's words inside a longer phrase mean nothing" {
   heading = heading_of("Figure 1: the 3-4 point, the avalanche variation, after 12 minutes")
   expect heading == Heading { name: "Figure 1", caption: heading.caption, kind: :figure }
 }
@@ -65,7 +65,7 @@ test "footnotes count in a sentence with only the name and clauses" {
   expect footnoted(text) == [5, 8]
 }
 
-test "no other footnote counts" {
+test "a footnote beside commentary doesn't count" {
   text = each(
     "Figure 1: Black wins the ko, 5 at 2",
     "Figure 1: Black wins (1-5, 5 at 2)",
@@ -86,14 +86,14 @@ test "a line of footnotes doesn't hide the clause above it" {
   expect heading_of("Figure 2: the avalanche\nvariation").kind == :figure
 }
 
-test "nor does commentary that starts on the next line" {
+test "commentary that starts on the next line doesn't hide the clause above it" {
   prose = each("White tries a ko.", "B4 passes would be better.", "4 is bad", "A ko follows.")
   expect heading_of("{each("Figure 2,", "Fig. 2 -", "Fig. 2: Ko,")} variation\n{prose}").kind
     == :variation
   expect heading_of("Figure 2: Ko\n(1-4) White to play\n{prose}").first_player == :white
 }
 
-test "a sentence or a name that only wraps there has no clause" {
+test "a sentence or a name that only wraps at a line's end has no clause" {
   heading = heading_of(
     each(
       "Figure 2: the avalanche variation\nWhite tries a ko.",
@@ -226,21 +226,18 @@ test "a Variation's name in brackets does all that \"(variation)\" does" {
     "Figure 2 (5 at 2) %\n6 at 1",
     "Figure 2 %\nWhite resists. 6 at 1",
   )
-  (text, plain) = (pattern.replace("%", label), pattern.replace("%", "(variation)"))
-  expect (text, heading_of(text).kind) == (text, :variation)
-  expect heading_of(text).caption == text.replace("\n", " ")
-  expect (text, meaning(text), footnoted(text)) == (text, meaning(plain), footnoted(plain))
+  check_as_variation(pattern, label, bare: "(variation)")
 }
 
 // The "%" in the pattern is replaced by a name and by the bare word, which have to mean the same.
-fn check_as_variation(pattern: Str, label: Str) {
-  (text, plain) = (pattern.replace("%", label), pattern.replace("%", "variation"))
+fn check_as_variation(pattern: Str, label: Str, bare: Str = "variation") {
+  (text, plain) = (pattern.replace("%", label), pattern.replace("%", bare))
   expect (text, heading_of(text).kind) == (text, :variation)
   expect heading_of(text).caption == text.replace("\n", " ")
   expect (text, meaning(text), footnoted(text)) == (text, meaning(plain), footnoted(plain))
 }
 
-test "so does one that's set apart in any other way" {
+test "a Variation's name does all that the bare word does, however it's set apart" {
   label = each("Variation A", "Var. 2.1", "VARIATION 1#2")
   before = each(" ", ": ", "; ", ",", ". ", "! ", "? ", " - ", " – ", "–", "—", "--", " (4-5) ")
   for after in ["", ".", ": Ko", ", 6 at 1", "!", "?", " - Ko", " – Ko", "—Ko", "--Ko", " [4-5]"] {
@@ -248,7 +245,7 @@ test "so does one that's set apart in any other way" {
   }
 }
 
-test "so does one among other clauses and footnotes, or at the end of a closed first line" {
+test "a Variation's name counts among clauses and footnotes, or ending a closed first line" {
   pattern = each(
     "Figure 2 (moves 4-5, %)",
     "Figure 2 [%; White first]",
@@ -325,7 +322,7 @@ test "\"Variation\" alone under a closed first line marks a variation, and chang
   expect (text, meaning(text)) == (text, Heading { ..meaning(first), kind: :variation })
 }
 
-test "nothing else is set apart by the end of the line above it" {
+test "only a lone \"Variation\" is set apart by the end of the line above it" {
   text = each(
     "Figure 2, moves 4-5\nWhite first",
     "Figure 2, moves 4-5\nAfter Diagram 1",

@@ -111,15 +111,11 @@ test "a footnote on the line under a heading is played" with scenarios {
   })
 }
 
-const three_moves = "+----------/| . . . . ./| . . 1 . ./| . 3 2 . ./| . . . . ."
-
 test "a figure whose commentary wraps onto a diagram's name is still the game" with scenarios {
   with_tool(() => {
     title = "Figure 2 (4-5)/White should have played as in/Diagram 1 instead."
-    grid = "+----------/| . . . . ./| . . X . ./| . X O 5 ./| . . 4 . ."
-    run = run_on("Figure 1/{three_moves}//{title}/{grid}/")
-    expect run.stdout
-      == game("B[cb]C[Figure 1]/W[cc]/B[bc]/W[cd]C[{title.replace("/", " ")}]/B[dc]")
+    run = run_on("{small_figure}//{title}/{five_above}/")
+    expect run.stdout == game("{small_figure_moves}/W[db]C[{title.replace("/", " ")}]/B[da]")
     expect run.exit_code == 0
   })
 }
@@ -127,13 +123,12 @@ test "a figure whose commentary wraps onto a diagram's name is still the game" w
 test "a variation whose heading wraps onto a figure's name is left out" with scenarios {
   with_tool(() => {
     title = "Variation 1: what White could have done at the end of/Figure 1, had she seen it."
-    grid = "+----------/| . . . . ./| . . X . ./| . X O 4 ./| . . 5 . ."
-    run = run_on("Figure 1/{three_moves}/{title}/{grid}/")
-    expect run.stdout == game("B[cb]C[Figure 1]/W[cc]/B[bc]")
+    run = run_on("{small_figure}/{title}/{four_above}/")
+    expect run.stdout == game(small_figure_moves)
     expect run.exit_code == 1
     expect run.stderr.lines()[1..] == [
-      "Variation 1 (line 7): left out",
-      "  ! It can't be read: its heading could begin at line 7 or line 8.",
+      "Variation 1 (line 6): left out",
+      "  ! It can't be read: its heading could begin at line 6 or line 7.",
     ]
   })
 }
@@ -147,7 +142,7 @@ test "a figure that passes move 100 may drop its hundreds" with scenarios {
   })
 }
 
-test "a footnote in such a figure may name a move of the one before" with scenarios {
+test "a footnote in a figure that drops its hundreds may name an earlier move" with scenarios {
   with_tool(() => {
     first = "+---------------/|  96  95   .   ./|  97   .   .   ./|   .   .   .   ."
     second = "+---------------/|   .   X  98   ./|   X  99 100   ./|   .   .   2   ."
@@ -195,10 +190,9 @@ test "damaged input never crashes the program" (edits: List<(u16, u8)>) {
 
 test "a variation with no number isn't the game" with scenarios {
   with_tool(() => {
-    grid = "+----------/| . . . . ./| . . X . ./| . X O 4 ./| . . 5 . ."
-    run = run_on("Figure 1/{three_moves}//Variation: White resists/{grid}/")
+    run = run_on("{small_figure}//Variation: White resists/{four_above}/")
     expect run.stderr.lines()[1]
-      == "Grid 2 (line 9): variation, moves 4-5, after move 3 of Figure 1"
+      == "Grid 2 (line 8): variation, moves 4-5, after move 3 of Figure 1"
   })
 }
 
@@ -222,15 +216,11 @@ test "a range or a position may end a heading's first line" with scenarios {
   })
 }
 
-// Moves 4 and 5, which follow `three_moves`.
-const two_more = "+----------/| . . . . ./| . . X . ./| . X O 4 ./| . . 5 . ."
-
 test "a remark that begins \"After move 4\" doesn't cost the game a figure" with scenarios {
   with_tool(() => {
     title = "Figure 2 (4-5)/After move 4, Black lives."
-    run = run_on("Figure 1/{three_moves}//{title}/{two_more}/")
-    expect run.stdout
-      == game("B[cb]C[Figure 1]/W[cc]/B[bc]/W[dc]C[{title.replace("/", " ")}]/B[cd]")
+    run = run_on("{small_figure}//{title}/{four_above}/")
+    expect run.stdout == game("{small_figure_moves}/W[da]C[{title.replace("/", " ")}]/B[db]")
     expect run.exit_code == 0
   })
 }
@@ -255,12 +245,12 @@ test "a figure whose halves could be either way round can't be read" with scenar
 test "a variation is left out even if only the figure's name is set apart" with scenarios {
   with_tool(() => {
     title = "Variation 1 shows the end of/Figure 1, as it might have gone."
-    run = run_on("Figure 1/{three_moves}//{title}/{two_more}/")
-    expect run.stdout == game("B[cb]C[Figure 1]/W[cc]/B[bc]")
+    run = run_on("{small_figure}//{title}/{four_above}/")
+    expect run.stdout == game(small_figure_moves)
     expect run.exit_code == 1
     expect run.stderr.lines()[1..] == [
-      "Variation 1 (line 8): left out",
-      "  ! It can't be read: its heading could begin at line 8 or line 9.",
+      "Variation 1 (line 7): left out",
+      "  ! It can't be read: its heading could begin at line 7 or line 8.",
     ]
   })
 }
@@ -268,12 +258,11 @@ test "a variation is left out even if only the figure's name is set apart" with 
 test "a figure that's called a Variation in brackets isn't the game" with scenarios {
   with_tool(() => {
     (side, sequel) = ("Figure 2 (Variation A)", "Figure 3 (see Variation A)")
-    grid = "+----------/| . . . . ./| . . X . ./| . X O 5 ./| . . 4 . ."
-    run = run_on("Figure 1/{three_moves}//{side}/{two_more}//{sequel}/{grid}/")
-    opening = "B[cb]C[Figure 1]/W[cc]/B[bc]"
-    expect run.stdout == game("{opening}\n(;W[cd]C[{sequel}]/B[dc])\n(;W[dc]C[{side}]/B[cd])")
+    run = run_on("{small_figure}//{side}/{four_above}//{sequel}/{five_above}/")
+    expect run.stdout
+      == game("{small_figure_moves}\n(;W[db]C[{sequel}]/B[da])\n(;W[da]C[{side}]/B[db])")
     expect run.exit_code == 0
-    expect run.stderr.lines()[1].starts_with("Figure 2 (line 8): variation")
+    expect run.stderr.lines()[1].starts_with("Figure 2 (line 7): variation")
   })
 }
 
@@ -290,8 +279,8 @@ test "a move that's suggested in brackets is reported, and isn't played" with sc
 test "tables above the first figure are reported, and the record begins at it" with scenarios {
   with_tool(() => {
     tables = "Contents/News . . . . 2/Games . . . . 4//Results/X 1 0/0 X 1/1 0 X"
-    run = run_on("{tables}//Figure 1/{three_moves}/")
-    expect run.stdout == game("B[cb]C[Figure 1]/W[cc]/B[bc]")
+    run = run_on("{tables}//{small_figure}/")
+    expect run.stdout == game(small_figure_moves)
     expect run.exit_code == 1
     expect run.stderr.lines() == [
       "Grid 1 (line 2): left out",
@@ -344,16 +333,6 @@ test "commentary is in the record only if it's asked for" with scenarios {
   })
 }
 
-// Checks the record with --commentary, and that the option changes nothing else.
-fn check_commentary(text: Str, expected: Str, exit_code: Int = 0, problem: Str = "") {
-  with_tool(() => {
-    (plain, run) = (run_command("", input: text), run_command("--commentary", input: text))
-    expect run.stdout == "{expected}\n"
-    expect run.exit_code == exit_code and run.stderr.contains(problem)
-    expect (run.stderr, run.exit_code) == (plain.stderr, plain.exit_code)
-  })
-}
-
 test "each sentence goes on the first move that it names" with scenarios {
   text = """
     Club night: Ann against Bo.
@@ -381,7 +360,7 @@ test "each sentence goes on the first move that it names" with scenarios {
     Was move 4 needed?]
     ;B[aa]C[This gives Black 3 points.])
     """
-  check_commentary(text, expected)
+  check_option("--commentary", text, expected)
 }
 
 test "commentary finds its move in a variation, in the game or in a named diagram" with scenarios {
@@ -431,7 +410,7 @@ test "commentary finds its move in a variation, in the game or in a named diagra
     Black 1 in Dia. 1 was the move. White 2 of Diagram 9 is not shown.]
     ;W[db]C[White 2 must cut. Black 3 would then extend.]))
     """
-  check_commentary(text, expected)
+  check_option("--commentary", text, expected)
 }
 
 test "commentary on a diagram that's left out goes on the root" with scenarios {
@@ -477,7 +456,7 @@ test "commentary on a diagram that's left out goes on the root" with scenarios {
     Black 5 is odd. Black 1 in Diagram 1 is better.]
     ;W[gc])
     """
-  check_commentary(text, expected, exit_code: 1, problem: "Several")
+  check_option("--commentary", text, expected, exit_code: 1, report_has: "Several")
 }
 
 test "an impossible move takes commentary, which is escaped" with scenarios {
@@ -499,7 +478,7 @@ test "an impossible move takes commentary, which is escaped" with scenarios {
     Black 3 is a misprint [sic\\];B[aa\\] and \\\\ more.]
     ;W[bc]MN[4]C[White 4 is real.])
     """
-  check_commentary(text, expected, exit_code: 1, problem: "occupied")
+  check_option("--commentary", text, expected, exit_code: 1, report_has: "occupied")
 }
 
 test "a move shows the marks of the figure that it was found in" with scenarios {
@@ -542,7 +521,7 @@ test "a move shows the marks of the figure that it was found in" with scenarios 
     (;B[dd]MN[1]C[Diagram 1
     Black 1 fails.]))
     """
-  check_commentary(text, expected)
+  check_option("--commentary", text, expected)
 }
 
 test "marks are written by kind, in reading order" with scenarios {
@@ -562,7 +541,7 @@ test "marks are written by kind, in reading order" with scenarios {
     ;W[cc]LB[ea:b][ac:a]CR[fb][bd]SQ[bc]TR[bb][db][ad]MA[ec]C[White 12 should be at a, or at b.]
     ;B[dc])
     """
-  check_commentary(text, expected)
+  check_option("--commentary", text, expected)
 }
 
 test "where two diagrams mark one point, the first wins" with scenarios {
@@ -593,24 +572,26 @@ test "where two diagrams mark one point, the first wins" with scenarios {
     Black 3 aims at a and b.
     The marked stone needs c or d.])
     """
-  check_commentary(text, expected)
+  check_option("--commentary", text, expected)
 }
 
-// Checks the record, and that the report and the exit code are as they are without --game-only.
-fn check_game_only(
+// Checks the record with the option, and that the report and the exit code are as they are without
+// it. `others` are options for both runs.
+fn check_option(
+  option: Str,
   text: Str,
   expected: Str,
-  options: Str = "",
+  others: Str = "",
   exit_code: Int = 0,
   report_has: Str = "",
 ) {
   with_tool(() => {
-    run = run_command("--game-only {options}", input: text)
+    run = run_command("{option} {others}", input: text)
     expect run.stdout == "{expected}\n"
     expect run.exit_code == exit_code and run.stderr.contains(report_has)
 
-    full = run_command(options, input: text)
-    expect (run.stderr, run.exit_code) == (full.stderr, full.exit_code)
+    without = run_command(others, input: text)
+    expect (run.stderr, run.exit_code) == (without.stderr, without.exit_code)
   })
 }
 
@@ -654,7 +635,7 @@ test "with --game-only, variations are dropped and the game's figures are kept" 
     ;W[cd]C[Figure 2 (6-7)]
     ;B[eb])
     """
-  check_game_only(text, expected, report_has: "variation")
+  check_option("--game-only", text, expected, report_has: "variation")
 }
 
 test "with --game-only, nothing says that the game's moves end" with scenarios {
@@ -677,7 +658,7 @@ test "with --game-only, nothing says that the game's moves end" with scenarios {
     ;W[cb]
     ;B[bc])
     """
-  check_game_only(text, expected, report_has: "variation")
+  check_option("--game-only", text, expected, report_has: "variation")
 }
 
 test "with --game-only, a variation's caption is dropped even from a move of the game"
@@ -719,7 +700,7 @@ test "with --game-only, a variation's caption is dropped even from a move of the
     ;W[db]C[Diagram 2: The cut]
     ;B[dc]C[Diagram 3: The result])
     """
-  check_game_only(text, expected)
+  check_option("--game-only", text, expected)
 }
 
 test "with --game-only, a variation's misprint is still reported" with scenarios {
@@ -747,7 +728,7 @@ test "with --game-only, a variation's misprint is still reported" with scenarios
     ;W[db]
     ;B[dc])
     """
-  check_game_only(text, expected, exit_code: 1, report_has: "occupied")
+  check_option("--game-only", text, expected, exit_code: 1, report_has: "occupied")
 }
 
 test "with --game-only, the game keeps its opening, its numbers and its impossible moves"
@@ -773,7 +754,14 @@ test "with --game-only, the game keeps its opening, its numbers and its impossib
     ;C[Not played: Black 13 at C8 is on an occupied point.]
     ;W[bc]MN[14])
     """
-  check_game_only(text, expected, options: "--size 9", exit_code: 1, report_has: "occupied")
+  check_option(
+    "--game-only",
+    text,
+    expected,
+    others: "--size 9",
+    exit_code: 1,
+    report_has: "occupied",
+  )
 }
 
 test "with --game-only, a problem with only variations is just the root" with scenarios {
@@ -793,7 +781,7 @@ test "with --game-only, a problem with only variations is just the root" with sc
   expected = """
     (;FF[4]GM[1]CA[UTF-8]SZ[19]AB[ea][eb][ac][bc][cc][dc][ec]AW[da][ab][bb][cb][db]C[Figure 1: Black to play])
     """
-  check_game_only(text, expected, report_has: "variation")
+  check_option("--game-only", text, expected, report_has: "variation")
 }
 
 test "with --game-only and --commentary, no sentence is dropped with its move" with scenarios {
@@ -821,7 +809,7 @@ test "with --game-only and --commentary, no sentence is dropped with its move" w
     ;B[bc]C[Black 3 is slow.]
     ;W[db]C[White 4 took that point.])
     """
-  check_game_only(text, expected, options: "--commentary")
+  check_option("--game-only", text, expected, others: "--commentary")
 }
 
 test "a footnote with its full number is played at the stone that its grid prints" with scenarios {
@@ -834,7 +822,7 @@ test "a footnote with its full number is played at the stone that its grid print
   })
 }
 
-test "so is one whose grid drops its hundreds, beside one for an earlier move" with scenarios {
+test "a full footnote finds a stone that drops its hundreds, and an earlier move" with scenarios {
   with_tool(() => {
     first = "Figure 1 (121-122)/--------------+/  .  .   .  . |/  . 121 122 . |"
     second = "Figure 2 (123-128)/+------------/| 24 23  .  ./| 25 26  .  ."
@@ -847,6 +835,7 @@ test "so is one whose grid drops its hundreds, beside one for an earlier move" w
 
 // A figure of three moves, and two ways to play moves 4 and 5 after it.
 const small_figure = "Figure 1/+----------/| . . 1 . ./| . . 2 . ./| . 3 . . ."
+const small_figure_moves = "B[ca]C[Figure 1]/W[cb]/B[bc]"
 const four_above = "+----------/| . . X 4 ./| . . O 5 ./| . X . . ."
 const five_above = "+----------/| . . X 5 ./| . . O 4 ./| . X . . ."
 
@@ -854,20 +843,20 @@ test "a figure that's called a Variation after a colon isn't the game" with scen
   with_tool(() => {
     (side, sequel) = ("Figure 2: Variation A", "Figure 3: Variation A was safer")
     run = run_on("{small_figure}//{side}/{four_above}//{sequel}/{five_above}/")
-    opening = "B[ca]C[Figure 1]/W[cb]/B[bc]"
-    expect run.stdout == game("{opening}\n(;W[db]C[{sequel}]/B[da])\n(;W[da]C[{side}]/B[db])")
+    expect run.stdout
+      == game("{small_figure_moves}\n(;W[db]C[{sequel}]/B[da])\n(;W[da]C[{side}]/B[db])")
     expect run.exit_code == 0
     expect run.stderr.lines()[1].starts_with("Figure 2 (line 7): variation")
   })
 }
 
-test "nor is one that's called a Variation after a comma" with scenarios {
+test "a figure that's called a Variation after a comma isn't the game" with scenarios {
   (one, other) = ("Figure 2 (moves 4-5, Variation A)", "Figure 3, Variation B: White resists")
   text = text_of("{small_figure}//{one}/{four_above}//{other}/{five_above}/")
-  check_game_only(text, game("B[ca]C[Figure 1]/W[cb]/B[bc]").trim_end(), report_has: "variation")
+  check_option("--game-only", text, game(small_figure_moves).trim_end(), report_has: "variation")
 }
 
-test "nor is one whose own number is such as 2.1a" with scenarios {
+test "a figure with a number such as 2.1a can be called a Variation" with scenarios {
   with_tool(() => {
     run = run_on("{small_figure}//Figure 2.1a (Variation A)/{four_above}/")
     expect run.stderr.lines()[1].starts_with("Figure 2.1A (line 7): variation")
@@ -944,7 +933,7 @@ test "a diagram whose last row has a note or a misprint is reported at that line
     misprinted =
       "Diagram 1 (after Figure 1)/-------------+/ 1  2  3  4 |/ 5  6  7  8 |/ 9 10 ll 12 |"
     run = run_on("{small_figure}//{noted}//{misprinted}/")
-    expect run.stdout == game("B[ca]C[Figure 1]/W[cb]/B[bc]") and run.exit_code == 1
+    expect run.stdout == game(small_figure_moves) and run.exit_code == 1
     expect run.stderr.lines()[1..] == [
       "Figure 2 (line 11): left out",
       "  ! It can't be read: this row and the one above differ in length.",

@@ -14,7 +14,7 @@ test "a corner that counts from 1 fits for as long as it stays the same" {
   expect fits_after(record_of(game), "X ./. 1") == [1, 2, 3, 4]
 }
 
-test "the numbering, the first player and the editor narrow that down" {
+test "the numbering, the first player and the editor narrow down the fits" {
   record = record_of(game)
   expect fits_after(record, "X ./. 4") == [3]
   expect fits_after(record, "Dia. 1, White first/X ./. 1") == [1, 3]

@@ -89,7 +89,7 @@ test "grids that can't begin a record change nothing below the first figure" (cl
   }
 }
 
-test "nothing else is skipped, since it may be where the game begins" {
+test "no item is skipped if it may be where the game begins" {
   table_above = "X 1 0/0 X 1//"
   text = each(
     "{table_above}Dia. 1/{opening}",

@@ -5,7 +5,7 @@ test "a sentence goes on through an abbreviation, a decimal point, or a stop bef
   expect split(text) == [text] and split_under_grid(text) == [Part { text, stop: none }]
 }
 
-test "only under a grid does it go on through a stop in square brackets" {
+test "only under a grid does a sentence go on through a stop in square brackets" {
   expect split("[why?], so") == ["[why?", "], so"]
   expect split_under_grid("[why?], so").map(part => part.text) == ["[why?], so"]
 }
