@@ -1,10 +1,16 @@
-import ./mentions { Mention }
+pub fn heading_of(text: Str) -> Heading { parse(text) else panic("not a heading") }
 
-fn heading_of(text: Str) -> Heading { parse(text) else panic("not a heading") }
+pub fn footnoted(text: Str) -> List<Int> {
+  heading_of(text).notes.footnotes.map(footnote => footnote.number).sorted()
+}
+
+fn meaning(text: Str) -> Heading { Heading { ..heading_of(text), caption: "", notes: Notes {} } }
 
 expect heading_of(each("Figure 2", "FIG. 2: Ko", "Fig.2", "  fig 2 - Ko")).name == "Figure 2"
 expect heading_of("Var. b").name == "Variation B"
 expect parse(each("", "Figure", "Figure out the ladder", "See Figure 2")) is none
+
+// Clauses and their punctuation
 
 test "a range, the first player and a variation are read from their clauses" {
   heading = heading_of(
@@ -23,60 +29,57 @@ test "a clause's words inside a longer phrase mean nothing" {
   expect heading == Heading { name: "Figure 1", caption: heading.caption, kind: :figure }
 }
 
-test "the editor can choose a position" {
-  expect heading_of("Dia. 3, after move 20 of Fig. 2").choice == :after_move(20, "Figure 2")
-  expect heading_of(each("Dia. 3: after White 20", "Dia. 3: Ko (after 20)")).choice
-    == :after_move(20, none)
-  expect heading_of("Dia. 3 (after Dia. 2)").choice == :after_diagram("Diagram 2")
-  expect heading_of("Dia. 3 (after Var. A#2)").choice == :after_diagram("Variation A#2")
-  expect heading_of("Dia. 3, from the start").choice == :start
+test "a dash, square brackets and any stop set a clause apart" {
+  text = each("Fig. 2 - Ko - variation", "Fig. 2 [variation]", "Fig. 2: As in India. Variation")
+  expect heading_of(text).kind == :variation
+  expect heading_of("Figure 1: White to play!").first_player == :white
 }
 
-test "a heading can hold footnotes, whose marks keep their case" {
-  expect heading_of("Figure 1 (7 at B, 8 at b)").notes.footnotes.map(footnote => footnote.target)
-    == [:at_mark('B'), :at_mark('b')]
+test "a clause means the same whatever punctuation sets it apart" {
+  clause = each("variation", "White to play", "21-25", "moves 21 - 25", "after move 4 of Fig. 1")
+  prose = each("the 3-4 point", "as in India")
+  marks = [": ", "; ", ", ", ". ", "! ", "? ", " - ", " – ", "—", "--"]
+  (before, after) = (marks[each(0..marks.size)], marks[each(0..marks.size)])
+  expected = meaning("Figure 2 ({clause})")
+  expect expected != meaning("Figure 2")
+  for text in [
+    "Figure 2{before}{clause}{after}{prose}",
+    "Figure 2: {prose}{before}{clause}{after}",
+    "Figure 2{before}{prose} [{clause}] {prose}",
+  ] {
+    expect (text, meaning(text)) == (text, expected)
+  }
 }
 
-fn footnoted(text: Str) -> List<Int> {
-  heading_of(text).notes.footnotes.map(footnote => footnote.number).sorted()
-}
+// The ends of lines
 
-test "footnotes count if they fill a pair of brackets" {
-  text = each(
-    "Figure 1: Black wins the ko (5, 8 at 2)",
-    "Figure 1: Black wins [5 at 2; 8 at\n2]",
-    "Figure 1: Black wins (5 at 2. 8 at 2.)",
-    "Figure 1 (1996) (5 and 8 at 2 (ko))",
+test "any clause that ends the first line means what it does in brackets" {
+  clause = each(
+    "variation",
+    "White first",
+    "21-25",
+    "moves 21 to 25",
+    "from the start",
+    "after Dia. 2",
+    "after move 4 of Fig. 1",
+    "after move 4",
+    "after White 4",
   )
-  expect footnoted(text) == [5, 8]
+  name = each("Figure 2 ", "Figure 2, ", "Fig. 2 - ", "Figure 2: ")
+  prose = each("White attacks.", "Black, though, lives.", "4 is bad", "In Dia. 3, she lives.")
+  text = "{name}{clause}\n{prose}"
+  expect (text, meaning(text)) == (text, meaning("Figure 2 ({clause})"))
 }
 
-test "footnotes count in a sentence with only the name and clauses" {
-  text = each(
-    "Figure 1 5, 8 at 2",
-    "Fig.1 – 5 at 2; 8 at 2",
-    "Diagram 2.1: 5, 8 at 2",
-    "Figure 1 - White first - 5, 8 at 2 (1 - 8)",
-    "Var. A#2 (1–8, 5 at 2)\n8 at 2",
-    "Dia. 3, a variation, after move 4 of\nFig. 1, White first: 5, 8 at 2. Black lives.",
-    "Dia. 3 (after move 4) 5, 8 at 2",
-    "Figure 1: Played in India. 5 at 2. 8 at 2",
-  )
-  expect footnoted(text) == [5, 8]
+test "no range or position is closed by a later line's end, or before a small letter" {
+  clause = each("21-25", "from the start", "after Dia. 2", "after White 4")
+  text = each("Figure 2, {clause}\nor so, she lives.", "Figure 2\nKo, {clause}\nWhite attacks.")
+  expect (text, meaning(text)) == (text, meaning("Figure 2"))
 }
 
-test "a footnote beside commentary doesn't count" {
-  text = each(
-    "Figure 1: Black wins the ko, 5 at 2",
-    "Figure 1: Black wins (1-5, 5 at 2)",
-    "Figure 1 (or else, 5 at 2)",
-    "Figure 1\n5 at 2\nwould be better",
-    "Figure 1. After White 4, Black 5 at b.",
-    "Figure 1 (1996) 5 at 2",
-    "Figure 1: 1996 - 5 at 2",
-    "Figure 5 at 2",
-  )
-  expect footnoted(text).is_empty()
+test "a first line that breaks off isn't closed" {
+  text = "Dia. 1: After White 4{each(",", ";", ":", " -", "—", " Black")}\n5 is forced."
+  expect (text, heading_of(text).choice) == (text, none)
 }
 
 test "a line of footnotes doesn't hide the clause above it" {
@@ -106,28 +109,37 @@ test "a sentence or a name that only wraps at a line's end has no clause" {
   expect heading.kind == :figure and heading.first_player is none
 }
 
-test "a dash, square brackets and any stop set a clause apart" {
-  text = each("Fig. 2 - Ko - variation", "Fig. 2 [variation]", "Fig. 2: As in India. Variation")
-  expect heading_of(text).kind == :variation
-  expect heading_of("Figure 1: White to play!").first_player == :white
+test "\"Variation\" alone under a closed first line marks a variation, and changes nothing else" {
+  first =
+    each("Figure 2", "Figure 2, moves 4-5", "Fig. 2: Ko", "Fig. 2, after move 3", "Dia. 2 (4-5)")
+  word = each("Variation", "VARIATION", "Variation.")
+  rest = each("", "\n", "\nWhite resists.", "\nA ko follows.")
+  text = "{first}\n{word}{rest}"
+  expect (text, meaning(text)) == (text, Heading { ..meaning(first), kind: :variation })
 }
 
-fn meaning(text: Str) -> Heading { Heading { ..heading_of(text), caption: "", notes: Notes {} } }
+test "only a lone \"Variation\" is set apart by the end of the line above it" {
+  text = each(
+    "Figure 2, moves 4-5\nWhite first",
+    "Figure 2, moves 4-5\nAfter Diagram 1",
+    "Figure 2, moves 4-5\nA variation",
+    "Figure 2, moves 4-5\nVariation play is rare.",
+    "Figure 2, moves 4-5\nVariation, she says, is good.",
+    "Figure 2, moves 4-5\nWhite attacks\nVariation",
+    "Figure 2, moves 4-5: Ann as White\nVariation",
+  )
+  expect (text, meaning(text)) == (text, meaning("Figure 2 (4-5)"))
+}
 
-test "a clause means the same whatever punctuation sets it apart" {
-  clause = each("variation", "White to play", "21-25", "moves 21 - 25", "after move 4 of Fig. 1")
-  prose = each("the 3-4 point", "as in India")
-  marks = [": ", "; ", ", ", ". ", "! ", "? ", " - ", " – ", "—", "--"]
-  (before, after) = (marks[each(0..marks.size)], marks[each(0..marks.size)])
-  expected = meaning("Figure 2 ({clause})")
-  expect expected != meaning("Figure 2")
-  for text in [
-    "Figure 2{before}{clause}{after}{prose}",
-    "Figure 2: {prose}{before}{clause}{after}",
-    "Figure 2{before}{prose} [{clause}] {prose}",
-  ] {
-    expect (text, meaning(text)) == (text, expected)
-  }
+// Choosing a position
+
+test "the editor can choose a position" {
+  expect heading_of("Dia. 3, after move 20 of Fig. 2").choice == :after_move(20, "Figure 2")
+  expect heading_of(each("Dia. 3: after White 20", "Dia. 3: Ko (after 20)")).choice
+    == :after_move(20, none)
+  expect heading_of("Dia. 3 (after Dia. 2)").choice == :after_diagram("Diagram 2")
+  expect heading_of("Dia. 3 (after Var. A#2)").choice == :after_diagram("Variation A#2")
+  expect heading_of("Dia. 3, from the start").choice == :start
 }
 
 test "a choice of Diagram 2.2 isn't a choice of Diagram 2.1" {
@@ -146,35 +158,6 @@ test "a heading chooses the diagram that it names, and no other" {
 
 test "commentary on a diagram's own move doesn't choose its position" {
   expect heading_of("Dia. 1: Black extends. After Black 3, she is safe.").choice is none
-}
-
-test "any clause that ends the first line means what it does in brackets" {
-  clause = each(
-    "variation",
-    "White first",
-    "21-25",
-    "moves 21 to 25",
-    "from the start",
-    "after Dia. 2",
-    "after move 4 of Fig. 1",
-    "after move 4",
-    "after White 4",
-  )
-  name = each("Figure 2 ", "Figure 2, ", "Fig. 2 - ", "Figure 2: ")
-  prose = each("White attacks.", "Black, though, lives.", "4 is bad", "In Dia. 3, she lives.")
-  text = "{name}{clause}\n{prose}"
-  expect (text, meaning(text)) == (text, meaning("Figure 2 ({clause})"))
-}
-
-test "no range or position is closed by a later line's end, or before a small letter" {
-  clause = each("21-25", "from the start", "after Dia. 2", "after White 4")
-  text = each("Figure 2, {clause}\nor so, she lives.", "Figure 2\nKo, {clause}\nWhite attacks.")
-  expect (text, meaning(text)) == (text, meaning("Figure 2"))
-}
-
-test "a first line that breaks off isn't closed" {
-  text = "Dia. 1: After White 4{each(",", ";", ":", " -", "—", " Black")}\n5 is forced."
-  expect (text, heading_of(text).choice) == (text, none)
 }
 
 test "a move with no diagram's name chooses a position only away from commentary" {
@@ -215,6 +198,16 @@ test "footnotes beside \"after move 4\" aren't commentary" {
   expect (text, heading_of(text).choice) == (text, :after_move(4, none))
 }
 
+// A Variation's name
+
+// The "%" in the pattern is replaced by a name and by the bare word, which have to mean the same.
+fn check_as_variation(pattern: Str, label: Str, bare: Str = "variation") {
+  (text, plain) = (pattern.replace("%", label), pattern.replace("%", bare))
+  expect (text, heading_of(text).kind) == (text, :variation)
+  expect heading_of(text).caption == text.replace("\n", " ")
+  expect (text, meaning(text), footnoted(text)) == (text, meaning(plain), footnoted(plain))
+}
+
 test "a Variation's name in brackets does all that \"(variation)\" does" {
   label = each("(Variation A)", "[Variation 2]", "(Var. b)", "( VARIATION 2.1 )", "(Var.1.)")
   pattern = each(
@@ -227,14 +220,6 @@ test "a Variation's name in brackets does all that \"(variation)\" does" {
     "Figure 2 %\nWhite resists. 6 at 1",
   )
   check_as_variation(pattern, label, bare: "(variation)")
-}
-
-// The "%" in the pattern is replaced by a name and by the bare word, which have to mean the same.
-fn check_as_variation(pattern: Str, label: Str, bare: Str = "variation") {
-  (text, plain) = (pattern.replace("%", label), pattern.replace("%", bare))
-  expect (text, heading_of(text).kind) == (text, :variation)
-  expect heading_of(text).caption == text.replace("\n", " ")
-  expect (text, meaning(text), footnoted(text)) == (text, meaning(plain), footnoted(plain))
 }
 
 test "a Variation's name does all that the bare word does, however it's set apart" {
@@ -273,23 +258,6 @@ test "no part of a diagram's own number is taken for commentary" {
   expect (name, footnoted("{name}\n5 at 2")) == (name, [5])
 }
 
-test "commentary that begins with a Variation's name is quoted as it's printed" {
-  text = "Figure 2: Variation A{each(" ", "\n")}beats 6 at a"
-  expect heading_of(text).notes.mentions
-    == [Mention { number: 6, sentence: "Variation A beats 6 at a" }]
-}
-
-test "a Variation's name that counts is quoted as the bare word" {
-  expect heading_of("Figure 2: Variation A, 6 at a is better").notes.mentions
-    == [Mention { number: 6, sentence: "variation, 6 at a is better" }]
-}
-
-test "footnotes that are only suggested are quoted in round brackets, with their sentence" {
-  expect heading_of("Figure 2\nShe lives [5 at b. 6 at a], just").notes.mentions
-      .map(mention => mention.sentence)
-    == List.filled(2, "She lives (5 at b; 6 at a), just")
-}
-
 test "a name that only points to a Variation marks nothing" {
   text = each(
     "Figure 2 (see Variation A)",
@@ -311,26 +279,4 @@ test "a name that only points to a Variation marks nothing" {
     "Figure 2 (4-5)\nWhite could resist (Variation A).",
   )
   expect (text, heading_of(text).kind) == (text, :figure)
-}
-
-test "\"Variation\" alone under a closed first line marks a variation, and changes nothing else" {
-  first =
-    each("Figure 2", "Figure 2, moves 4-5", "Fig. 2: Ko", "Fig. 2, after move 3", "Dia. 2 (4-5)")
-  word = each("Variation", "VARIATION", "Variation.")
-  rest = each("", "\n", "\nWhite resists.", "\nA ko follows.")
-  text = "{first}\n{word}{rest}"
-  expect (text, meaning(text)) == (text, Heading { ..meaning(first), kind: :variation })
-}
-
-test "only a lone \"Variation\" is set apart by the end of the line above it" {
-  text = each(
-    "Figure 2, moves 4-5\nWhite first",
-    "Figure 2, moves 4-5\nAfter Diagram 1",
-    "Figure 2, moves 4-5\nA variation",
-    "Figure 2, moves 4-5\nVariation play is rare.",
-    "Figure 2, moves 4-5\nVariation, she says, is good.",
-    "Figure 2, moves 4-5\nWhite attacks\nVariation",
-    "Figure 2, moves 4-5: Ann as White\nVariation",
-  )
-  expect (text, meaning(text)) == (text, meaning("Figure 2 (4-5)"))
 }

@@ -11,6 +11,8 @@ fn found(text: Str) -> List<(Int, Target)> {
 
 fn mentioned(text: Str) -> List<Int> { read(text.lines()).mentions.map(mention => mention.number) }
 
+// The wording of a footnote
+
 test "a footnote can be worded in several ways" {
   text = each("7 at 1", "(7 at 1)", "Black 7 at Black 1.", "B7=1", "Ko: 7 AT 1", "Notes:\n7 at 1")
   expect found(text) == [(7, same_as(1))]
@@ -28,6 +30,35 @@ test "several moves can share a footnote, and several footnotes a line" {
   text = each("8, 14 at 2, 11 at 5", "8 and 14 at 2; 11 at 5", "8 at 2  14 at 2\n11 at 5")
   expect found(text) == [(8, same_as(2)), (14, same_as(2)), (11, same_as(5))]
 }
+
+test "0 means 10, as it does on the grid" {
+  expect found("0 at 2") == [(10, same_as(2))]
+  expect found("11 at 0") == [(11, same_as(10))]
+}
+
+test "a number means the same on both sides of a footnote as on the grid" {
+  word = each(0..=110).zero_pad(each(1, 2))
+  number = grid.parse([word]).numbered[0].number
+  expect found("{word} at {word}") == [(number, same_as(number))]
+  expect found("{word} above {word}") == [(number, :at_move(number, Point { x: 0, y: -1 }))]
+}
+
+test "B3 isn't taken for a point in a footnote that calls a move W4" {
+  expect found("W4 at B3").is_empty() and mentioned("W4 at B3") == [4]
+}
+
+test "a target that could be a move or a point is never guessed" {
+  (prefix, column) = (each("", "Black ", "B", "W"), each("A", "B", "b", "C", "W"))
+  text = each("{prefix}7 at {column}3", "{prefix}7, 9 at {column}3", "5 at 1, {prefix}7={column}3")
+  if prefix is "B" | "W" and column is "B" | "W" {
+    expect found(text).is_empty() and mentioned(text).has(7)
+  } else {
+    point = coordinates.parse("{column}3") else panic("it's a point")
+    expect found(text).has((7, :at_coordinate(point)))
+  }
+}
+
+// Commentary, and the moves that it mentions
 
 test "a footnote is found beside commentary" {
   text = each("7 at 1. Black lives.", "Black lives.\n7 at 1", "Black lives\n\n7 at 1")
@@ -59,23 +90,6 @@ test "a sentence with any commentary gives no footnote, however it's divided" {
   expect mentioned(text).has(8)
 }
 
-test "a line of footnotes needs no stop" {
-  text = each("7 at 1\nBlack lives.", "7 at 1\n8 at a is better.", "7 at 1;\n\nblack lives")
-  expect found(text) == [(7, same_as(1))]
-}
-
-test "0 means 10, as it does on the grid" {
-  expect found("0 at 2") == [(10, same_as(2))]
-  expect found("11 at 0") == [(11, same_as(10))]
-}
-
-test "a number means the same on both sides of a footnote as on the grid" {
-  word = each(0..=110).zero_pad(each(1, 2))
-  number = grid.parse([word]).numbered[0].number
-  expect found("{word} at {word}") == [(number, same_as(number))]
-  expect found("{word} above {word}") == [(number, :at_move(number, Point { x: 0, y: -1 }))]
-}
-
 test "a question plays no move" {
   text = "White 8 at a? No, that's slow."
   expect found(text).is_empty() and mentioned(text) == [8]
@@ -89,19 +103,21 @@ test "every move that a footnote would give is mentioned if commentary hides it"
   expect mentioned(text).sorted() == found(notes).map(footnote => footnote.0).sorted()
 }
 
-test "B3 isn't taken for a point in a footnote that calls a move W4" {
-  expect found("W4 at B3").is_empty() and mentioned("W4 at B3") == [4]
+test "an @ between a number and its target is reported" {
+  text = each("5@2", "5 @2", "5@ a", "*5@C3*", "Ko: 5 @ 2", "6@1, 5@2", "5@\n2")
+  expect found(text).is_empty() and mentioned(text).has(5)
 }
 
-test "a target that could be a move or a point is never guessed" {
-  (prefix, column) = (each("", "Black ", "B", "W"), each("A", "B", "b", "C", "W"))
-  text = each("{prefix}7 at {column}3", "{prefix}7, 9 at {column}3", "5 at 1, {prefix}7={column}3")
-  if prefix is "B" | "W" and column is "B" | "W" {
-    expect found(text).is_empty() and mentioned(text).has(7)
-  } else {
-    point = coordinates.parse("{column}3") else panic("it's a point")
-    expect found(text).has((7, :at_coordinate(point)))
-  }
+test "a number with a mark against it is no footnote by itself" {
+  text = each("5% of us play.", "*5 is slow.", "5-3 is the point.", "Komi was 6.5 at a club.")
+  expect read(text.lines()) == Notes {}
+}
+
+// The ends of lines
+
+test "a line of footnotes needs no stop" {
+  text = each("7 at 1\nBlack lives.", "7 at 1\n8 at a is better.", "7 at 1;\n\nblack lives")
+  expect found(text) == [(7, same_as(1))]
 }
 
 // Each "~" is inside a footnote. A line break may take the place of any of them.
@@ -143,14 +159,4 @@ test "a footnote doesn't run on past a stop or a blank line" {
 
 test "commentary that only ends its line with a number doesn't hide the next line's" {
   expect mentioned("Black wins by 3\n5 connects") == [5]
-}
-
-test "an @ between a number and its target is reported" {
-  text = each("5@2", "5 @2", "5@ a", "*5@C3*", "Ko: 5 @ 2", "6@1, 5@2", "5@\n2")
-  expect found(text).is_empty() and mentioned(text).has(5)
-}
-
-test "a number with a mark against it is no footnote by itself" {
-  text = each("5% of us play.", "*5 is slow.", "5-3 is the point.", "Komi was 6.5 at a club.")
-  expect read(text.lines()) == Notes {}
 }
