@@ -1,7 +1,9 @@
-// Grids that are misprinted, or are really tables.
+// Grids that are cropped or misprinted, or are really tables.
 import server/scenarios
 import ../main { with_tool }
-import ./helpers { corner_ko, four_above, game, run_on, small_figure, small_figure_moves }
+import ./helpers {
+  check_record, corner_ko, four_above, game, run_on, small_figure, small_figure_moves,
+}
 
 with scenarios
 
@@ -42,4 +44,27 @@ test "a long note beside the first figure's last row is reported as a short one 
     run = run_on("{corner_ko}   Black: Ann Lee/")
     expect run == run_on("{corner_ko}   Ann/") and run.exit_code == 2
   })
+}
+
+test "a crop is placed by its coordinates, or else by its stones" {
+  text = """
+    Figure 1
+       P Q R S
+    17 . 2 . .
+    16 . . 1 .
+    15 . 3 . .
+
+    Figure 2
+    O 4 .
+    . X 5
+    """
+  expected = """
+    (;FF[4]GM[1]CA[UTF-8]SZ[19]
+    ;B[qd]C[Figure 1]
+    ;W[pc]
+    ;B[pe]
+    ;W[qc]C[Figure 2]
+    ;B[rd])
+    """
+  check_record(text, expected)
 }

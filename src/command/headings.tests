@@ -1,7 +1,9 @@
 // Where a heading begins, and what its clauses and remarks do.
 import server/scenarios
 import ../main { with_tool }
-import ./helpers { five_above, four_above, game, run_on, small_figure, small_figure_moves }
+import ./helpers {
+  check_record, five_above, four_above, game, run_on, small_figure, small_figure_moves,
+}
 
 with scenarios
 
@@ -60,4 +62,27 @@ test "a remark that begins \"After move 4\" doesn't cost the game a figure" {
     expect run.stdout == game("{small_figure_moves}/W[da]C[{title.replace("/", " ")}]/B[db]")
     expect run.exit_code == 0
   })
+}
+
+test "a clause in brackets overrules another, but two in brackets are reported" {
+  text = """
+    Figure 1 (White first). Black to play
+    +----------
+    | . . 1 . .
+    | . . 2 . .
+    | . 3 . . .
+
+    Diagram 1 (1-2) (4-5)
+    +----------
+    | . . O 1 .
+    | . . X 2 .
+    | . O . . .
+    """
+  expected = """
+    (;FF[4]GM[1]CA[UTF-8]SZ[19]
+    ;W[ca]C[Figure 1 (White first). Black to play]
+    ;B[cb]
+    ;W[bc])
+    """
+  check_record(text, expected, exit_code: 1, report_has: "range")
 }

@@ -11,8 +11,23 @@ pub fn game(nodes: Str) -> Text {
   "(;FF[4]GM[1]CA[UTF-8]SZ[19]\n;{nodes.replace("/", "\n;")})\n"
 }
 
-// Checks the record with the option, and that the report and the exit code are as they are without
-// it. `others` are options for both runs.
+// Checks the record, the exit code and a part of the report.
+pub fn check_record(
+  text: Str,
+  expected: Str,
+  options: Str = "",
+  exit_code: Int = 0,
+  report_has: Str = "",
+) {
+  with_tool(() => {
+    run = run_command(options, input: text)
+    expect run.stdout == "{expected}\n"
+    expect run.exit_code == exit_code and run.stderr.contains(report_has)
+  })
+}
+
+// The same with an option, which also mustn't change the report or the exit code. `others` are
+// options that both runs have.
 pub fn check_option(
   option: Str,
   text: Str,
@@ -21,12 +36,10 @@ pub fn check_option(
   exit_code: Int = 0,
   report_has: Str = "",
 ) {
+  check_record(text, expected, "{option} {others}", exit_code, report_has)
   with_tool(() => {
-    run = run_command("{option} {others}", input: text)
-    expect run.stdout == "{expected}\n"
-    expect run.exit_code == exit_code and run.stderr.contains(report_has)
-
-    without = run_command(others, input: text)
+    (run, without) =
+      (run_command("{option} {others}", input: text), run_command(others, input: text))
     expect (run.stderr, run.exit_code) == (without.stderr, without.exit_code)
   })
 }

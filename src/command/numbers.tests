@@ -1,7 +1,7 @@
 // Which move a number stands for, on a grid or in a footnote.
 import server/scenarios
 import ../main { with_tool }
-import ./helpers { game, run_on }
+import ./helpers { check_record, game, run_on }
 
 with scenarios
 
@@ -75,4 +75,36 @@ test "a footnote can't name a move that's played only after its diagram forks" {
       == game("{opening}\n(;W[db])\n(;W[dc]MN[1]C[{title}]/B[cd]/C[Not played: {fault}])")
     expect run.exit_code == 1 and run.stderr.contains("! {fault}")
   })
+}
+
+test "a 0 is move 10, and White opens after two black stones" {
+  text = """
+    Figure 1: Two stones
+    . . . . . . . . .
+    . . . . . . . . .
+    . . 1 . 7 . X . .
+    . . . . . . 8 . .
+    . . 3 . 9 . 2 . .
+    . . 4 . . . . . .
+    . . X . 6 . 5 . .
+    . . . . . 0 . . .
+    . . . . . . . . .
+    11 passes, 12 right of 0
+    """
+  expected = """
+    (;FF[4]GM[1]CA[UTF-8]SZ[9]AB[gc][cg]
+    ;W[cc]C[Figure 1: Two stones]
+    ;B[ge]
+    ;W[ce]
+    ;B[cf]
+    ;W[gg]
+    ;B[eg]
+    ;W[ec]
+    ;B[gd]
+    ;W[ee]
+    ;B[fh]
+    ;W[]
+    ;B[gh])
+    """
+  check_record(text, expected)
 }

@@ -3,7 +3,8 @@ import server/scenarios
 import ../main { with_tool }
 import ../samples { text_of }
 import ./helpers {
-  check_option, five_above, four_above, game, run_on, small_figure, small_figure_moves,
+  check_option, check_record, five_above, four_above, game, run_on, small_figure,
+  small_figure_moves,
 }
 
 with scenarios
@@ -75,4 +76,84 @@ test "a figure with a number such as 2.1a can be called a Variation" {
     run = run_on("{small_figure}//Figure 2.1a (Variation A)/{four_above}/")
     expect run.stderr.lines()[1].starts_with("Figure 2.1A (line 7): variation")
   })
+}
+
+test "a heading can choose the second of two diagrams with one name" {
+  text = """
+    Figure 1
+    +----------
+    | . . 1 . .
+    | . . 2 . .
+    | . 3 . . .
+
+    Diagram 1 (after Figure 1)
+    +----------
+    | . . X 1 .
+    | . . O . .
+    | . X . . .
+
+    Diagram 1 (after Figure 1)
+    +----------
+    | . . X 2 .
+    | . . O 1 .
+    | . X . . .
+
+    Diagram 2 (after move 1 of Diagram 1#2)
+    +----------
+    | . . X . .
+    | . . O O 1
+    | . X . . .
+    """
+  expected = """
+    (;FF[4]GM[1]CA[UTF-8]SZ[19]
+    ;B[ca]C[Figure 1]
+    ;W[cb]
+    ;B[bc]
+    (;C[The game's moves end here.])
+    (;W[da]MN[1]C[Diagram 1 (after Figure 1)])
+    (;W[db]MN[1]C[Diagram 1 (after Figure 1)]
+    (;B[da])
+    (;B[eb]MN[1]C[Diagram 2 (after move 1 of Diagram 1#2)])))
+    """
+  check_record(text, expected, report_has: "1#2")
+}
+
+test "with no figures, the longest chain of diagrams is the game" {
+  text = """
+    Diagram 1
+    +----------
+    | . . 1 . .
+    | . . 2 . .
+    | . 3 . . .
+
+    Diagram 2
+    +----------
+    | . . X 4 .
+    | . . O 5 .
+    | . X . . .
+
+    Diagram 3
+    +----------
+    | . . X 5 .
+    | . . O 4 .
+    | . X . . .
+
+    Diagram 4
+    +----------
+    | . . X X 6
+    | . . O O .
+    | . X . . .
+    """
+  expected = """
+    (;FF[4]GM[1]CA[UTF-8]SZ[19]
+    ;B[ca]C[Diagram 1]
+    ;W[cb]
+    ;B[bc]
+    (;W[db]C[Diagram 3]
+    ;B[da]
+    ;W[ea]C[Diagram 4])
+    (;W[da]C[Diagram 2]
+    ;B[db]))
+    """
+  check_record(text, expected, report_has: "variation")
 }
