@@ -60,7 +60,7 @@ test "a row with a note or a misprint is never dropped, and the report gives its
     "  white resigned very soon after this move was made",
   ] {
     for misprint in ["", "ll", "lO", "?", "rn"] {
-      // README.md gives these limits for a row with no edge.
+      // NOTES.md gives these limits for a row with no edge.
       needed = if misprint == "" { 2 } else if misprint is "ll" | "lO" { 3 } else { 4 }
       if (note == "" and misprint == "") or (frame == "%" and width < needed) { continue }
 

@@ -26,6 +26,23 @@ test "the club's newsletter becomes one branching record" with scenarios {
   })
 }
 
+const readme: [u8] = embed "../README.md"
+const corner: [u8] = embed "../examples/corner.txt"
+
+// Whether README.md has the text as a whole indented block.
+fn is_in_readme(text: Str) -> Bool {
+  block = text.lines().map(line => if line.is_empty() { "" } else { "    {line}" }).join("\n")
+  readme.contains("\n\n{block}\n\n")
+}
+
+test "README.md's example runs as it's shown" with scenarios {
+  with_tool(() => {
+    run = run_command("", input: corner.utf8_lossy())
+    expect is_in_readme(corner.utf8_lossy()) and is_in_readme(run.stdout)
+    expect is_in_readme(run.stderr) and run.exit_code == 0
+  })
+}
+
 test "a diagram stays out until the editor copies a position from the report" with scenarios {
   with_tool(() => {
     text = "Fig. 1\n--\n| 1 . 2 3\n\nDia. 1\n--\n| X 1\n"
