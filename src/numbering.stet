@@ -132,11 +132,19 @@ fn each_by_itself(printed: [Move], range: Range, are_strays: [Bool]) -> List<Mov
       and every index, move in result { regains_hundreds(printed[index], move, range) }
   }
 
-  var restored = copy printed
-  for is_stray in [true, false] {
-    for index, move in printed {
-      if are_strays[index] == is_stray { restored[index] = with_hundreds(move, range) }
-    }
+  var strays = Map<Size, Move>()
+  for index, move in printed {
+    invariant every at, done in strays { at < index and regains_hundreds(printed[at], done, range) }
+
+    if are_strays[index] { strays[index] = with_hundreds(move, range) }
+  }
+
+  var restored = List<Move>()
+  for index, move in printed {
+    invariant restored.size == index
+    invariant every at, done in restored { regains_hundreds(printed[at], done, range) }
+
+    restored.push(strays.get(index) else with_hundreds(move, range))
   }
 
   restored
