@@ -100,7 +100,7 @@ fn with_stray_headings(blocks: [Block], lines: [Str]) -> List<Block> {
   var all = copy blocks
   for start, line in lines {
     opens_paragraph = start == 0 or lines[start - 1].is_blank()
-    if claimed.has(start) or not opens_paragraph or not names.opens_as_title(line) { continue }
+    if not opens_paragraph or claimed.has(start) or not names.opens_as_title(line) { continue }
 
     title = heading.parse(line) else panic("it's plainly a heading")
     all.push(Block { heading: title, start, grid_start: start, grid_end: start })

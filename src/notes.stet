@@ -6,8 +6,8 @@ import ./sentences
 
 pub data Notes { footnotes: List<Footnote> = [], mentions: List<Mention> = [] }
 
-// `lines` has its part of each line that it's on. `ending` is the stop or the line break after the
-// last of those, and is empty for a question, which keeps its mark.
+// A sentence, as its part of each line that it's on. `ending` is the stop or the line break after
+// the last of those, and is empty for a question, which keeps its mark.
 pub data Wrapped { lines: List<Str> = [], ending: Str = "" }
 
 pub fn Wrapped.printed(self) -> Text { @lines.join("\n") + @ending }

@@ -9,7 +9,7 @@ pub data Part { text: Str, mark: u8? }
 
 const marks = ascii_set(":;,.!?()[]")
 
-// The stop in "Dia. 2" isn't one, and nor is the one in "Diagram 2.1".
+// Whether a phrase ends here. The stop in "Dia. 2" isn't a mark, and nor is a decimal point.
 pub fn is_mark(text: Str, at: Size) -> Bool {
   if text[at] != '.' { return marks.has(text[at]) }
   before = text[..at].bytes
