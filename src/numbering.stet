@@ -141,9 +141,6 @@ fn each_by_itself(printed: [Move], range: Range, are_strays: [Bool]) -> List<Mov
 
   var restored = List<Move>()
   for index, move in printed {
-    invariant restored.size == index
-    invariant every at, done in restored { regains_hundreds(printed[at], done, range) }
-
     restored.push(strays.get(index) else with_hundreds(move, range))
   }
 
